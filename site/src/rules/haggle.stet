@@ -1,0 +1,70 @@
+// How one deal goes. Its offers are a list: the seller's ask, the buyer's bid, and then their
+// counteroffers in turn.
+import ./habit { Difference, Habit, Price, Side, Turn }
+
+// The two habits and the two opening offers, from which the whole of a deal follows.
+pub data Story { seller: Habit, buyer: Habit, ask: Price, bid: Price }
+
+pub fn Story.habit(self, side: Side) -> Habit {
+  if side == :seller { @seller } else { @buyer }
+}
+
+// Who makes the offer at this position.
+pub fn side_at(at: Int) -> Side {
+  if at % 2 == 0 { :seller } else { :buyer }
+}
+
+// How far the ask is above the bid, just after the offer at this position.
+pub fn gap_after(offers: [Price], at: Int) -> Difference {
+  require 1 <= at < offers.size
+
+  if side_at(at) == :seller { offers[at] - offers[at - 1] } else { offers[at - 1] - offers[at] }
+}
+
+// How much the counteroffer at this position gave up.
+pub fn concession_at(offers: [Price], at: Int) -> Difference {
+  require 2 <= at < offers.size
+
+  if side_at(at) == :seller { offers[at - 2] - offers[at] } else { offers[at] - offers[at - 2] }
+}
+
+// What the maker of the counteroffer at this position can see. It reads only earlier offers.
+pub fn turn_at(offers: [Price], at: Int) -> Turn {
+  require 2 <= at <= offers.size
+
+  Turn {
+    side: side_at(at),
+    round: at / 2,
+    own_offer: offers[at - 2],
+    gap: gap_after(offers, at - 1),
+    their_concession: if at > 2 { concession_at(offers, at - 1) } else { none },
+  }
+}
+
+pub fn Story.offers(self) -> List<Price> {
+  claim terminates
+  claim result.size >= 2 and result[0] == @ask and result[1] == @bid
+
+  // Each person keeps to their habit.
+  claim every at in 2..result.size {
+    result[at] == @habit(side_at(at)).counteroffer(turn_at(result, at))
+  }
+
+  // A buyer never lowers an offer, and a seller never raises one.
+  claim every at in 2..result.size {
+    if at % 2 == 1 { result[at] > result[at - 2] } else { result[at] < result[at - 2] }
+  }
+
+  // The deal ends as soon as the offers meet or cross, and no sooner.
+  claim every at in 1..result.size { (gap_after(result, at) <= 0) == (at == result.size - 1) }
+
+  var offers: List<Price> = [@ask, @bid]
+  while gap_after(offers, offers.size - 1) > 0 {
+    decreases max(gap_after(offers, offers.size - 1), 0)
+
+    turn = turn_at(offers, offers.size)
+    offers.push(@habit(turn.side).counteroffer(turn))
+  }
+
+  offers
+}

@@ -1,0 +1,42 @@
+fn offers_of(seller: Habit, buyer: Habit, ask: Price, bid: Price) -> List<Price> {
+  Story { seller, buyer, ask, bid }.offers()
+}
+
+test "a deal ends when the offers meet" {
+  expect offers_of(:two, :four, 32, 20) == [32, 20, 30, 24, 28, 28]
+}
+
+test "a deal ends when the offers cross" {
+  expect offers_of(:four, :two, 29, 20) == [29, 20, 25, 22, 21]
+}
+
+test "opening offers that already meet leave nothing to haggle over" {
+  expect offers_of(:two, :two, 20, 20) == [20, 20]
+}
+
+test "half the gap rounds up, and a third rounds down but never to nothing" {
+  expect offers_of(:half, :third, 41, 20) == [41, 20, 30, 23, 26, 24, 25, 25]
+}
+
+test "a mirror gives 3 at first, and then what the other side gave" {
+  expect offers_of(:mirror, :warming, 32, 20) == [32, 20, 29, 21, 28, 23, 26, 26]
+  expect offers_of(:cooling, :mirror, 40, 20) == [40, 20, 35, 25, 31, 29, 28]
+}
+
+test "one better gives 1 at first, and then 1 more than the other side" {
+  expect offers_of(:outdo, :outdo, 35, 20) == [35, 20, 34, 22, 31, 26, 26]
+}
+
+test "round fives always moves, even from a multiple of 5" {
+  expect offers_of(:fives, :fives, 43, 20) == [43, 20, 40, 25, 35, 30, 30]
+  expect offers_of(:fives, :fives, 35, 19) == [35, 19, 30, 20, 25, 25]
+}
+
+test "a tenth is of one's own last offer, rounded up" {
+  expect offers_of(:tithe, :tithe, 51, 30) == [51, 30, 45, 33, 40, 37, 36]
+}
+
+test "an offer stops at 1 coin, and at 99" {
+  expect offers_of(:four, :two, 3, 1) == [3, 1, 1]
+  expect offers_of(:warming, :four, 99, 96) == [99, 96, 98, 99]
+}
