@@ -1,0 +1,66 @@
+// What survives of one deal, and the search for every story that could lie behind it.
+import ./habit { Habit, Price, top_price }
+import ./haggle { Story }
+
+// There's a place for each offer that was made, so a scrap always shows how long the deal lasted.
+pub data Scrap { prices: List<Price?> } where prices.size >= 2
+
+pub fn Scrap.fits(self, story: Story) -> Bool {
+  claim result
+    == (story.offers().size == @prices.size
+      and every at in 0..@prices.size { @prices[at] is none or @prices[at] == story.offers()[at] })
+
+  offers = story.offers()
+  if offers.size != @prices.size { return false }
+  for at, price in @prices {
+    if price is some(written) and written != offers[at] { return false }
+  }
+
+  true
+}
+
+// Every story that fits this scrap, in which the two people have one of these habits each.
+pub fn Scrap.stories(self, sellers: [Habit], buyers: [Habit]) -> List<Story> {
+  claim every story: Story {
+    result.has(story) == (sellers.has(story.seller) and buyers.has(story.buyer) and @fits(story))
+  }
+
+  openings = pairs(possible_prices(@prices[0]), possible_prices(@prices[1]))
+  habits = pairs(sellers, buyers)
+  var found = List<Story>()
+  for done, (seller, buyer) in habits {
+    invariant every story: Story {
+      found.has(story) == (habits[..done].has((story.seller, story.buyer)) and @fits(story))
+    }
+
+    tried = openings.map(((ask, bid)) => Story { seller, buyer, ask, bid })
+    found.extend(tried.filter(story => @fits(story)))
+  }
+
+  found
+}
+
+fn pairs<T: Copy + Equal>(firsts: [T], seconds: [T]) -> List<(T, T)> {
+  claim every a: T, b: T { result.has((a, b)) == (firsts.has(a) and seconds.has(b)) }
+
+  var all = List<(T, T)>()
+  for done, first in firsts {
+    invariant every a: T, b: T {
+      all.has((a, b)) == (firsts[..done].has(a) and seconds.has(b))
+    }
+
+    all.extend(seconds.map(second => (first, second)))
+  }
+
+  all
+}
+
+// An opening offer that's torn away could have been anything.
+fn possible_prices(written: Price?) -> List<Price> {
+  claim every price: Price { result.has(price) == (written is none or written == price) }
+
+  if written is some(price) { return [price] }
+  var prices = List<Price>()
+  for price in 1..=top_price { prices.push(price) }
+  prices
+}
