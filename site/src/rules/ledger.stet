@@ -1,0 +1,30 @@
+// A puzzle, and what counts as a solution of it.
+import ./cast { Deal, Person, deal_count, person_count, person_in }
+import ./habit { Habit, Price }
+import ./haggle { Story }
+import ./scrap { Scrap }
+
+// A ledger holds only what the player is shown, and not its own answer.
+pub data Ledger { habits: List<Habit>, scraps: [Scrap; deal_count] }
+
+pub data Opening { ask: Price, bid: Price }
+
+// One habit for each person and one opening for each deal, from which every price follows.
+pub data Solution { habits: [Habit; person_count], openings: [Opening; deal_count] }
+
+pub fn Solution.habit_of(self, person: Person) -> Habit { @habits[Int(person)] }
+
+pub fn Solution.story(self, deal: Deal) -> Story {
+  Story {
+    seller: @habit_of(person_in(deal, :seller)),
+    buyer: @habit_of(person_in(deal, :buyer)),
+    ask: @openings[deal].ask,
+    bid: @openings[deal].bid,
+  }
+}
+
+// Whether everyone's habit is on the list, and every deal agrees with its scrap.
+pub spec fn Ledger.allows(self, solution: Solution) -> Bool {
+  (every person: Person { @habits.has(solution.habit_of(person)) })
+    and every deal in 0..deal_count { @scraps[deal].fits(solution.story(deal)) }
+}

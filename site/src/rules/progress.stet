@@ -1,0 +1,85 @@
+// What has been proved about a ledger so far. A deal is open once only one story fits it, and
+// settling it proves the habits of both of its people.
+import ./cast { Deal, Person, deal_count, person_count, person_in }
+import ./habit { Habit }
+import ./haggle { Story }
+import ./ledger { Ledger, Solution }
+
+pub type Progress {
+  pub readonly ledger: Ledger,
+  habits: [Habit?; person_count] = [none; person_count],
+  stories: [Story?; deal_count] = [none; deal_count],
+}
+  // Whatever counts as proved is true in every solution that the ledger allows.
+  claim every solution: Solution, person: Person {
+    if @ledger.allows(solution) and @habits[Int(person)] is some(habit) {
+      solution.habit_of(person) == habit
+    }
+  }
+  claim every solution: Solution, deal: Deal {
+    if @ledger.allows(solution) and @stories[deal] is some(story) { solution.story(deal) == story }
+  }
+
+pub fn Progress.new(take ledger: Ledger) -> Progress { Progress { ledger } }
+
+pub fn Progress.proved_habit(self, person: Person) -> Habit? { @habits[Int(person)] }
+
+pub fn Progress.settled_story(self, deal: Deal) -> Story? { @stories[deal] }
+
+pub fn Progress.proved_count(self) -> Int { @habits.count(habit => habit is not none) }
+
+pub fn Progress.settled_count(self) -> Int { @stories.count(story => story is not none) }
+
+pub fn Progress.is_finished(self) -> Bool { @stories.all(story => story is not none) }
+
+fn Progress.possible_habits(self, person: Person) -> List<Habit> {
+  if @proved_habit(person) is some(habit) { [habit] } else { @ledger.habits }
+}
+
+// The stories that fit this deal's scrap, given the habits that have been proved.
+pub fn Progress.possible_stories(self, deal: Deal) -> List<Story> {
+  claim every solution: Solution {
+    if @ledger.allows(solution) { result.has(solution.story(deal)) }
+  }
+
+  sellers = @possible_habits(person_in(deal, :seller))
+  buyers = @possible_habits(person_in(deal, :buyer))
+  @ledger.scraps[deal].stories(sellers, buyers)
+}
+
+// Returns false, and changes nothing, unless the deal is open.
+pub fn Progress.settle(edit self, deal: Deal) -> ignorable Bool {
+  claim result == ((old self).possible_stories(deal).size == 1)
+  claim if result { @settled_story(deal) is not none } else { identical(self, old self) }
+  claim identical(@ledger, old @ledger)
+
+  stories = @possible_stories(deal)
+  [story] = stories else return false
+  @stories[deal] = story
+  @habits[Int(person_in(deal, :seller))] = story.seller
+  @habits[Int(person_in(deal, :buyer))] = story.buyer
+  true
+}
+
+// Settles every deal that a perfect player could, and returns whether that's all of them.
+pub fn is_solvable(ledger: Ledger) -> Bool {
+  claim every one: Solution, other: Solution, deal: Deal {
+    if result and ledger.allows(one) and ledger.allows(other) {
+      one.story(deal) == other.story(deal)
+    }
+  }
+
+  var progress = Progress(ledger)
+  loop {
+    invariant identical(progress.ledger, ledger)
+
+    before = progress.settled_count()
+    for deal in 0..deal_count {
+      invariant identical(progress.ledger, ledger)
+
+      if progress.settled_story(deal) is none { progress.settle(deal) }
+    }
+
+    if progress.settled_count() == before { return progress.is_finished() }
+  }
+}

@@ -1,0 +1,35 @@
+import ./scrap { Scrap }
+
+// Every seller gives two coins and every buyer gives four, so each deal goes 32, 20, 30, 24, 28,
+// 28. With only its opening left, a deal also fits a seller who gives four to a buyer who gives
+// two.
+fn plain_ledger(first: Scrap) -> Ledger {
+  var scraps = [Scrap { prices: [32, 20, none, none, none, none] }; deal_count]
+  scraps[0] = first
+  Ledger { habits: [:two, :four], scraps }
+}
+
+const telling = Scrap { prices: [32, 20, 30, none, none, none] }
+
+test "a habit that's proved at one stall unlocks the same person's other deals" {
+  var progress = Progress(plain_ledger(telling))
+  expect not progress.settle(1)
+  expect progress.settle(0)
+  expect progress.proved_habit(:mira) == :two and progress.proved_habit(:ada) == :four
+  expect (progress.proved_count(), progress.settled_count()) == (2, 1)
+
+  open = Set.of([1, 2, 3, 4, 8, 12])
+  for deal in 1..deal_count {
+    expect (progress.possible_stories(deal).size == 1) == open.has(deal)
+  }
+}
+
+test "a ledger is solvable only if there's somewhere to begin" {
+  expect is_solvable(plain_ledger(telling))
+  expect not is_solvable(plain_ledger(Scrap { prices: [32, 20, none, none, none, none] }))
+}
+
+test "a scrap that no story fits can't be settled" {
+  var progress = Progress(plain_ledger(Scrap { prices: [32, 20, 31, none, none, none] }))
+  expect not progress.settle(0)
+}
