@@ -24,7 +24,15 @@ pub fn Solution.story(self, deal: Deal) -> Story {
 }
 
 // Whether everyone's habit is on the list, and every deal agrees with its scrap.
-pub spec fn Ledger.allows(self, solution: Solution) -> Bool {
-  (every person: Person { @habits.has(solution.habit_of(person)) })
-    and every deal in 0..deal_count { @scraps[deal].fits(solution.story(deal)) }
+pub fn Ledger.allows(self, solution: Solution) -> Bool {
+  claim result
+    == ((every person: Person { @habits.has(solution.habit_of(person)) })
+      and every deal in 0..deal_count { @scraps[deal].fits(solution.story(deal)) })
+
+  if not solution.habits.all(habit => @habits.has(habit)) { return false }
+  for deal in 0..deal_count {
+    if not @scraps[deal].fits(solution.story(deal)) { return false }
+  }
+
+  true
 }

@@ -1,0 +1,13 @@
+// How hard a ledger is.
+import ./habit { Habit }
+
+// `backward_deals` is how many of the deals the setter tries to tear an opening offer from.
+pub table Level | title: Str   | habit_count: Size | backward_deals: Size {
+  apprentice    | "Apprentice" | 6                 | 0
+  bookkeeper    | "Bookkeeper" | 8                 | 5
+  auditor       | "Auditor"    | 10                | 9
+}
+
+pub type LedgerNumber = Int where 1 <= it <= 999
+
+pub fn Level.habits(self) -> List<Habit> { Habit.all[..@habit_count] }

@@ -1,0 +1,89 @@
+// Sets a puzzle. Chance proposes a ledger, and `is_solvable` decides whether it will do.
+import random { Rng }
+import ./cast { Deal, Person, buyers, deal_between, deal_count, person_count, person_in, sellers }
+import ./habit { Habit, Side }
+import ./ledger { Ledger, Opening, Solution }
+import ./level { LedgerNumber, Level }
+import ./progress { is_solvable }
+import ./scrap { Scrap }
+import ./tearing { Role, tear_deal }
+
+pub data Puzzle { ledger: Ledger, solution: Solution }
+
+// The same level and number always give the same puzzle.
+pub fn set_puzzle(level: Level, number: LedgerNumber) -> Puzzle {
+  claim result.ledger.allows(result.solution)
+
+  // The prices that are left rule out every other habit for every person, and every other price.
+  claim every other: Solution, person: Person {
+    if result.ledger.allows(other) { other.habit_of(person) == result.solution.habit_of(person) }
+  }
+
+  claim every other: Solution, deal: Deal {
+    if result.ledger.allows(other) { other.story(deal) == result.solution.story(deal) }
+  }
+
+  var rng = random.stream(number, Int(level))
+  loop {
+    puzzle = propose(edit rng, level) else continue
+    if puzzle.ledger.allows(puzzle.solution) and is_solvable(puzzle.ledger) { return puzzle }
+  }
+}
+
+fn propose(edit rng: Rng, level: Level) -> Puzzle? {
+  var solution = Solution {
+    habits: draw_habits(edit rng, level),
+    openings: [Opening { ask: 1, bid: 1 }; deal_count],
+  }
+
+  var scraps = [Scrap { prices: [none, none] }; deal_count]
+  for deal, role in plan_roles(edit rng, level) {
+    seller = solution.habit_of(person_in(deal, :seller))
+    buyer = solution.habit_of(person_in(deal, :buyer))
+    var torn = tear_deal(edit rng, level, role, seller, buyer)
+    if torn is none and role == :backward {
+      torn = tear_deal(edit rng, level, :spare(draw_side(edit rng)), seller, buyer)
+    }
+
+    chosen = try torn
+    solution.openings[deal] = Opening { ask: chosen.story.ask, bid: chosen.story.bid }
+    scraps[deal] = chosen.scrap
+  }
+
+  Puzzle { ledger: Ledger { habits: level.habits(), scraps }, solution }
+}
+
+// No more than two people share a habit, which keeps the market varied.
+fn draw_habits(edit rng: Rng, level: Level) -> [Habit; person_count] {
+  drawn = rng.sample(level.habits() + level.habits(), person_count)
+  var habits = [Habit.two; person_count]
+  for i, habit in drawn { habits[i] = habit }
+  habits
+}
+
+fn draw_side(edit rng: Rng) -> Side {
+  if rng.below(2) == 0 { :seller } else { :buyer }
+}
+
+// Lays a trail of links from one starting deal to all eight people, and fills in round it.
+fn plan_roles(edit rng: Rng, level: Level) -> Map<Deal, Role> {
+  var known: List<Person> = [sellers[rng.below(4)], buyers[rng.below(4)]]
+  var roles = Map<Deal, Role>()
+  roles[deal_between(known[0], known[1])] = :start
+
+  var newcomers = Person.all.filter(person => not known.has(person))
+  rng.shuffle(edit newcomers)
+  for newcomer in newcomers {
+    partners = known.filter(person => person.side != newcomer.side)
+    roles[deal_between(newcomer, partners[rng.below(partners.size)])] = :link(newcomer.side)
+    known.push(newcomer)
+  }
+
+  var others = List.filled_by(deal_count, deal => deal).filter(deal => not roles.has(deal))
+  rng.shuffle(edit others)
+  for i, deal in others {
+    roles[deal] = if i < level.backward_deals { :backward } else { :spare(draw_side(edit rng)) }
+  }
+
+  roles
+}

@@ -1,0 +1,66 @@
+import ./progress { Progress }
+import ./tearing { most_offers }
+
+fn open_deals(progress: Progress) -> List<Deal> {
+  var open = List<Deal>()
+  for deal in 0..deal_count {
+    is_settled = progress.settled_story(deal) is not none
+    if not is_settled and progress.possible_stories(deal).size == 1 { open.push(deal) }
+  }
+
+  open
+}
+
+test "every ledger can be set, fits its slips, and leaves something to restore in each deal" {
+  set_time_limit(10m)
+
+  for level in Level.all {
+    for number in 1..=999 {
+      puzzle = set_puzzle(level, number)
+      for deal, scrap in puzzle.ledger.scraps {
+        expect 4 <= scrap.prices.size <= most_offers
+        expect scrap.prices.has(none)
+        expect scrap.prices[0] is not none or scrap.prices[1] is not none
+
+        // The cards don't mention the limits of 1 and 99, so no deal may depend on them.
+        expect puzzle.solution.story(deal).offers().all(offer => 1 < offer < 99)
+      }
+    }
+  }
+}
+
+test "a player can't get stuck, whichever open deal they choose" (
+  level: Level,
+  number: LedgerNumber,
+  seed: u32,
+) {
+  puzzle = set_puzzle(level, number)
+  var progress = Progress(puzzle.ledger), rng = random.new(seed)
+  for _ in 0..deal_count {
+    deal = rng.choice(open_deals(progress)) else panic("no deal is open")
+    expect progress.settle(deal)
+  }
+
+  expect progress.is_finished()
+  for person in Person.all {
+    expect progress.proved_habit(person) == puzzle.solution.habit_of(person)
+  }
+}
+
+test "most deals start locked, and there's always one that doesn't" {
+  for level in Level.all {
+    for number in 1..=20 {
+      expect 1 <= open_deals(Progress(set_puzzle(level, number).ledger)).size <= 5
+    }
+  }
+}
+
+// Saved games and shared links name a ledger by its level and number alone.
+test "a ledger's number always gives the same ledger" {
+  apprentice = set_puzzle(:apprentice, 1)
+  expect apprentice.solution.habits
+    == [:half, :fives, :mirror, :half, :warming, :warming, :mirror, :four]
+  expect apprentice.ledger.scraps[9].prices == [51, 38, 50, 39, 45, 44, none]
+  expect set_puzzle(:bookkeeper, 1).ledger.scraps[2].prices == [50, none, none, 43, none, 45, none]
+  expect set_puzzle(:auditor, 1).ledger.scraps[15].prices == [45, none, none, 29, none, 33, none]
+}
