@@ -1,0 +1,101 @@
+// One deal as the player has it so far, and the checks that they could do on it by hand.
+import ./habit { Habit, Price, Side, Turn }
+import ./haggle { Story, side_at, turn_at }
+
+// The prices are those that survive together with those that the player has written in.
+pub data Draft { seller: Habit?, buyer: Habit?, prices: List<Price?> }
+
+pub type Fault =
+  // A buyer didn't go up, or a seller didn't come down.
+  | wrong_way
+  | against_habit(habit: Habit, turn: Turn)
+  // The offers meet or cross here, and yet the ledger shows more of them.
+  | ends_early
+  | never_ends
+
+pub fn Draft.of(story: Story) -> Draft {
+  Draft { seller: story.seller, buyer: story.buyer, prices: story.offers().map(it => some(it)) }
+}
+
+pub fn Draft.habit(self, side: Side) -> Habit? {
+  if side == :seller { @seller } else { @buyer }
+}
+
+// The gap just after this offer, if both sides' offers are known.
+pub fn Draft.gap_after(self, at: Size) -> Int? {
+  require at < @prices.size
+
+  if at == 0 { return none }
+  (offer, standing) = (try @prices[at], try @prices[at - 1])
+  if side_at(at) == :seller { offer - standing } else { standing - offer }
+}
+
+// What this offer gave up, if it and its maker's offer before it are known.
+pub fn Draft.concession_at(self, at: Size) -> Int? {
+  require at < @prices.size
+
+  if at < 2 { return none }
+  (offer, earlier) = (try @prices[at], try @prices[at - 2])
+  if side_at(at) == :seller { earlier - offer } else { offer - earlier }
+}
+
+// The turn at this position, if every offer that its maker's habit goes by is known. The parts of
+// the turn that the habit ignores may be nonsense.
+pub fn Draft.turn_for(self, habit: Habit, at: Size) -> Turn? {
+  require at < @prices.size
+
+  if at < 2 or @prices[at - 2] is none { return none }
+  if habit is :half | :third and @gap_after(at - 1) is none { return none }
+  if habit is :mirror | :outdo and at > 2 and @concession_at(at - 1) is none { return none }
+  turn_at(@prices.map(price => price else 1), at)
+}
+
+// Whether all that the draft says so far is true of this story.
+spec fn Draft.is_part_of(self, story: Story) -> Bool {
+  (@seller is none or @seller == story.seller)
+    and (@buyer is none or @buyer == story.buyer)
+    and @prices.size == story.offers().size
+    and every at in 0..@prices.size { @prices[at] is none or @prices[at] == story.offers()[at] }
+}
+
+pub fn Draft.fault_at(self, at: Size) -> Fault? {
+  require at < @prices.size
+
+  // A player who is on the right track is never told that they've made a mistake.
+  claim every story: Story {
+    if @is_part_of(story) { result is none }
+  }
+
+  price = try @prices[at]
+  if @concession_at(at) is some(coins) and coins <= 0 { return :wrong_way }
+  if @habit(side_at(at)) is some(habit) and @turn_for(habit, at) is some(turn) {
+    if habit.counteroffer(turn) != price { return :against_habit(habit, turn) }
+  }
+
+  gap = try @gap_after(at)
+  is_last = at == @prices.size - 1
+  if gap <= 0 and not is_last { return :ends_early }
+  if gap > 0 and is_last { return :never_ends }
+  none
+}
+
+pub fn Draft.first_fault(self) -> Size? {
+  for at in 0..@prices.size {
+    if @fault_at(at) is not none { return at }
+  }
+
+  none
+}
+
+// Fills in each blank of these sides that follows from the offers before it, as a clerk would.
+pub fn Draft.with_sums_done(self, sides: [Side]) -> Draft {
+  var draft = self
+  for at in 0..@prices.size {
+    if @prices[at] is not none or not sides.has(side_at(at)) { continue }
+    habit = @habit(side_at(at)) else continue
+    turn = draft.turn_for(habit, at) else continue
+    draft.prices[at] = habit.counteroffer(turn)
+  }
+
+  draft
+}
