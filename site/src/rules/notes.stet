@@ -1,0 +1,59 @@
+// All that the player has done to one ledger. This is what's saved.
+import json { Json }
+import ./cast { Deal, Person, person_in }
+import ./draft { Draft }
+import ./habit { Habit, Price, Side }
+import ./ledger { Ledger }
+import ./progress { Progress }
+
+pub data Notes {
+  habits: Map<Person, Habit> = Map(),
+  // These are keyed by the deal and the offer's position in it.
+  prices: Map<(Deal, Size), Price> = Map(),
+  // These are in the order that they were settled.
+  settled: List<Deal> = [],
+  hints: Size = 0,
+}
+
+pub Notes is Json
+
+// Each deal is proved afresh, so no saved text can make a wrong habit count as proved.
+pub fn progress_after(ledger: Ledger, settled: [Deal]) -> Progress {
+  var progress = Progress(ledger)
+  for deal in settled { progress.settle(deal) }
+  progress
+}
+
+// What's proved or survives always shows in place of what's penciled.
+pub fn Notes.habit_of(self, progress: Progress, person: Person) -> Habit? {
+  if progress.proved_habit(person) is some(habit) { habit } else { @habits.get(person) }
+}
+
+pub fn Notes.draft(self, progress: Progress, deal: Deal) -> Draft {
+  if progress.settled_story(deal) is some(story) { return Draft.of(story) }
+  var prices = progress.ledger.scraps[deal].prices
+  for at in 0..prices.size {
+    if prices[at] is none { prices[at] = @prices.get((deal, at)) }
+  }
+
+  Draft {
+    seller: @habit_of(progress, person_in(deal, :seller)),
+    buyer: @habit_of(progress, person_in(deal, :buyer)),
+    prices,
+  }
+}
+
+pub fn Notes.write_price(edit self, deal: Deal, at: Size, price: Price?) {
+  if price is some(coins) { @prices[(deal, at)] = coins } else { @prices.swap_remove((deal, at)) }
+}
+
+pub fn Notes.write_habit(edit self, person: Person, habit: Habit?) {
+  if habit is some(chosen) { @habits[person] = chosen } else { @habits.swap_remove(person) }
+}
+
+pub fn Notes.rub_out(edit self, deal: Deal) { @prices.retain(((other, _), _) => other != deal) }
+
+pub fn Notes.settle(edit self, deal: Deal) {
+  if not @settled.has(deal) { @settled.push(deal) }
+  @rub_out(deal)
+}

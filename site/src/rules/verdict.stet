@@ -1,0 +1,33 @@
+// Judges a deal that the player says they've restored.
+import ./cast { Deal }
+import ./draft { Draft }
+import ./habit { Side }
+import ./ledger { Solution }
+import ./progress { Progress }
+
+pub type Verdict =
+  | accepted
+  | faulty(at: Size)
+  | blank(at: Size)
+  | no_habit(Side)
+  // The draft is one story that fits, but the evidence allows others too.
+  | unproved
+
+pub fn judge(progress: Progress, deal: Deal, draft: Draft) -> Verdict {
+  spec stories = progress.possible_stories(deal)
+  claim (result == :accepted) == (stories.size == 1 and draft == Draft.of(stories[0]))
+
+  // A lucky guess at a locked deal isn't accepted, and nor is anything that could be wrong.
+  claim every solution: Solution {
+    if result == :accepted and progress.ledger.allows(solution) {
+      draft == Draft.of(solution.story(deal))
+    }
+  }
+
+  if progress.possible_stories(deal) is [story] and draft == Draft.of(story) { return :accepted }
+  if draft.first_fault() is some(at) { return :faulty(at) }
+  if draft.prices.find(none) is some(at) { return :blank(at) }
+  if draft.seller is none { return :no_habit(:seller) }
+  if draft.buyer is none { return :no_habit(:buyer) }
+  :unproved
+}
