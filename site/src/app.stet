@@ -1,5 +1,13 @@
+import ./session
+import ./views/board { Board }
+
 view Page() {
-  <main class="flow narrow">
-    <h1>"The Hagglers’ Ledger"</h1>
-  </main>
+  live game = session.game(:apprentice, 1)
+
+  <div class="light desk">
+    <header class="masthead"><h1>"The Hagglers’ Ledger"</h1></header>
+    <main class="spread">
+      <section class="page ledger"><Board game={@game}/></section>
+    </main>
+  </div>
 }

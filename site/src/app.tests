@@ -1,0 +1,21 @@
+import test_tabs { css, open_tab }
+import ./playing { deals_that_are, slip }
+
+with test_tabs
+
+test "the ledger shows what survives of each deal, under the right two names" {
+  tab = open_tab("/")
+  expect tab.texts(css("thead b")) == ["Mira", "Otto", "Suki", "Tariq"]
+  expect tab.texts(css("tbody th b")) == ["Ada", "Bram", "Cleo", "Dov"]
+  expect tab.texts(css("tbody tr:nth-child(3) td:nth-child(3) .offer.seller"))
+    == ["51", "50", "45", ""]
+  expect tab.attribute(css("#slip-9"), "aria-label") == "Cleo and Otto, open"
+  expect slip(tab, 9) == "51 38 50 39 45 44 _"
+  expect slip(tab, 3) == "58 43 _ 44 _ 46 _"
+}
+
+test "the page starts at the one deal that's open" {
+  tab = open_tab("/")
+  expect deals_that_are(tab, "open") == [9]
+  expect tab.attribute(css("#slip-9"), "aria-current") == "true"
+}

@@ -1,0 +1,37 @@
+// The state of the ledger that's being played.
+import ./rules/cast { Deal, Person, deal_count }
+import ./rules/draft { Draft }
+import ./rules/habit { Habit }
+import ./rules/level { LedgerNumber, Level }
+import ./rules/notes { Notes, progress_after }
+import ./rules/setter { set_puzzle }
+
+pub type Standing = locked | open | settled
+
+pub helper game(level: Level, number: LedgerNumber) {
+  var notes = Notes {}
+  var chosen: Deal? = none
+
+  // The setter's solution is dropped here, so the page can judge only by what it shows.
+  pub live ledger = set_puzzle(level, number).ledger
+
+  live settled = @notes.settled
+  pub live progress = progress_after(@ledger, @settled)
+  pub live story_counts = List.filled_by(deal_count, deal => @progress.possible_stories(deal).size)
+
+  pub live open_deals =
+    List.filled_by(deal_count, deal => deal).filter(deal => standing(deal) == :open)
+
+  pub live current: Deal = @chosen else (@open_deals.first() else 0)
+
+  pub fn standing(deal: Deal) -> Standing {
+    if @progress.settled_story(deal) is not none { return :settled }
+    if @story_counts[deal] == 1 { :open } else { :locked }
+  }
+
+  pub fn draft(deal: Deal) -> Draft { @notes.draft(@progress, deal) }
+
+  pub fn habit_of(person: Person) -> Habit? { @notes.habit_of(@progress, person) }
+
+  pub fn choose(deal: Deal) { @chosen = deal }
+}

@@ -1,0 +1,165 @@
+.board {
+  width: 100%;
+  table-layout: fixed;
+  border-collapse: separate;
+  border-spacing: 0;
+  background: none;
+}
+
+.board tr,
+.board th,
+.board td {
+  height: auto;
+  border: 0;
+  background: none;
+  color: inherit;
+}
+
+.board th,
+.board td {
+  padding: 0.3rem;
+  vertical-align: middle;
+}
+
+.board tbody tr > * { border-top: 1px solid var(--rule); }
+.board tr > :first-child { border-right: 3px double #b5524066; }
+
+.board .corner {
+  width: 9.2rem;
+  font-size: 0.72rem;
+  letter-spacing: 0.08em;
+  text-transform: uppercase;
+  color: var(--faded);
+}
+
+.corner span { display: block; }
+.corner span:first-child { text-align: end; color: var(--seller-ink); }
+.corner span:first-child::after { content: " →"; }
+.corner span:last-child { margin-top: 1.3rem; color: var(--buyer-ink); }
+.corner span:last-child::after { content: " ↓"; }
+
+/* Each seller stands under a striped awning with a scalloped edge. */
+.stall::before {
+  content: "";
+  display: block;
+  height: 16px;
+  margin-bottom: 0.3rem;
+  border-radius: 5px 5px 0 0;
+  background: linear-gradient(90deg, var(--tint) 50%, #fffaf0 0) 0 0 / 25% 100%;
+  mask:
+    linear-gradient(#000 0 0) 0 0 / 100% 9px no-repeat,
+    radial-gradient(50% 100% at 50% 0, #000 97%, #0000) 0 9px / 12.5% 7px repeat-x;
+}
+
+.nameplate {
+  --portrait-size: 2.9rem;
+  display: flex;
+  align-items: center;
+  gap: 0.45rem;
+  text-align: start;
+  line-height: 1.2;
+}
+
+.nameplate b { display: block; font-size: 1.05rem; }
+
+.nameplate small {
+  display: inline-block;
+  font-size: 0.76rem;
+  font-style: italic;
+  font-weight: 400;
+  white-space: nowrap;
+  color: var(--faded);
+}
+
+.nameplate.proved small {
+  padding: 0.08rem 0.4rem;
+  border-radius: 1rem;
+  background: var(--wax);
+  color: #fff6e6;
+  font-style: normal;
+  animation: stamp 0.45s ease-out;
+}
+
+.slip {
+  --ragged: polygon(0 3%, 9% 0, 22% 3%, 37% 0, 51% 2%, 68% 0, 84% 3%, 100% 0, 99% 30%, 100% 62%,
+    98% 100%, 90% 95%, 81% 100%, 70% 94%, 61% 99%, 50% 95%, 38% 100%, 29% 94%, 17% 99%, 8% 95%,
+    0 100%, 1% 55%);
+  position: relative;
+  isolation: isolate;
+  display: block;
+  width: 100%;
+  padding: 0.75rem 0.45rem 0.85rem;
+  border-radius: 6px;
+  background: none;
+  filter: drop-shadow(0 1px 1.5px #4a2c1050);
+  transition: translate 0.15s;
+}
+
+.slip::before {
+  content: "";
+  position: absolute;
+  inset: 0;
+  z-index: -1;
+  background: var(--slip);
+  clip-path: var(--ragged);
+  transition: background 0.6s;
+}
+
+tr:nth-child(even) td:nth-child(odd) .slip::before,
+tr:nth-child(odd) td:nth-child(even) .slip::before { scale: -1 -1; }
+
+.slip:hover { translate: 0 -2px; }
+.slip.locked { filter: none; }
+.slip.locked::before { background: #e3d0a8; }
+.slip.locked .offers { opacity: 0.8; }
+.slip.open { filter: drop-shadow(0 0 5px #eea012) drop-shadow(0 1px 1px #4a2c1060); }
+.slip.settled::before { clip-path: inset(0 round 4px); }
+.slip[aria-current] { outline: 2.5px solid var(--ink); outline-offset: 1px; }
+.slip:focus-visible { outline: 2.5px dashed var(--pen); outline-offset: 1px; }
+
+/* The offers zigzag between the seller's line and the buyer's, in the order that they were made. */
+.offers {
+  display: grid;
+  grid-template: 1.35rem 1.35rem / repeat(9, minmax(0, 1fr));
+  gap: 0.15rem 0;
+}
+
+.offer {
+  display: grid;
+  place-items: center;
+  font-size: 1.02rem;
+  font-weight: 700;
+  line-height: 1;
+}
+
+.offer.seller { grid-row: 1; color: var(--seller-ink); }
+.offer.buyer { grid-row: 2; color: var(--buyer-ink); }
+.offer.restored { color: var(--pen); font-style: italic; font-weight: 400; }
+
+.offer.torn {
+  margin: 1px 3px;
+  background: #8a67394d;
+  clip-path: var(--hole);
+}
+
+.offer.torn:nth-child(3n) { scale: -1 1; }
+.offer.torn:nth-child(4n) { scale: 1 -1; }
+
+.mark {
+  position: absolute;
+  top: -0.2rem;
+  right: -0.2rem;
+  display: grid;
+  place-items: center;
+  width: 1.35rem;
+  height: 1.35rem;
+  border-radius: 50%;
+  color: var(--faded);
+}
+
+.mark :global(svg) { width: 62%; height: 62%; }
+.locked .mark { top: 0.1rem; right: 0; }
+.open .mark { background: var(--gold); color: var(--ink); }
+.settled .mark { background: var(--wax); color: #fff6e6; }
+.open .mark,
+.settled .mark { animation: stamp 0.45s ease-out; }
