@@ -58,8 +58,10 @@ body {
 
 .spread {
   display: grid;
-  grid-template-columns: minmax(0, 1fr) 29rem;
-  gap: 1rem;
+  grid-template:
+    "ledger stall" auto
+    "habits stall" 1fr / minmax(0, 1fr) 29rem;
+  gap: 0.8rem;
   align-items: start;
 }
 
@@ -69,7 +71,19 @@ body {
   box-shadow: inset 0 0 3rem #b98f4d40, 0 0.4rem 1.2rem #0006;
 }
 
-.ledger { padding: 0.6rem 0.8rem; }
+.ledger { grid-area: ledger; padding: 0.6rem 0.8rem 0.4rem; }
+.habits { grid-area: habits; padding: 0.5rem 0.8rem 0.8rem; }
+
+.habits header {
+  display: flex;
+  flex-wrap: wrap;
+  align-items: baseline;
+  gap: 0 0.8rem;
+  margin-bottom: 0.35rem;
+}
+
+.habits h2 { font-size: 1.15rem; }
+.habits header p { font-size: 0.88rem; font-style: italic; color: var(--faded); }
 
 @keyframes stamp {
   from { scale: 2.2; opacity: 0; }

@@ -19,3 +19,10 @@ test "the page starts at the one deal that's open" {
   expect deals_that_are(tab, "open") == [9]
   expect tab.attribute(css("#slip-9"), "aria-current") == "true"
 }
+
+test "an apprentice has six habits to choose from, with the rounding shown" {
+  tab = open_tab("/")
+  expect tab.texts(css(".cards h3"))
+    == ["Two coins", "Four coins", "Half the gap", "Mirror", "Warming up", "Round fives"]
+  expect tab.texts(css("#habit-half p")) == ["Gives up half the gap, rounded up."]
+}
