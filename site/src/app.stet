@@ -1,5 +1,7 @@
+import widgets/tooltips
 import ./session
 import ./views/board { Board }
+import ./views/deal_panel { DealPanel }
 import ./views/habit_cards { HabitCards }
 
 view Page() {
@@ -9,6 +11,7 @@ view Page() {
     <header class="masthead"><h1>"The Hagglers’ Ledger"</h1></header>
     <main class="spread">
       <section class="page ledger"><Board game={@game}/></section>
+      <DealPanel game={@game} deal={@game.current} key={@game.current}/>
       <section class="page habits" aria-labelledby="habits-title">
         <header>
           <h2 id="habits-title">"The habits"</h2>
@@ -19,5 +22,6 @@ view Page() {
         <HabitCards game={@game}/>
       </section>
     </main>
+    <tooltips.Tooltips/>
   </div>
 }

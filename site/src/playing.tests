@@ -16,3 +16,8 @@ pub fn slip(tab: BrowserTab, deal: Int) -> Text {
 pub fn deals_that_are(tab: BrowserTab, standing: Str) -> List<Int> {
   List.filled_by(16, deal => deal).filter(deal => tab.count(css("#slip-{deal}.{standing}")) == 1)
 }
+
+pub fn pick(tab: BrowserTab, person: Str, habit: Str) {
+  tab.click("{person}’s habit")
+  tab.click(css(".habit-options b", text: habit))
+}

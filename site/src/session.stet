@@ -1,7 +1,7 @@
 // The state of the ledger that's being played.
 import ./rules/cast { Deal, Person, deal_count }
 import ./rules/draft { Draft }
-import ./rules/habit { Habit }
+import ./rules/habit { Habit, Price }
 import ./rules/level { LedgerNumber, Level }
 import ./rules/notes { Notes, progress_after }
 import ./rules/setter { set_puzzle }
@@ -34,4 +34,8 @@ pub helper game(level: Level, number: LedgerNumber) {
   pub fn habit_of(person: Person) -> Habit? { @notes.habit_of(@progress, person) }
 
   pub fn choose(deal: Deal) { @chosen = deal }
+
+  pub fn write_price(deal: Deal, at: Size, price: Price?) { @notes.write_price(deal, at, price) }
+
+  pub fn write_habit(person: Person, habit: Habit?) { @notes.write_habit(person, habit) }
 }

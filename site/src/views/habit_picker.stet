@@ -1,0 +1,46 @@
+// Where one person's habit is penciled in, or shown once it's proved.
+import icons { Icon }
+import widgets/floating
+import widgets/menus
+import ../rules/cast { Person }
+import ../session { game }
+import ./habit_cards { HabitIcon }
+
+pub view HabitPicker(game: game, person: Person) {
+  live chosen = game.habit_of(person)
+
+  <div class="picker {person.side.name}">
+    <span class="who">
+      <b>{person.title}</b>if person.side == :buyer { " buys" } else { " sells" }
+    </span>
+    if game.progress.proved_habit(person) is some(habit) {
+      <span class="seal" data-tip={habit.rule} tabindex="0">
+        <HabitIcon habit={habit}/>{habit.title}<small>"proved"</small>
+      </span>
+    } else {
+      <menus.Select
+        id="pick-{person.side.name}"
+        aria-label="{person.title}’s habit"
+        popup_class="habit-options"
+        placement={floating.Placement { side: :top }}
+      >
+        view label() {
+          if @chosen is some(habit) {
+            <HabitIcon habit={habit}/>{habit.title}
+          } else {
+            "Choose a habit"
+          }
+        }
+        for habit in game.ledger.habits {
+          <menus.Option selected={@chosen == habit} on.click={game.write_habit(person, habit)}>
+            <HabitIcon habit={habit}/>
+            <span><b>{habit.title}</b><small>{habit.rule}</small></span>
+          </menus.Option>
+        }
+        <menus.Option selected={@chosen is none} on.click={game.write_habit(person, none)}>
+          <Icon name={icons.eraser}/><span><b>"Not sure yet"</b></span>
+        </menus.Option>
+      </menus.Select>
+    }
+  </div>
+}

@@ -1,0 +1,105 @@
+// One deal's offers, from top to bottom, with a field for each one that's torn away.
+import icons { Icon }
+import ../rules/cast { Deal }
+import ../rules/draft { Draft }
+import ../rules/habit { Price }
+import ../rules/haggle { side_at }
+import ../session { game }
+import ../words/working { describe_fault, offer_name, working }
+
+pub view Worksheet(game: game, deal: Deal) {
+  var focused: Size? = none
+  live draft = game.draft(deal)
+  live checked = without_half_typed(@draft, @focused)
+
+  <ol class="ladder">
+    for at, price in @draft.prices key at {
+      is_torn = game.ledger.scraps[deal].prices[at] is none
+      <li
+        class="rung {side_at(at).name}"
+        class.faulty={@checked.fault_at(at) is not none}
+        style.grid-row="{at + 1} / span 2"
+      >
+        if is_torn and game.standing(deal) != :settled {
+          <input
+            class="price"
+            id="offer-{at}"
+            inputmode="numeric"
+            autocomplete="off"
+            maxlength="2"
+            placeholder="?"
+            aria-label={offer_name(deal, at)}
+            aria-invalid={@checked.fault_at(at) is not none}
+            value={price_text(price)}
+            on.input={write(game, deal, at, value)}
+            on.focus={@focused = at}
+            on.blur={@focused = none}
+          />
+        } else {
+          <b class="price" class.restored={is_torn}>{price_text(price)}</b>
+        }
+        <Annotation draft={@checked} at={at}/>
+        <Gap coins={@checked.gap_after(at)}/>
+      </li>
+    }
+  </ol>
+  <p class="fault" role="status">
+    if @checked.first_fault() is some(at) and @checked.fault_at(at) is some(fault) {
+      {describe_fault(deal, at, fault)}
+    }
+  </p>
+}
+
+// Someone who has typed the 4 of 40 hasn't made a mistake yet.
+fn without_half_typed(draft: Draft, focused: Size?) -> Draft {
+  var checked = draft
+  if focused is some(at) and draft.prices[at] is some(price) and price < 10 {
+    checked.prices[at] = none
+  }
+
+  checked
+}
+
+fn price_text(price: Price?) -> Text {
+  if price is some(coins) { "{coins}" } else { "" }
+}
+
+// Anything but a price or an empty field is turned down, and the field keeps what it had.
+fn write(game: game, deal: Deal, at: Size, typed: Str) {
+  if typed.is_blank() { return game.write_price(deal, at, none) }
+  number = typed.trim().parse_digits(10) else return
+  if Price.of(number) is some(price) { game.write_price(deal, at, price) }
+}
+
+view Annotation(draft: Draft, at: Size) {
+  <span class="annotation">
+    if at < 2 {
+      <span class="step">
+        if at == 0 { "opening ask" } else { "opening bid" }
+      </span>
+    } else if draft.concession_at(at) is some(coins) {
+      <span class="step">
+        if coins > 0 { "gives up {coins}" } else { "gives nothing" }
+        if draft.fault_at(at) is not none { <Icon name={icons.x}/> }
+      </span>
+      if confirmed_working(draft, at) is some(text) {
+        <small><Icon name={icons.check}/>{text}</small>
+      }
+    }
+  </span>
+}
+
+// The working behind this offer, if it's just what the chosen habit gives.
+fn confirmed_working(draft: Draft, at: Size) -> Text? {
+  habit = try draft.habit(side_at(at))
+  turn = try draft.turn_for(habit, at)
+  if draft.prices[at] == habit.counteroffer(turn) { working(habit, turn) } else { none }
+}
+
+view Gap(coins: Int?) {
+  gap = coins else return
+
+  <span class="gap" class.closed={gap <= 0}>
+    if gap > 0 { <small>"gap "</small>"{gap}" } else if gap == 0 { "meet" } else { "cross" }
+  </span>
+}
