@@ -21,3 +21,19 @@ pub fn pick(tab: BrowserTab, person: Str, habit: Str) {
   tab.click("{person}’s habit")
   tab.click(css(".habit-options b", text: habit))
 }
+
+// Types these prices into the current deal's fields, from the top down.
+pub fn fill(tab: BrowserTab, prices: [Int]) {
+  fields = List.filled_by(8, at => at).filter(at => tab.count(css("#offer-{at}")) == 1)
+  expect fields.size == prices.size
+  for i, at in fields { tab.type(css("#offer-{at}"), "{prices[i]}") }
+}
+
+pub fn settle_first_deal(tab: BrowserTab) {
+  pick(tab, "Otto", "Round fives")
+  pick(tab, "Cleo", "Mirror")
+  fill(tab, [40])
+  tab.click("Shake on it")
+}
+
+pub fn advice(tab: BrowserTab) -> Text { tab.texts(css(".advice")).join("") }

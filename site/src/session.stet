@@ -5,6 +5,7 @@ import ./rules/habit { Habit, Price }
 import ./rules/level { LedgerNumber, Level }
 import ./rules/notes { Notes, progress_after }
 import ./rules/setter { set_puzzle }
+import ./rules/verdict { Verdict, judge }
 
 pub type Standing = locked | open | settled
 
@@ -22,7 +23,7 @@ pub helper game(level: Level, number: LedgerNumber) {
   pub live open_deals =
     List.filled_by(deal_count, deal => deal).filter(deal => standing(deal) == :open)
 
-  pub live current: Deal = @chosen else (@open_deals.first() else 0)
+  pub live current: Deal = @chosen else (@next_deal else 0)
 
   pub fn standing(deal: Deal) -> Standing {
     if @progress.settled_story(deal) is not none { return :settled }
@@ -33,9 +34,27 @@ pub helper game(level: Level, number: LedgerNumber) {
 
   pub fn habit_of(person: Person) -> Habit? { @notes.habit_of(@progress, person) }
 
-  pub fn choose(deal: Deal) { @chosen = deal }
+  pub fn is_torn(deal: Deal, at: Size) -> Bool { @ledger.scraps[deal].prices[at] is none }
+
+  pub fn choose(deal: Deal) {
+    @chosen = deal
+    Window.focus("deal")
+  }
 
   pub fn write_price(deal: Deal, at: Size, price: Price?) { @notes.write_price(deal, at, price) }
 
   pub fn write_habit(person: Person, habit: Habit?) { @notes.write_habit(person, habit) }
+
+  pub fn rub_out(deal: Deal) { @notes.rub_out(deal) }
+
+  // Settles the deal if the player has it right, and stays on it either way.
+  pub fn shake_on(deal: Deal) -> Verdict {
+    @chosen = deal
+    verdict = judge(@progress, deal, draft(deal))
+    if verdict == :accepted { @notes.settle(deal) }
+    verdict
+  }
+
+  // A deal that would prove a habit comes before one that's only arithmetic.
+  pub live next_deal: Deal? = @open_deals.min_by(deal => @progress.unproved_in(deal).is_empty())
 }

@@ -79,9 +79,9 @@ pub fn Draft.fault_at(self, at: Size) -> Fault? {
   none
 }
 
-pub fn Draft.first_fault(self) -> Size? {
+pub fn Draft.first_fault(self) -> (Size, Fault)? {
   for at in 0..@prices.size {
-    if @fault_at(at) is not none { return at }
+    if @fault_at(at) is some(fault) { return (at, fault) }
   }
 
   none

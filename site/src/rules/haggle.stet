@@ -68,3 +68,9 @@ pub fn Story.offers(self) -> List<Price> {
 
   offers
 }
+
+// The last offer is the one that's taken.
+pub fn Story.price(self) -> Price {
+  offers = @offers()
+  offers[offers.size - 1]
+}

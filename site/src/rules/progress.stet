@@ -32,6 +32,11 @@ pub fn Progress.settled_count(self) -> Int { @stories.count(story => story is no
 
 pub fn Progress.is_finished(self) -> Bool { @stories.all(story => story is not none) }
 
+// The people in this deal whose habits are still to be proved, with the buyer first.
+pub fn Progress.unproved_in(self, deal: Deal) -> List<Person> {
+  [person_in(deal, :buyer), person_in(deal, :seller)].filter(it => @proved_habit(it) is none)
+}
+
 fn Progress.possible_habits(self, person: Person) -> List<Habit> {
   if @proved_habit(person) is some(habit) { [habit] } else { @ledger.habits }
 }

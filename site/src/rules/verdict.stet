@@ -1,13 +1,13 @@
 // Judges a deal that the player says they've restored.
 import ./cast { Deal }
-import ./draft { Draft }
+import ./draft { Draft, Fault }
 import ./habit { Side }
 import ./ledger { Solution }
 import ./progress { Progress }
 
 pub type Verdict =
   | accepted
-  | faulty(at: Size)
+  | faulty(at: Size, fault: Fault)
   | blank(at: Size)
   | no_habit(Side)
   // The draft is one story that fits, but the evidence allows others too.
@@ -25,7 +25,7 @@ pub fn judge(progress: Progress, deal: Deal, draft: Draft) -> Verdict {
   }
 
   if progress.possible_stories(deal) is [story] and draft == Draft.of(story) { return :accepted }
-  if draft.first_fault() is some(at) { return :faulty(at) }
+  if draft.first_fault() is some((at, fault)) { return :faulty(at, fault) }
   if draft.prices.find(none) is some(at) { return :blank(at) }
   if draft.seller is none { return :no_habit(:seller) }
   if draft.buyer is none { return :no_habit(:buyer) }

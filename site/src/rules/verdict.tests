@@ -16,13 +16,13 @@ test "a verdict names the first thing that's wrong or missing" {
   var notes = Notes {}
   expect verdict_on(progress, notes, 9) == :blank(6)
   notes.write_price(9, 6, 45)
-  expect verdict_on(progress, notes, 9) == :faulty(6)
+  expect verdict_on(progress, notes, 9) == :faulty(6, :wrong_way)
   notes.write_price(9, 6, 40)
   expect verdict_on(progress, notes, 9) == :no_habit(:seller)
   notes.write_habit(:otto, :fives)
   expect verdict_on(progress, notes, 9) == :no_habit(:buyer)
   notes.write_habit(:cleo, :warming)
-  expect verdict_on(progress, notes, 9) == :faulty(5)
+  expect verdict_on(progress, notes, 9) is :faulty(5, :against_habit(:warming, _))
   notes.write_habit(:cleo, :mirror)
   expect verdict_on(progress, notes, 9) == :accepted
 }

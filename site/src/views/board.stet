@@ -49,7 +49,6 @@ view Nameplate(game: game, person: Person) {
 
 view Slip(game: game, deal: Deal) {
   standing = game.standing(deal)
-  survivors = game.ledger.scraps[deal].prices
   (buyer, seller) = (person_in(deal, :buyer), person_in(deal, :seller))
 
   <button
@@ -64,7 +63,7 @@ view Slip(game: game, deal: Deal) {
         <span
           class="offer {side_at(at).name}"
           class.torn={price is none}
-          class.restored={price is not none and survivors[at] is none}
+          class.restored={price is not none and game.is_torn(deal, at)}
           style.grid-column="{at + 1} / span 2"
         >
           if price is some(coins) { "{coins}" }

@@ -1,6 +1,6 @@
-.panel { grid-area: stall; }
+.panel { grid-area: stall; outline: none; }
 
-.work {
+form {
   display: grid;
   gap: 0.45rem;
   max-width: none;
@@ -12,3 +12,13 @@
   grid-template-columns: repeat(2, minmax(0, 1fr));
   gap: 2.5rem;
 }
+
+.buttons {
+  display: flex;
+  flex-wrap: wrap;
+  gap: 0.4rem;
+}
+
+.buttons button { padding-inline: 0.6rem; }
+.buttons .primary { margin-inline-start: auto; font-weight: 700; }
+.buttons button:not(.primary) { border-color: #8a673966; background: #fffaec90; color: var(--ink); }

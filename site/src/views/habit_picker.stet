@@ -3,11 +3,17 @@ import icons { Icon }
 import widgets/floating
 import widgets/menus
 import ../rules/cast { Person }
+import ../rules/habit { Habit }
 import ../session { game }
 import ./habit_cards { HabitIcon }
 
-pub view HabitPicker(game: game, person: Person) {
+pub view HabitPicker(game: game, person: Person, on.edit) {
   live chosen = game.habit_of(person)
+
+  fn pencil_in(habit: Habit?) {
+    game.write_habit(person, habit)
+    on.edit()
+  }
 
   <div class="picker {person.side.name}">
     <span class="who">
@@ -32,12 +38,12 @@ pub view HabitPicker(game: game, person: Person) {
           }
         }
         for habit in game.ledger.habits {
-          <menus.Option selected={@chosen == habit} on.click={game.write_habit(person, habit)}>
+          <menus.Option selected={@chosen == habit} on.click={pencil_in(habit)}>
             <HabitIcon habit={habit}/>
             <span><b>{habit.title}</b><small>{habit.rule}</small></span>
           </menus.Option>
         }
-        <menus.Option selected={@chosen is none} on.click={game.write_habit(person, none)}>
+        <menus.Option selected={@chosen is none} on.click={pencil_in(none)}>
           <Icon name={icons.eraser}/><span><b>"Not sure yet"</b></span>
         </menus.Option>
       </menus.Select>

@@ -93,8 +93,10 @@ input.price:focus { border: 1.5px solid var(--pen); outline: 2px solid #1f4fa355
 .gap small { font-size: 0.66rem; font-weight: 400; color: var(--faded); }
 .gap.closed { font-size: 0.78rem; color: var(--wax); }
 
-.fault {
-  font-size: 0.92rem;
+.advice {
+  min-height: 3.75em;
+  font-size: 0.95rem;
   line-height: 1.25;
-  color: var(--wax);
 }
+
+.fault { color: var(--wax); }

@@ -7,14 +7,15 @@ import ../rules/haggle { side_at }
 import ../session { game }
 import ../words/working { describe_fault, offer_name, working }
 
-pub view Worksheet(game: game, deal: Deal) {
+// `advice` shows beneath the offers, unless there's a fault to explain.
+pub view Worksheet(game: game, deal: Deal, advice: Str, on.edit) {
   var focused: Size? = none
   live draft = game.draft(deal)
   live checked = without_half_typed(@draft, @focused)
 
   <ol class="ladder">
     for at, price in @draft.prices key at {
-      is_torn = game.ledger.scraps[deal].prices[at] is none
+      is_torn = game.is_torn(deal, at)
       <li
         class="rung {side_at(at).name}"
         class.faulty={@checked.fault_at(at) is not none}
@@ -31,7 +32,10 @@ pub view Worksheet(game: game, deal: Deal) {
             aria-label={offer_name(deal, at)}
             aria-invalid={@checked.fault_at(at) is not none}
             value={price_text(price)}
-            on.input={write(game, deal, at, value)}
+            on.input={
+              write(game, deal, at, value)
+              on.edit()
+            }
             on.focus={@focused = at}
             on.blur={@focused = none}
           />
@@ -43,9 +47,11 @@ pub view Worksheet(game: game, deal: Deal) {
       </li>
     }
   </ol>
-  <p class="fault" role="status">
-    if @checked.first_fault() is some(at) and @checked.fault_at(at) is some(fault) {
-      {describe_fault(deal, at, fault)}
+  <p class="advice" role="status">
+    if @checked.first_fault() is some((at, fault)) {
+      <span class="fault">{describe_fault(deal, at, fault)}</span>
+    } else {
+      {advice}
     }
   </p>
 }

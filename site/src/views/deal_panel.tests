@@ -1,0 +1,115 @@
+import test_tabs { css, open_tab }
+import ../playing { advice, deals_that_are, fill, pick, settle_first_deal, slip }
+
+with test_tabs
+
+test "settling a deal proves two habits, and unlocks those people's other deals" {
+  tab = open_tab("/")
+  settle_first_deal(tab)
+  expect deals_that_are(tab, "settled") == [9]
+
+  // Deal 8 reads 39, 34, _, 37. Mira must have given 3, which is both half the gap and a mirror's
+  // first move, so it stays locked.
+  expect deals_that_are(tab, "open") == [1, 5, 10, 11, 13]
+  expect advice(tab)
+    == "Sold for 40 coins. That proves Cleo’s and Otto’s habits, and unlocks 5 deals."
+  expect tab.texts(css(".nameplate.proved small")) == ["Round fives", "Mirror"]
+  expect tab.attribute(css("#habit-fives .owner"), "aria-label") == "Otto, proved"
+  expect tab.count(css("input")) == 0 and tab.is_focused("Next deal")
+}
+
+test "the next deal has the proved habit in place, and proves one more" {
+  tab = open_tab("/")
+  settle_first_deal(tab)
+  tab.click("Next deal")
+  expect tab.attribute(css("#slip-1"), "aria-current") == "true"
+  expect tab.texts(css(".seal")) == ["Round fives proved"]
+  pick(tab, "Ada", "Warming up")
+  fill(tab, [45, 40, 35, 36])
+  tab.press("enter")
+  expect advice(tab).starts_with("Sold for 36 coins. That proves Ada’s habit, and unlocks ")
+  expect slip(tab, 1) == "50 30 45 31 40 33 35 36"
+}
+
+test "shaking too soon leads to whatever is missing" {
+  tab = open_tab("/")
+  tab.click("Shake on it")
+  expect advice(tab) == "Otto’s fourth offer is still missing."
+  expect tab.is_focused("Otto’s fourth offer")
+  fill(tab, [40])
+  expect advice(tab).starts_with("Only one story fits")
+  tab.press("enter")
+  expect advice(tab) == "The prices are all in. Now choose Otto’s habit."
+  expect tab.is_focused("Otto’s habit") and deals_that_are(tab, "settled") == []
+}
+
+test "a wrong price or a wrong habit settles nothing" {
+  tab = open_tab("/")
+  pick(tab, "Otto", "Round fives")
+  pick(tab, "Cleo", "Mirror")
+  fill(tab, [44])
+  tab.click("Shake on it")
+  expect advice(tab).starts_with("Otto’s fourth offer doesn’t fit")
+  fill(tab, [40])
+  pick(tab, "Cleo", "Warming up")
+  tab.click("Shake on it")
+  expect advice(tab).starts_with("Cleo’s third offer doesn’t fit")
+  expect deals_that_are(tab, "settled") == []
+}
+
+test "Enter on a single digit says what's wrong with it" {
+  tab = open_tab("/")
+  pick(tab, "Otto", "Round fives")
+  fill(tab, [4])
+  tab.press("enter")
+  expect advice(tab).starts_with("Otto’s fourth offer doesn’t fit")
+}
+
+test "a right guess at a locked deal has to wait, and is accepted once the deal is unlocked" {
+  tab = open_tab("/")
+  tab.click("Ada and Otto, locked")
+  expect advice(tab)
+    == "Locked: 2 different stories fit these prices. Prove Ada’s or Otto’s habit in another deal to narrow them down."
+  pick(tab, "Otto", "Round fives")
+  pick(tab, "Ada", "Warming up")
+  fill(tab, [45, 40, 35, 36])
+  tab.click("Shake on it")
+  expect advice(tab).starts_with("That story fits, but it isn’t the only one.")
+  expect deals_that_are(tab, "settled") == []
+
+  tab.click("Cleo and Otto, open")
+  settle_first_deal(tab)
+  tab.click("Ada and Otto, open")
+  tab.click("Shake on it")
+  expect deals_that_are(tab, "settled") == [1, 9]
+}
+
+test "rubbing out clears this deal's prices and no other's" {
+  tab = open_tab("/")
+  expect tab.is_disabled("Rub out")
+  fill(tab, [41])
+  tab.click("Cleo and Mira, locked")
+  fill(tab, [36])
+  tab.click("Rub out")
+  expect slip(tab, 8) == "39 34 _ 37" and slip(tab, 9) == "51 38 50 39 45 44 41"
+}
+
+test "a double click on the handshake doesn't run on into the next deal" {
+  tab = open_tab("/")
+  pick(tab, "Otto", "Round fives")
+  pick(tab, "Cleo", "Mirror")
+  fill(tab, [40])
+  tab.resize(1366, 800)
+  tab.double_click("Shake on it")
+  expect deals_that_are(tab, "settled") == [9]
+  expect tab.attribute(css("#slip-9"), "aria-current") == "true"
+}
+
+test "choosing a deal takes the focus to it" {
+  tab = open_tab("/")
+  settle_first_deal(tab)
+  tab.click("Next deal")
+  expect tab.is_focused("Ada at Otto’s stall")
+  tab.click("Dov and Mira, locked")
+  expect tab.is_focused("Dov at Mira’s stall")
+}

@@ -1,0 +1,54 @@
+// What the page says about a deal as a whole.
+import ../rules/cast { Deal, Person, person_in }
+import ../rules/progress { Progress }
+import ../rules/verdict { Verdict }
+import ./working { describe_fault, offer_name }
+
+// What to do with this deal, for a player who has just turned to it.
+pub fn advice_on(progress: Progress, deal: Deal, story_count: Size) -> Text {
+  if progress.settled_story(deal) is some(story) { return "Sold for {story.price()} coins." }
+  unproved = progress.unproved_in(deal)
+  if story_count != 1 {
+    return "Locked: {story_count} different stories fit these prices. Prove {whose(unproved, "or")} habit in another deal to narrow them down."
+  }
+
+  match unproved {
+    [_, _] => "Only one story fits these prices. Choose a habit for each of them, fill in what’s torn away, and shake on it."
+    [person] => "Now that you know one side’s habit, only one story fits. Which habit gives {person.title}’s offers?"
+    else => if progress.ledger.scraps[deal].prices[..2].has(none) {
+      "You know both habits, but an opening offer is lost. Work backward from the prices that are left."
+    } else {
+      "You know both habits, so the rest is arithmetic."
+    }
+  }
+}
+
+// For example, "Ada’s or Otto’s".
+fn whose(people: [Person], conjunction: Str) -> Text {
+  people.map(person => "{person.title}’s").join(" {conjunction} ")
+}
+
+// Why a deal wasn't accepted.
+pub fn refusal(progress: Progress, deal: Deal, verdict: Verdict) -> Text? {
+  match verdict {
+    :accepted => none
+    :faulty(at, fault) => describe_fault(deal, at, fault)
+    :blank(at) => "{offer_name(deal, at)} is still missing."
+    :no_habit(side) => "The prices are all in. Now choose {person_in(deal, side).title}’s habit."
+    :unproved => "That story fits, but it isn’t the only one. Your notes will keep while you prove {whose(progress.unproved_in(deal), "or")} habit in another deal."
+  }
+}
+
+// What settling a deal has just achieved.
+pub fn congratulation(price: Int, proved: [Person], unlocked: Size) -> Text {
+  var words = "Sold for {price} coins."
+  if not proved.is_empty() {
+    habits = if proved.size == 1 { "habit" } else { "habits" }
+    words.add(" That proves {whose(proved, "and")} {habits}")
+    words.add(
+      if unlocked == 0 { "." } else { ", and unlocks {unlocked.with_noun("deal", "deals")}." }
+    )
+  }
+
+  words
+}
