@@ -83,7 +83,7 @@ body {
 }
 
 .habits h2 { font-size: 1.15rem; }
-.habits header p { font-size: 0.88rem; font-style: italic; color: var(--faded); }
+.habits header p { margin: 0; font-size: 0.88rem; font-style: italic; color: var(--faded); }
 
 @keyframes stamp {
   from { scale: 2.2; opacity: 0; }

@@ -3,13 +3,16 @@ import icons { Icon }
 import ../rules/cast { Deal, person_in }
 import ../session { game }
 import ../words/advice { advice_on, congratulation, refusal }
+import ./playback { playback }
 import ./habit_picker { HabitPicker }
+import ./scene { Scene }
 import ./worksheet { Worksheet }
 
 pub view DealPanel(game: game, deal: Deal) {
   // This answers the last thing that the player asked for, and lasts until they change something.
   var reply: Text? = none
   live advice = @reply else advice_on(game.progress, deal, game.story_counts[deal])
+  live show = playback(game, deal)
 
   fn shake() {
     (unproved, open_before) = (game.progress.unproved_in(deal), game.open_deals)
@@ -22,6 +25,7 @@ pub view DealPanel(game: game, deal: Deal) {
       :accepted => if game.progress.settled_story(deal) is some(story) {
         unlocked = game.open_deals.count(other => not open_before.has(other))
         @reply = congratulation(story.price(), unproved, unlocked)
+        @show.play()
         Window.focus("onward")
       }
     }
@@ -40,14 +44,22 @@ pub view DealPanel(game: game, deal: Deal) {
     tabindex="-1"
     aria-label="{buyer.title} at {seller.title}’s stall"
   >
+    <Scene deal={deal} lines={@show.lines} phase={@show.phase}/>
     <form on.submit={shake()}>
       <div class="pickers">
         <HabitPicker game={game} person={buyer} on.edit={@reply = none}/>
         <HabitPicker game={game} person={seller} on.edit={@reply = none}/>
       </div>
-      <Worksheet game={game} deal={deal} advice={@advice} on.edit={@reply = none}/>
+      <Worksheet
+        game={game}
+        deal={deal}
+        reached={@show.reached}
+        advice={@advice}
+        on.edit={@reply = none}
+      />
       <div class="buttons">
         if game.standing(deal) == :settled {
+          <button type="button" on.click={@show.play()}><Icon name={icons.play}/>"Replay"</button>
           <Onward game={game}/>
         } else {
           <button

@@ -31,6 +31,7 @@ h3 :global(svg) { flex: none; color: var(--wax); }
 
 p {
   flex: 1;
+  margin: 0;
   font-size: 0.84rem;
   line-height: 1.22;
 }

@@ -18,10 +18,13 @@
   border: 1px solid var(--rule);
   border-radius: 8px;
   background: var(--slip);
+  transition: opacity 0.3s, box-shadow 0.3s;
 }
 
 .rung.seller { grid-column: 3; color: var(--seller-ink); }
 .rung.buyer { grid-column: 1; flex-direction: row-reverse; text-align: end; color: var(--buyer-ink); }
+.rung.spoken { box-shadow: 0 0 0 3px var(--gold); }
+.rung.unspoken { opacity: 0.3; }
 .rung.faulty { border-color: var(--wax); background: #fde3d8; }
 
 .price {
@@ -95,6 +98,7 @@ input.price:focus { border: 1.5px solid var(--pen); outline: 2px solid #1f4fa355
 
 .advice {
   min-height: 3.75em;
+  margin: 0;
   font-size: 0.95rem;
   line-height: 1.25;
 }

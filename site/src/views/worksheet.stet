@@ -7,8 +7,9 @@ import ../rules/haggle { side_at }
 import ../session { game }
 import ../words/working { describe_fault, offer_name, working }
 
-// `advice` shows beneath the offers, unless there's a fault to explain.
-pub view Worksheet(game: game, deal: Deal, advice: Str, on.edit) {
+// `advice` shows beneath the offers, unless there's a fault to explain. While the deal is
+// playing out, `reached` is the position of the offer that's being spoken.
+pub view Worksheet(game: game, deal: Deal, reached: Size?, advice: Str, on.edit) {
   var focused: Size? = none
   live draft = game.draft(deal)
   live checked = without_half_typed(@draft, @focused)
@@ -19,6 +20,8 @@ pub view Worksheet(game: game, deal: Deal, advice: Str, on.edit) {
       <li
         class="rung {side_at(at).name}"
         class.faulty={@checked.fault_at(at) is not none}
+        class.spoken={reached == at}
+        class.unspoken={reached is some(last) and at > last}
         style.grid-row="{at + 1} / span 2"
       >
         if is_torn and game.standing(deal) != :settled {

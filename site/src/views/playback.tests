@@ -1,0 +1,56 @@
+import test_tabs { BrowserTab, css, open_tab, wait }
+import ../playing { settle_first_deal }
+
+with test_tabs
+
+fn bubbles(tab: BrowserTab) -> List<Text> { tab.texts(css(".bubble")) }
+
+test "an unsolved deal shows only its opening lines" {
+  tab = open_tab("/")
+  expect tab.texts(css(".bubble.seller")) == ["A painted vase? Fired it myself. 51."]
+  expect tab.texts(css(".bubble.buyer")) == ["How quaint. I might spare 38."]
+}
+
+test "a solved deal plays out in speech bubbles, an offer at a time" {
+  tab = open_tab("/")
+  settle_first_deal(tab)
+  wait(200ms)
+  var heard = List<Text>()
+  for _ in 0..7 {
+    heard.push(bubbles(tab).last() else "")
+    expect tab.texts(css(".spoken .price")) == tab.texts(css(".bubble:last-child b"))
+    wait(1400ms)
+  }
+
+  expect heard == [
+    "A painted vase? Fired it myself. 51.",
+    "How quaint. I might spare 38.",
+    "Call it a round 50.",
+    "You gave 1, so I’ll give 1. That’s 39.",
+    "I can’t abide odd change. 45.",
+    "Coin for coin. 44.",
+    "Let’s keep it tidy. 40.",
+  ]
+  expect tab.texts(css(".bubble.buyer")) == ["Done at 40! Send it to the palace."]
+  expect tab.count(css(".scene.agreed")) == 1 and tab.count(css(".unspoken")) == 0
+}
+
+test "Replay starts again from the top, even halfway through" {
+  tab = open_tab("/")
+  settle_first_deal(tab)
+  wait(5s)
+  tab.click("Replay")
+  expect bubbles(tab) == ["A painted vase? Fired it myself. 51."]
+  wait(1500ms)
+  expect bubbles(tab).last() == "How quaint. I might spare 38."
+}
+
+test "leaving a deal while it plays doesn't carry its lines to the next" {
+  tab = open_tab("/")
+  settle_first_deal(tab)
+  wait(3s)
+  tab.click("Next deal")
+  wait(3s)
+  expect bubbles(tab) == ["A stew pot? Fired it myself. 50.", "On a cook’s wages? 30."]
+  expect tab.count(css(".unspoken")) == 0
+}
