@@ -3,8 +3,9 @@ import icons { Icon }
 import ../rules/cast { Deal, person_in }
 import ../session { game }
 import ../words/advice { advice_on, congratulation, refusal }
-import ./playback { playback }
+import ./counter { Counter }
 import ./habit_picker { HabitPicker }
+import ./playback { playback }
 import ./scene { Scene }
 import ./worksheet { Worksheet }
 
@@ -45,6 +46,7 @@ pub view DealPanel(game: game, deal: Deal) {
     aria-label="{buyer.title} at {seller.title}’s stall"
   >
     <Scene deal={deal} lines={@show.lines} phase={@show.phase}/>
+    <Counter prices={game.draft(deal).prices} reached={@show.reached}/>
     <form on.submit={shake()}>
       <div class="pickers">
         <HabitPicker game={game} person={buyer} on.edit={@reply = none}/>
