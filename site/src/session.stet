@@ -1,7 +1,8 @@
 // The state of the ledger that's being played.
-import ./rules/cast { Deal, Person, deal_count }
+import ./rules/cast { Deal, Person, deal_count, person_in }
 import ./rules/draft { Draft }
-import ./rules/habit { Habit, Price }
+import ./rules/habit { Habit, Price, Side }
+import ./rules/hint { Hint, hint_for }
 import ./rules/level { LedgerNumber, Level }
 import ./rules/notes { Notes, progress_after }
 import ./rules/setter { set_puzzle }
@@ -46,6 +47,24 @@ pub helper game(level: Level, number: LedgerNumber) {
   pub fn write_habit(person: Person, habit: Habit?) { @notes.write_habit(person, habit) }
 
   pub fn rub_out(deal: Deal) { @notes.rub_out(deal) }
+
+  // The deal with every blank filled in that follows from a proved habit.
+  pub fn summed_draft(deal: Deal) -> Draft {
+    proved = Side.all.filter(side => @progress.proved_habit(person_in(deal, side)) is not none)
+    draft(deal).with_sums_done(proved)
+  }
+
+  pub fn do_sums(deal: Deal) {
+    for at, price in summed_draft(deal).prices {
+      if is_torn(deal, at) { write_price(deal, at, price) }
+    }
+  }
+
+  pub fn take_hint(deal: Deal) -> Hint {
+    hint = hint_for(@progress, deal, draft(deal))
+    @notes.take_hint(deal, hint)
+    hint
+  }
 
   // Settles the deal if the player has it right, and stays on it either way.
   pub fn shake_on(deal: Deal) -> Verdict {

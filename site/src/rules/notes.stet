@@ -3,6 +3,7 @@ import json { Json }
 import ./cast { Deal, Person, person_in }
 import ./draft { Draft }
 import ./habit { Habit, Price, Side }
+import ./hint { Hint }
 import ./ledger { Ledger }
 import ./progress { Progress }
 
@@ -56,4 +57,16 @@ pub fn Notes.rub_out(edit self, deal: Deal) { @prices.retain(((other, _), _) => 
 pub fn Notes.settle(edit self, deal: Deal) {
   if not @settled.has(deal) { @settled.push(deal) }
   @rub_out(deal)
+}
+
+// Writes in what the hint says. One that gives nothing away isn't counted.
+pub fn Notes.take_hint(edit self, deal: Deal, hint: Hint) {
+  match hint {
+    :not_habit(side, _) => @write_habit(person_in(deal, side), none)
+    :price(at, price) => @write_price(deal, at, price)
+    :habit(side, habit) => @write_habit(person_in(deal, side), habit)
+    :nothing_wrong | :locked => return
+  }
+
+  @hints += 1
 }

@@ -2,7 +2,7 @@
 import icons { Icon }
 import ../rules/cast { Deal, person_in }
 import ../session { game }
-import ../words/advice { advice_on, congratulation, refusal }
+import ../words/advice { advice_on, congratulation, describe_hint, refusal }
 import ./counter { Counter }
 import ./habit_picker { HabitPicker }
 import ./playback { playback }
@@ -12,7 +12,7 @@ import ./worksheet { Worksheet }
 pub view DealPanel(game: game, deal: Deal) {
   // This answers the last thing that the player asked for, and lasts until they change something.
   var reply: Text? = none
-  live advice = @reply else advice_on(game.progress, deal, game.story_counts[deal])
+  live advice = advice_on(game.progress, deal, game.story_counts[deal])
   live show = playback(game, deal)
 
   fn shake() {
@@ -30,11 +30,6 @@ pub view DealPanel(game: game, deal: Deal) {
         Window.focus("onward")
       }
     }
-  }
-
-  fn rub_out() {
-    game.rub_out(deal)
-    @reply = none
   }
 
   (buyer, seller) = (person_in(deal, :buyer), person_in(deal, :seller))
@@ -56,6 +51,7 @@ pub view DealPanel(game: game, deal: Deal) {
         game={game}
         deal={deal}
         reached={@show.reached}
+        reply={@reply}
         advice={@advice}
         on.edit={@reply = none}
       />
@@ -64,18 +60,48 @@ pub view DealPanel(game: game, deal: Deal) {
           <button type="button" on.click={@show.play()}><Icon name={icons.play}/>"Replay"</button>
           <Onward game={game}/>
         } else {
-          <button
-            type="button"
-            disabled={game.draft(deal).prices == game.ledger.scraps[deal].prices}
-            on.click={rub_out()}
-          >
-            <Icon name={icons.eraser}/>"Rub out"
-          </button>
-          <button class="primary"><Icon name={icons.handshake}/>"Shake on it"</button>
+          <Tools game={game} deal={deal} on.use={@reply = value}/>
+          <button class="primary" id="shake"><Icon name={icons.handshake}/>"Shake on it"</button>
         }
       </div>
     </form>
   </section>
+}
+
+// Each of these sends what it has to say, if anything.
+view Tools(game: game, deal: Deal, on.use: Text?) {
+  draft = game.draft(deal)
+
+  <button
+    type="button"
+    aria-label="Rub out"
+    data-tip="Rub out this deal’s prices"
+    disabled={draft.prices == game.ledger.scraps[deal].prices}
+    on.click={
+      game.rub_out(deal)
+      on.use(none)
+    }
+  >
+    <Icon name={icons.eraser}/>
+  </button>
+  <button
+    type="button"
+    on.click={on.use(describe_hint(deal, game.take_hint(deal), game.next_deal))}
+  >
+    <Icon name={icons.lightbulb}/>"Hint"
+  </button>
+  <button
+    type="button"
+    data-tip="Have the clerk fill in whatever follows from proved habits"
+    disabled={game.summed_draft(deal) == draft}
+    on.click={
+      game.do_sums(deal)
+      on.use(none)
+      Window.focus("shake")
+    }
+  >
+    <Icon name={icons.calculator}/>"Clerk"
+  </button>
 }
 
 view Onward(game: game) {

@@ -113,3 +113,44 @@ test "choosing a deal takes the focus to it" {
   tab.click("Dov and Mira, locked")
   expect tab.is_focused("Dov at Mira’s stall")
 }
+
+test "hints rule out a wrong habit, mend a price, and give the habits last" {
+  tab = open_tab("/")
+  pick(tab, "Cleo", "Two coins")
+  fill(tab, [43])
+  var given = List<Text>()
+  for _ in 0..5 {
+    tab.click("Hint")
+    given.push(advice(tab))
+  }
+
+  expect given == [
+    "Cleo’s habit isn’t “Two coins”.",
+    "Otto’s fourth offer was 40.",
+    "Otto’s habit is “Round fives”.",
+    "Cleo’s habit is “Mirror”.",
+    "It’s all correct. Shake on it!",
+  ]
+  tab.click("Shake on it")
+  expect deals_that_are(tab, "settled") == [9]
+}
+
+test "a hint at a locked deal points to an open one, and gives nothing away" {
+  tab = open_tab("/")
+  tab.click("Dov and Mira, locked")
+  tab.click("Hint")
+  expect advice(tab) == "This deal can’t be proved yet. Try Cleo at Otto’s stall."
+  expect slip(tab, 12) == "27 12 _ 16 _ 20"
+}
+
+test "the clerk does the sums for a proved habit, but not for a penciled one" {
+  tab = open_tab("/")
+  pick(tab, "Otto", "Round fives")
+  expect tab.is_disabled("Clerk")
+  settle_first_deal(tab)
+  tab.click("Next deal")
+  pick(tab, "Ada", "Warming up")
+  tab.click("Clerk")
+  expect slip(tab, 1) == "50 30 45 31 40 33 35 _"
+  expect tab.is_disabled("Clerk") and tab.is_focused("Shake on it")
+}

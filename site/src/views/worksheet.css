@@ -104,3 +104,4 @@ input.price:focus { border: 1.5px solid var(--pen); outline: 2px solid #1f4fa355
 }
 
 .fault { color: var(--wax); }
+.reply { color: var(--pen); }

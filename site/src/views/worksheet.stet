@@ -7,9 +7,9 @@ import ../rules/haggle { side_at }
 import ../session { game }
 import ../words/working { describe_fault, offer_name, working }
 
-// `advice` shows beneath the offers, unless there's a fault to explain. While the deal is
-// playing out, `reached` is the position of the offer that's being spoken.
-pub view Worksheet(game: game, deal: Deal, reached: Size?, advice: Str, on.edit) {
+// Beneath the offers is the `reply` to what the player last asked for, or else the first fault, or
+// else `advice`. While the deal is playing out, `reached` is the offer that's being spoken.
+pub view Worksheet(game: game, deal: Deal, reached: Size?, reply: Text?, advice: Str, on.edit) {
   var focused: Size? = none
   live draft = game.draft(deal)
   live checked = without_half_typed(@draft, @focused)
@@ -51,7 +51,9 @@ pub view Worksheet(game: game, deal: Deal, reached: Size?, advice: Str, on.edit)
     }
   </ol>
   <p class="advice" role="status">
-    if @checked.first_fault() is some((at, fault)) {
+    if reply is some(text) {
+      <span class="reply">{text}</span>
+    } else if @checked.first_fault() is some((at, fault)) {
       <span class="fault">{describe_fault(deal, at, fault)}</span>
     } else {
       {advice}
@@ -94,6 +96,8 @@ view Annotation(draft: Draft, at: Size) {
       if confirmed_working(draft, at) is some(text) {
         <small><Icon name={icons.check}/>{text}</small>
       }
+    } else if at == draft.prices.size - 1 {
+      <small>"this one ends the deal"</small>
     }
   </span>
 }

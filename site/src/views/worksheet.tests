@@ -18,7 +18,7 @@ test "the worksheet shows each concession and each gap" {
 test "a penciled habit shows its working, and follows its person to the ledger and the cards" {
   tab = open_tab("/")
   pick(tab, "Cleo", "Mirror")
-  expect tab.texts(css(".annotation small")) == ["matching their 1", "matching their 5"]
+  expect tab.texts(css(".buyer .annotation small")) == ["matching their 1", "matching their 5"]
   expect tab.texts(css("#person-cleo small")) == ["Mirror?"]
   expect tab.attribute(css("#habit-mirror .owner"), "aria-label") == "Cleo, penciled in"
 

@@ -1,5 +1,6 @@
 // What the page says about a deal as a whole.
 import ../rules/cast { Deal, Person, person_in }
+import ../rules/hint { Hint }
 import ../rules/progress { Progress }
 import ../rules/verdict { Verdict }
 import ./working { describe_fault, offer_name }
@@ -18,7 +19,7 @@ pub fn advice_on(progress: Progress, deal: Deal, story_count: Size) -> Text {
     else => if progress.ledger.scraps[deal].prices[..2].has(none) {
       "You know both habits, but an opening offer is lost. Work backward from the prices that are left."
     } else {
-      "You know both habits, so the rest is arithmetic."
+      "You know both habits, so the rest is arithmetic. Do it yourself, or hand it to the clerk."
     }
   }
 }
@@ -51,4 +52,18 @@ pub fn congratulation(price: Int, proved: [Person], unlocked: Size) -> Text {
   }
 
   words
+}
+
+// `next` is an open deal, to send the player to if this one is locked.
+pub fn describe_hint(deal: Deal, hint: Hint, next: Deal?) -> Text {
+  match hint {
+    :not_habit(side, habit) => "{person_in(deal, side).title}’s habit isn’t “{habit.title}”."
+    :price(at, price) => "{offer_name(deal, at)} was {price}."
+    :habit(side, habit) => "{person_in(deal, side).title}’s habit is “{habit.title}”."
+    :nothing_wrong => "It’s all correct. Shake on it!"
+    :locked => {
+      open = next else panic("a ledger that isn't finished always has an open deal")
+      "This deal can’t be proved yet. Try {person_in(open, :buyer).title} at {person_in(open, :seller).title}’s stall."
+    }
+  }
 }

@@ -1,0 +1,32 @@
+import ./cast { deal_count, person_in }
+import ./level { LedgerNumber, Level }
+import ./notes { Notes }
+import ./setter { set_puzzle }
+import ./verdict { judge }
+
+test "hints lead from any mess to a deal that's accepted" (
+  level: Level,
+  number: LedgerNumber,
+  seller: Habit?,
+  buyer: Habit?,
+  scribbles: [Price?; 8],
+) {
+  progress = Progress(set_puzzle(level, number).ledger)
+  deal = List
+      .filled_by(deal_count, it => it)
+      .first_where(it => progress.possible_stories(it).size == 1)
+    else panic("no deal is open")
+
+  var notes = Notes {}
+  notes.write_habit(person_in(deal, :seller), seller)
+  notes.write_habit(person_in(deal, :buyer), buyer)
+  for at, price in scribbles { notes.write_price(deal, at, price) }
+
+  // At worst, two habits are ruled out, six prices are mended, and two habits are given.
+  for _ in 0..10 {
+    notes.take_hint(deal, hint_for(progress, deal, notes.draft(progress, deal)))
+  }
+
+  expect hint_for(progress, deal, notes.draft(progress, deal)) == :nothing_wrong
+  expect judge(progress, deal, notes.draft(progress, deal)) == :accepted
+}
