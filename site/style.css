@@ -50,12 +50,6 @@ body {
   color: var(--ink);
 }
 
-.masthead h1 {
-  padding: 0.7rem 0;
-  font-size: 1.7rem;
-  color: #f8ecd0;
-}
-
 .spread {
   display: grid;
   grid-template:

@@ -1,27 +1,38 @@
+// The Hagglers' Ledger is a puzzle about restoring sixteen deals from the habits behind them.
+import site
+import widgets/dialog
 import widgets/tooltips
+import ./rules/level { Edition }
 import ./session
+import ./shelf
 import ./views/board { Board }
 import ./views/deal_panel { DealPanel }
 import ./views/habit_cards { HabitCards }
+import ./views/masthead { Masthead }
+
+const config = site.Config { base: "./" }
 
 view Page() {
-  live game = session.game(:apprentice, 1)
-
   <div class="light desk">
-    <header class="masthead"><h1>"The Hagglers’ Ledger"</h1></header>
-    <main class="spread">
-      <section class="page ledger"><Board game={@game}/></section>
-      <DealPanel game={@game} deal={@game.current} key={@game.current}/>
-      <section class="page habits" aria-labelledby="habits-title">
-        <header>
-          <h2 id="habits-title">"The habits"</h2>
-          <p>
-            "Everyone keeps to one, and two people may share. The gap is the ask minus the bid."
-          </p>
-        </header>
-        <HabitCards game={@game}/>
-      </section>
-    </main>
+    <OpenLedger edition={shelf.edition} key={shelf.edition}/>
+    <dialog.ConfirmDialog/>
     <tooltips.Tooltips/>
   </div>
+}
+
+view OpenLedger(edition: Edition) {
+  live game = session.game(edition)
+
+  <Masthead game={@game} edition={edition}/>
+  <main class="spread">
+    <section class="page ledger"><Board game={@game}/></section>
+    <DealPanel game={@game} deal={@game.current} key={(@game.current, @game.resets)}/>
+    <section class="page habits" aria-labelledby="habits-title">
+      <header>
+        <h2 id="habits-title">"The habits"</h2>
+        <p>"Everyone keeps to one, and two people may share. The gap is the ask minus the bid."</p>
+      </header>
+      <HabitCards game={@game}/>
+    </section>
+  </main>
 }

@@ -1,21 +1,32 @@
 // The state of the ledger that's being played.
+import storage
 import ./rules/cast { Deal, Person, deal_count, person_in }
 import ./rules/draft { Draft }
 import ./rules/habit { Habit, Price, Side }
 import ./rules/hint { Hint, hint_for }
-import ./rules/level { LedgerNumber, Level }
+import ./rules/level { Edition }
 import ./rules/notes { Notes, progress_after }
 import ./rules/setter { set_puzzle }
 import ./rules/verdict { Verdict, judge }
 
 pub type Standing = locked | open | settled
 
-pub helper game(level: Level, number: LedgerNumber) {
-  var notes = Notes {}
+// The edition is read once, so the view that holds a game needs it as a key.
+pub helper game(edition: Edition) {
+  live saved = storage.slot(
+    "ledger-{edition.level.name}-{edition.number}",
+    Notes {},
+    on.outside_change: @resets += 1,
+  )
+
+  live notes = @saved.value
+
+  // This goes up whenever the notes are replaced, so that views can drop what they said about them.
+  pub var resets = 0
   var chosen: Deal? = none
 
   // The setter's solution is dropped here, so the page can judge only by what it shows.
-  pub live ledger = set_puzzle(level, number).ledger
+  pub live ledger = set_puzzle(edition.level, edition.number).ledger
 
   live settled = @notes.settled
   pub live progress = progress_after(@ledger, @settled)
@@ -24,6 +35,9 @@ pub helper game(level: Level, number: LedgerNumber) {
   pub live open_deals =
     List.filled_by(deal_count, deal => deal).filter(deal => standing(deal) == :open)
 
+  // A deal that would prove a habit comes before one that's only arithmetic.
+  pub live next_deal: Deal? = @open_deals.min_by(deal => @progress.unproved_in(deal).is_empty())
+  pub live is_untouched = @notes == Notes {}
   pub live current: Deal = @chosen else (@next_deal else 0)
 
   pub fn standing(deal: Deal) -> Standing {
@@ -42,11 +56,15 @@ pub helper game(level: Level, number: LedgerNumber) {
     Window.focus("deal")
   }
 
-  pub fn write_price(deal: Deal, at: Size, price: Price?) { @notes.write_price(deal, at, price) }
+  pub fn write_price(deal: Deal, at: Size, price: Price?) {
+    @saved.change(it => it.write_price(deal, at, price))
+  }
 
-  pub fn write_habit(person: Person, habit: Habit?) { @notes.write_habit(person, habit) }
+  pub fn write_habit(person: Person, habit: Habit?) {
+    @saved.change(it => it.write_habit(person, habit))
+  }
 
-  pub fn rub_out(deal: Deal) { @notes.rub_out(deal) }
+  pub fn rub_out(deal: Deal) { @saved.change(it => it.rub_out(deal)) }
 
   // The deal with every blank filled in that follows from a proved habit.
   pub fn summed_draft(deal: Deal) -> Draft {
@@ -62,7 +80,7 @@ pub helper game(level: Level, number: LedgerNumber) {
 
   pub fn take_hint(deal: Deal) -> Hint {
     hint = hint_for(@progress, deal, draft(deal))
-    @notes.take_hint(deal, hint)
+    @saved.change(it => it.take_hint(deal, hint))
     hint
   }
 
@@ -70,10 +88,13 @@ pub helper game(level: Level, number: LedgerNumber) {
   pub fn shake_on(deal: Deal) -> Verdict {
     @chosen = deal
     verdict = judge(@progress, deal, draft(deal))
-    if verdict == :accepted { @notes.settle(deal) }
+    if verdict == :accepted { @saved.change(it => it.settle(deal)) }
     verdict
   }
 
-  // A deal that would prove a habit comes before one that's only arithmetic.
-  pub live next_deal: Deal? = @open_deals.min_by(deal => @progress.unproved_in(deal).is_empty())
+  pub fn start_over() {
+    @saved.set(Notes {})
+    @chosen = none
+    @resets += 1
+  }
 }

@@ -8,6 +8,11 @@ pub table Level | title: Str   | habit_count: Size | backward_deals: Size {
   auditor       | "Auditor"    | 10                | 9
 }
 
-pub type LedgerNumber = Int where 1 <= it <= 999
+pub const last_number = 999
+
+pub type LedgerNumber = Int where 1 <= it <= last_number
+
+// One of the ledgers that there are to play.
+pub data Edition { level: Level, number: LedgerNumber }
 
 pub fn Level.habits(self) -> List<Habit> { Habit.all[..@habit_count] }

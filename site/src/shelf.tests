@@ -1,0 +1,96 @@
+import test_tabs { BrowserTab, css, open_tab }
+import ./playing { advice, deals_that_are, fill, pick, settle_first_deal, slip }
+
+with test_tabs
+
+fn open_ledger(tab: BrowserTab) -> Text {
+  (tab.texts(css(".levels [aria-current]")) + tab.texts(css("#number"))).join(" ")
+}
+
+test "a link opens its own ledger, with that level's habits" {
+  tab = open_tab("/?level=auditor&number=1")
+  expect open_ledger(tab) == "Auditor No. 1"
+  expect slip(tab, 15) == "45 _ _ 29 _ 33 _"
+  expect tab.count(css(".cards li")) == 10
+}
+
+test "an address that names no ledger falls back to the first" {
+  for query in ["level=wizard&number=2", "level=auditor&number=0", "level=auditor&number=1000"] {
+    tab = open_tab("/?{query}")
+    expect open_ledger(tab) == "Apprentice No. 1"
+    expect tab.address().ends_with("?level=apprentice&number=1")
+  }
+}
+
+test "the numbers stop at both ends" {
+  tab = open_tab("/")
+  expect tab.is_visible("Next ledger") and not tab.is_visible("Previous ledger")
+  tab.visit("/?level=apprentice&number=999")
+  expect tab.is_visible("Previous ledger") and not tab.is_visible("Next ledger")
+}
+
+test "each level remembers its number, and a new visit opens the last ledger" {
+  tab = open_tab("/")
+  tab.click("Next ledger")
+  tab.click("Bookkeeper")
+  expect open_ledger(tab) == "Bookkeeper No. 1"
+  expect open_ledger(open_tab("/")) == "Bookkeeper No. 1"
+  tab.click("Apprentice")
+  expect open_ledger(tab) == "Apprentice No. 2"
+  tab.back()
+  expect open_ledger(tab) == "Bookkeeper No. 1"
+}
+
+test "work survives a reload, and each ledger has its own" {
+  tab = open_tab("/")
+  settle_first_deal(tab)
+  tab.click("Next deal")
+  tab.type("Otto’s second offer", "45")
+  pick(tab, "Ada", "Two coins")
+
+  tab.click("Next ledger")
+  expect tab.texts(css(".score span")) == ["0/8 habits", "0/16 deals"]
+  tab.click("Previous ledger")
+  tab.reload()
+  expect tab.texts(css(".score span")) == ["2/8 habits", "1/16 deals"]
+  expect slip(tab, 1) == "50 30 45 31 _ 33 _ _"
+  expect tab.texts(css("#person-ada small")) == ["Two coins?"]
+}
+
+test "starting over asks first, and then forgets everything" {
+  tab = open_tab("/")
+  expect tab.is_disabled("Start over")
+  settle_first_deal(tab)
+  tab.click("Start over")
+  tab.click("Cancel")
+  expect deals_that_are(tab, "settled") == [9]
+
+  tab.click("Start over")
+  tab.click("Rub it all out")
+  expect deals_that_are(tab, "open") == [9] and slip(tab, 9) == "51 38 50 39 45 44 _"
+  expect advice(tab).starts_with("Only one story fits") and tab.count(css(".unspoken")) == 0
+  tab.reload()
+  expect tab.texts(css(".score span")) == ["0/8 habits", "0/16 deals"]
+}
+
+test "two tabs on one ledger add to each other's work" {
+  (one, other) = (open_tab("/"), open_tab("/"))
+  other.click("Cleo and Mira, locked")
+  fill(one, [40])
+  fill(other, [36])
+  settle_first_deal(one)
+  expect slip(one, 8) == "39 34 36 37"
+  expect deals_that_are(other, "settled") == [9]
+
+  other.click("Auditor")
+  expect open_ledger(one) == "Apprentice No. 1"
+}
+
+test "saved notes that are damaged or forged prove nothing" {
+  tab = open_tab("/")
+  for text in ["\{", `{"settled":[99]}`, `{"settled":[0,15],"prices":[[[9,40],7]]}`] {
+    tab.store(:local, "ledger-apprentice-1", text)
+    tab.reload()
+    expect deals_that_are(tab, "open") == [9] and deals_that_are(tab, "settled") == []
+  }
+}
