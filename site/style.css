@@ -65,7 +65,7 @@ body {
   box-shadow: inset 0 0 3rem #b98f4d40, 0 0.4rem 1.2rem #0006;
 }
 
-.ledger { grid-area: ledger; padding: 0.6rem 0.8rem 0.4rem; }
+.ledger { position: relative; grid-area: ledger; padding: 0.6rem 0.8rem 0.4rem; }
 .habits { grid-area: habits; padding: 0.5rem 0.8rem 0.8rem; }
 
 .habits header {
@@ -79,6 +79,24 @@ body {
 .habits h2 { font-size: 1.15rem; }
 .habits header p { margin: 0; font-size: 0.88rem; font-style: italic; color: var(--faded); }
 
+.stamp {
+  position: absolute;
+  top: 2.6rem;
+  left: 0.9rem;
+  margin: 0;
+  padding: 0 0.45rem;
+  border: 4px double;
+  border-radius: 6px;
+  background: var(--paper);
+  color: var(--wax);
+  font-size: 1.25rem;
+  font-weight: 700;
+  letter-spacing: 0.06em;
+  text-transform: uppercase;
+  rotate: -12deg;
+  animation: stamp 0.6s ease-out;
+}
+
 @keyframes stamp {
   from { scale: 2.2; opacity: 0; }
   60% { scale: 0.92; opacity: 1; }
@@ -87,3 +105,6 @@ body {
 @media (prefers-reduced-motion: reduce) {
   *, ::before, ::after { animation: none !important; transition: none !important; }
 }
+
+dialog { background: var(--paper); color: var(--ink); }
+dialog.parchment { width: min(34rem, 100vw - 1.5rem); }

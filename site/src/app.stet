@@ -1,12 +1,14 @@
 // The Hagglers' Ledger is a puzzle about restoring sixteen deals from the habits behind them.
 import site
 import widgets/dialog
+import widgets/toasts
 import widgets/tooltips
 import ./rules/level { Edition }
 import ./session
 import ./shelf
 import ./views/board { Board }
 import ./views/deal_panel { DealPanel }
+import ./views/finale { Finale }
 import ./views/habit_cards { HabitCards }
 import ./views/masthead { Masthead }
 
@@ -16,17 +18,27 @@ view Page() {
   <div class="light desk">
     <OpenLedger edition={shelf.edition} key={shelf.edition}/>
     <dialog.ConfirmDialog/>
+    <toasts.ToastList/>
     <tooltips.Tooltips/>
   </div>
 }
 
 view OpenLedger(edition: Edition) {
   live game = session.game(edition)
+  var shows_finale = false
 
   <Masthead game={@game} edition={edition}/>
   <main class="spread">
-    <section class="page ledger"><Board game={@game}/></section>
-    <DealPanel game={@game} deal={@game.current} key={(@game.current, @game.resets)}/>
+    <section class="page ledger">
+      <Board game={@game}/>
+      if @game.progress.is_finished() { <p class="stamp">"Restored"</p> }
+    </section>
+    <DealPanel
+      game={@game}
+      deal={@game.current}
+      key={(@game.current, @game.resets)}
+      on.finish={@shows_finale = true}
+    />
     <section class="page habits" aria-labelledby="habits-title">
       <header>
         <h2 id="habits-title">"The habits"</h2>
@@ -35,4 +47,7 @@ view OpenLedger(edition: Edition) {
       <HabitCards game={@game}/>
     </section>
   </main>
+  if @shows_finale and @game.progress.is_finished() {
+    <Finale game={@game} edition={edition} on.close={@shows_finale = false}/>
+  }
 }

@@ -1,6 +1,6 @@
 // The state of the ledger that's being played.
 import storage
-import ./rules/cast { Deal, Person, deal_count, person_in }
+import ./rules/cast { Deal, Person, all_deals, person_in }
 import ./rules/draft { Draft }
 import ./rules/habit { Habit, Price, Side }
 import ./rules/hint { Hint, hint_for }
@@ -30,13 +30,13 @@ pub helper game(edition: Edition) {
 
   live settled = @notes.settled
   pub live progress = progress_after(@ledger, @settled)
-  pub live story_counts = List.filled_by(deal_count, deal => @progress.possible_stories(deal).size)
+  pub live story_counts = all_deals.map(deal => @progress.possible_stories(deal).size)
 
-  pub live open_deals =
-    List.filled_by(deal_count, deal => deal).filter(deal => standing(deal) == :open)
+  pub live open_deals = all_deals.filter(deal => standing(deal) == :open)
 
   // A deal that would prove a habit comes before one that's only arithmetic.
   pub live next_deal: Deal? = @open_deals.min_by(deal => @progress.unproved_in(deal).is_empty())
+  pub live hints = @notes.hints
   pub live is_untouched = @notes == Notes {}
   pub live current: Deal = @chosen else (@next_deal else 0)
 

@@ -20,6 +20,8 @@ pub const deal_count = 16
 // Deals are numbered as the ledger is read, with a row for each buyer and a column for each seller.
 pub type Deal = Int where 0 <= it < deal_count
 
+pub const all_deals: List<Deal> = List.filled_by(deal_count, deal => deal)
+
 pub fn person_in(deal: Deal, side: Side) -> Person {
   claim result.side == side
 

@@ -1,4 +1,4 @@
-import ./cast { deal_count, person_in }
+import ./cast { all_deals, person_in }
 import ./level { LedgerNumber, Level }
 import ./notes { Notes }
 import ./setter { set_puzzle }
@@ -12,9 +12,7 @@ test "hints lead from any mess to a deal that's accepted" (
   scribbles: [Price?; 8],
 ) {
   progress = Progress(set_puzzle(level, number).ledger)
-  deal = List
-      .filled_by(deal_count, it => it)
-      .first_where(it => progress.possible_stories(it).size == 1)
+  deal = all_deals.first_where(it => progress.possible_stories(it).size == 1)
     else panic("no deal is open")
 
   var notes = Notes {}

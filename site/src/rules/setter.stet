@@ -1,6 +1,8 @@
 // Sets a puzzle. Chance proposes a ledger, and `is_solvable` decides whether it will do.
 import random { Rng }
-import ./cast { Deal, Person, buyers, deal_between, deal_count, person_count, person_in, sellers }
+import ./cast {
+  Deal, Person, all_deals, buyers, deal_between, deal_count, person_count, person_in, sellers,
+}
 import ./habit { Habit, Side }
 import ./ledger { Ledger, Opening, Solution }
 import ./level { LedgerNumber, Level }
@@ -79,7 +81,7 @@ fn plan_roles(edit rng: Rng, level: Level) -> Map<Deal, Role> {
     known.push(newcomer)
   }
 
-  var others = List.filled_by(deal_count, deal => deal).filter(deal => not roles.has(deal))
+  var others = all_deals.filter(deal => not roles.has(deal))
   rng.shuffle(edit others)
   for i, deal in others {
     roles[deal] = if i < level.backward_deals { :backward } else { :spare(draw_side(edit rng)) }

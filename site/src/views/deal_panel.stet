@@ -9,7 +9,7 @@ import ./playback { playback }
 import ./scene { Scene }
 import ./worksheet { Worksheet }
 
-pub view DealPanel(game: game, deal: Deal) {
+pub view DealPanel(game: game, deal: Deal, on.finish) {
   // This answers the last thing that the player asked for, and lasts until they change something.
   var reply: Text? = none
   live advice = advice_on(game.progress, deal, game.story_counts[deal])
@@ -58,7 +58,7 @@ pub view DealPanel(game: game, deal: Deal) {
       <div class="buttons">
         if game.standing(deal) == :settled {
           <button type="button" on.click={@show.play()}><Icon name={icons.play}/>"Replay"</button>
-          <Onward game={game}/>
+          <Onward game={game} on.finish={on.finish()}/>
         } else {
           <Tools game={game} deal={deal} on.use={@reply = value}/>
           <button class="primary" id="shake"><Icon name={icons.handshake}/>"Shake on it"</button>
@@ -104,10 +104,14 @@ view Tools(game: game, deal: Deal, on.use: Text?) {
   </button>
 }
 
-view Onward(game: game) {
+view Onward(game: game, on.finish) {
   if game.next_deal is some(next) {
     <button type="button" class="primary" id="onward" on.click={game.choose(next)}>
       "Next deal"<Icon name={icons.arrow_right}/>
+    </button>
+  } else {
+    <button type="button" class="primary" id="onward" on.click={on.finish()}>
+      <Icon name={icons.book_check}/>"Close the books"
     </button>
   }
 }
