@@ -68,6 +68,10 @@ body {
 .ledger { position: relative; grid-area: ledger; padding: 0.6rem 0.8rem 0.4rem; }
 .habits { grid-area: habits; padding: 0.5rem 0.8rem 0.8rem; }
 
+.intro { margin: 0 0.3rem 0.1rem; font-size: 0.92rem; font-style: italic; line-height: 1.3; color: var(--faded); }
+.intro .sellers { color: var(--seller-ink); }
+.intro .buyers { color: var(--buyer-ink); }
+
 .habits header {
   display: flex;
   flex-wrap: wrap;
@@ -81,7 +85,7 @@ body {
 
 .stamp {
   position: absolute;
-  top: 2.6rem;
+  top: 3.6rem;
   left: 0.9rem;
   margin: 0;
   padding: 0 0.45rem;

@@ -30,6 +30,11 @@ view OpenLedger(edition: Edition) {
   <Masthead game={@game} edition={edition}/>
   <main class="spread">
     <section class="page ledger">
+      <p class="intro">
+        "Each slip is one deal, with the " <b class="sellers">"seller’s offers"</b> " above the "
+        <b class="buyers">"buyer’s"</b>
+        ". Work out how everyone haggles, and restore what’s torn away."
+      </p>
       <Board game={@game}/>
       if @game.progress.is_finished() { <p class="stamp">"Restored"</p> }
     </section>

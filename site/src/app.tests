@@ -1,5 +1,6 @@
 import test_tabs { css, open_tab }
 import ./playing { deals_that_are, slip }
+import ./rules/haggle { Story }
 
 with test_tabs
 
@@ -25,4 +26,13 @@ test "an apprentice has six habits to choose from, with the rounding shown" {
   expect tab.texts(css(".cards h3"))
     == ["Two coins", "Four coins", "Half the gap", "Mirror", "Warming up", "Round fives"]
   expect tab.texts(css("#habit-half p")) == ["Gives up half the gap, rounded up."]
+}
+
+test "the help opens and closes, and its example is a true deal" {
+  tab = open_tab("/")
+  tab.click("How to play")
+  example = Story { seller: :half, buyer: :four, ask: 41, bid: 20 }
+  expect tab.texts(css(".example b")) == example.offers().map(offer => "{offer}")
+  tab.press("escape")
+  expect tab.count(css("dialog")) == 0 and tab.is_focused("How to play")
 }

@@ -5,8 +5,11 @@ import ../rules/cast { deal_count, person_count }
 import ../rules/level { Edition, LedgerNumber, Level }
 import ../session { game }
 import ../shelf
+import ./help { Help }
 
 pub view Masthead(game: game, edition: Edition) {
+  var shows_help = false
+
   action ask_to_start_over() {
     skip if running
 
@@ -55,8 +58,12 @@ pub view Masthead(game: game, edition: Edition) {
       >
         <Icon name={icons.rotate_ccw}/>
       </button>
+      <button aria-label="How to play" on.click={@shows_help = true}>
+        <Icon name={icons.circle_help}/><span class="wide-only">"How to play"</span>
+      </button>
     </div>
   </header>
+  if @shows_help { <Help on.close={@shows_help = false}/> }
 }
 
 view TurnTo(edition: Edition, step: Int, label: Str, icon: icons.Drawing) {

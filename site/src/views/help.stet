@@ -1,0 +1,59 @@
+// How to play.
+import icons { Icon }
+import widgets/dialog
+
+pub view Help(on.close) {
+  <dialog.Dialog class="parchment" aria-labelledby="help-title" on.close={on.close()}>
+    <h2 id="help-title" tabindex="-1" autofocus>"How to play"</h2>
+    <p>
+      "Four buyers each haggled with four sellers, and the mice have been at the ledger. "
+      "Work out everyone’s habit, and put back the missing prices."
+    </p>
+    <h3>"How a deal goes"</h3>
+    <p>
+      "The seller asks, the buyer bids, and then they take turns to give ground. Each gives up "
+      "just what their habit says, in whole coins, so a buyer never lowers an offer. "
+      "The deal ends as soon as the offers meet or cross, and the last offer is the price."
+    </p>
+    <figure>
+      <div class="example">
+        <b class="seller">"41"</b><b class="buyer">"20"</b><b class="seller">"30"</b>
+        <b class="buyer">"24"</b><b class="seller">"27"</b><b class="buyer">"28"</b>
+      </div>
+      <figcaption>
+        "This seller gives half the gap, rounded up: 11 of 21, and then 3 of 6. "
+        "The buyer gives four coins. The offers cross at 28."
+      </figcaption>
+    </figure>
+    <h3>"What you do"</h3>
+    <ul>
+      <li>
+        <span class="mark open"><Icon name={icons.feather}/></span>
+        <span>
+          <b>"Open."</b>
+          " Only one story fits this deal. Choose the habits, fill in the prices and shake on it. "
+          "The number of offers is a clue too."
+        </span>
+      </li>
+      <li>
+        <span class="mark settled"><Icon name={icons.handshake}/></span>
+        <span>
+          <b>"Settled."</b>" Both habits are proved, and hold in those people’s other deals."
+        </span>
+      </li>
+      <li>
+        <span class="mark"><Icon name={icons.lock}/></span>
+        <span>
+          <b>"Locked."</b>
+          " Several stories fit, until you prove one or both of the habits elsewhere. "
+          "You can still pencil things in."
+        </span>
+      </li>
+    </ul>
+    <p>
+      "Every ledger has exactly one solution. The clerk will do the sums for a proved habit, "
+      "and that doesn’t count as a hint."
+    </p>
+    <footer><button class="primary" on.click={on.close()}>"To the market"</button></footer>
+  </dialog.Dialog>
+}
