@@ -65,8 +65,8 @@ body {
   box-shadow: inset 0 0 3rem #b98f4d40, 0 0.4rem 1.2rem #0006;
 }
 
-.ledger { position: relative; grid-area: ledger; padding: 0.6rem 0.8rem 0.4rem; }
-.habits { grid-area: habits; padding: 0.5rem 0.8rem 0.8rem; }
+.ledger { container-type: inline-size; position: relative; grid-area: ledger; padding: 0.6rem 0.8rem 0.4rem; }
+.habits { container-type: inline-size; grid-area: habits; padding: 0.5rem 0.8rem 0.8rem; }
 
 .intro { margin: 0 0.3rem 0.1rem; font-size: 0.92rem; font-style: italic; line-height: 1.3; color: var(--faded); }
 .intro .sellers { color: var(--seller-ink); }
@@ -80,7 +80,7 @@ body {
   margin-bottom: 0.35rem;
 }
 
-.habits h2 { font-size: 1.15rem; }
+.habits h2 { margin: 0; font-size: 1.15rem; }
 .habits header p { margin: 0; font-size: 0.88rem; font-style: italic; color: var(--faded); }
 
 .stamp {
@@ -110,5 +110,17 @@ body {
   *, ::before, ::after { animation: none !important; transition: none !important; }
 }
 
-dialog { background: var(--paper); color: var(--ink); }
+dialog { background: var(--paper); }
+dialog,
+dialog > p { color: var(--ink); }
 dialog.parchment { width: min(34rem, 100vw - 1.5rem); }
+
+@media (width <= 76rem) {
+  .spread { grid-template-columns: minmax(0, 1fr) 26rem; }
+}
+
+@media (width <= 62rem) {
+  .desk { max-width: 46rem; padding: 0 0.4rem 0.6rem; }
+  .spread { grid-template: "ledger" "stall" "habits" / minmax(0, 1fr); gap: 0.6rem; }
+  .ledger { padding-inline: 0.3rem; }
+}

@@ -1,5 +1,5 @@
-import test_tabs { css, open_tab }
-import ./playing { deals_that_are, slip }
+import test_tabs { css, open_tab, wait }
+import ./playing { deals_that_are, settle_first_deal, slip }
 import ./rules/haggle { Story }
 
 with test_tabs
@@ -35,4 +35,32 @@ test "the help opens and closes, and its example is a true deal" {
   expect tab.texts(css(".example b")) == example.offers().map(offer => "{offer}")
   tab.press("escape")
   expect tab.count(css("dialog")) == 0 and tab.is_focused("How to play")
+}
+
+test "nothing spills sideways, from a small phone to a laptop" {
+  set_time_limit(120s)
+
+  tab = open_tab("/?level=auditor&number=1")
+  for width in [340, 390, 768, 1024, 1366] {
+    tab.resize(width, 800)
+    expect not tab.overflows_horizontally(css("html"))
+  }
+}
+
+test "on a phone, tapping a slip brings its whole deal into view" {
+  tab = open_tab("/")
+  tab.resize(390, 800)
+  tab.click("Ada and Mira, locked")
+  wait(1s)
+  panel = tab.bounding_box(css("#deal"))
+  expect panel.y >= 0.0 and panel.y + panel.height <= 801.0
+}
+
+test "random clicking and typing never breaks the page" {
+  set_time_limit(3m)
+
+  tab = open_tab("/")
+  settle_first_deal(tab)
+  tab.run_random_steps(100)
+  expect tab.count(css(".slip")) == 16
 }

@@ -54,6 +54,7 @@ pub helper game(edition: Edition) {
   pub fn choose(deal: Deal) {
     @chosen = deal
     Window.focus("deal")
+    Window.scroll_into_view("deal")
   }
 
   pub fn write_price(deal: Deal, at: Size, price: Price?) {

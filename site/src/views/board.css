@@ -163,3 +163,26 @@ tr:nth-child(odd) td:nth-child(even) .slip::before { scale: -1 -1; }
 .settled .mark { background: var(--wax); color: #fff6e6; }
 .open .mark,
 .settled .mark { animation: stamp 0.45s ease-out; }
+
+/* On a narrow page, each name goes under its portrait. */
+@container (width <= 46rem) {
+  .board .corner { width: 5.4rem; }
+  .nameplate { --portrait-size: 2.4rem; flex-direction: column; gap: 0.1rem; text-align: center; }
+  .nameplate b { font-size: 0.92rem; line-height: 1; }
+  .offer { font-size: 0.92rem; }
+}
+
+@container (width <= 32rem) {
+  .board .corner { width: 3.6rem; font-size: 0.56rem; letter-spacing: 0; }
+  .board th,
+  .board td { padding: 0.2rem 0.1rem; }
+  .board tr > :first-child { border-right: 0; }
+  .nameplate { --portrait-size: 2rem; }
+  .nameplate small { font-size: 0.6rem; }
+  .nameplate.proved small { padding-inline: 0.15rem; border-radius: 3px; }
+  .slip { padding: 1rem 0.15rem 0.8rem; }
+  .offers { grid-template-rows: 1.05rem 1.05rem; }
+  .offer { font-size: min(0.85rem, 3.3cqw); }
+  .offer.torn { margin: 1px; }
+  .mark { width: 1.1rem; height: 1.1rem; right: -0.1rem; }
+}

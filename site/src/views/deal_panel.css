@@ -22,3 +22,8 @@ form {
 .buttons button { padding-inline: 0.6rem; }
 .buttons .primary { margin-inline-start: auto; font-weight: 700; }
 .buttons button:not(.primary) { border-color: #8a673966; background: #fffaec90; color: var(--ink); }
+
+/* The deal stays in sight while the page is scrolled to the habits. */
+@media (width > 62rem) and (height > 44rem) {
+  .panel { position: sticky; top: 0.6rem; }
+}

@@ -28,6 +28,7 @@ pub view DealPanel(game: game, deal: Deal, on.finish) {
         @reply = congratulation(story.price(), unproved, unlocked)
         @show.play()
         Window.focus("onward")
+        Window.scroll_into_view("deal")
       }
     }
   }

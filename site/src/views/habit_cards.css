@@ -8,6 +8,7 @@
 }
 
 .cards li {
+  position: relative;
   display: flex;
   flex-direction: column;
   gap: 0.15rem;
@@ -19,6 +20,7 @@
 }
 
 h3 {
+  margin: 0;
   display: flex;
   align-items: center;
   gap: 0.35rem;
@@ -36,17 +38,15 @@ p {
   line-height: 1.22;
 }
 
-footer {
-  --portrait-size: 1.3rem;
+.owners {
+  --portrait-size: 1.35rem;
+  position: absolute;
+  right: 0.15rem;
+  bottom: -0.2rem;
   display: flex;
-  flex-wrap: wrap;
-  align-items: center;
-  gap: 0.25rem;
-  min-height: 1.5rem;
 }
 
 small {
-  margin-inline-end: auto;
   font-size: 0.78rem;
   font-style: italic;
   color: var(--faded);
@@ -54,3 +54,7 @@ small {
 
 .owner { display: flex; animation: stamp 0.45s ease-out; }
 .owner.penciled { filter: grayscale(1); opacity: 0.65; }
+
+@container (width <= 40rem) {
+  .cards { grid-template-columns: repeat(auto-fill, minmax(9.5rem, 1fr)); }
+}

@@ -11,12 +11,12 @@ pub view HabitCards(game: game) {
       <li id="habit-{habit.name}">
         <h3><HabitIcon habit={habit}/>{habit.title}</h3>
         <p>{habit.rule}</p>
-        <footer>
-          <small>{example_of(habit)}</small>
+        <small>{example_of(habit)}</small>
+        <div class="owners">
           for person in Person.all if game.habit_of(person) == habit {
             <Owner person={person} is_proved={game.progress.proved_habit(person) is not none}/>
           }
-        </footer>
+        </div>
       </li>
     }
   </ul>

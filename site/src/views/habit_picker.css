@@ -46,6 +46,10 @@
 
 /* Where the cards are in sight, the list is kept short so that it doesn't cover the offers. */
 @media (width > 62rem) {
-  .picker :global(.habit-options > *) { display: grid; grid-template-columns: repeat(2, 10.5rem); }
+  .picker :global(.habit-options > *) {
+    display: grid;
+    grid: repeat(6, auto) / auto-flow 10.5rem;
+  }
+
   .picker :global(.habit-options) small { display: none; }
 }

@@ -1,4 +1,4 @@
-h2 { font-size: 1.7rem; font-style: italic; color: var(--wax); outline: none; }
+h2 { margin: 0; font-size: 1.7rem; font-style: italic; color: var(--wax); outline: none; }
 h3 { margin: 0.8rem 0 0; font-size: 1.1rem; }
 p { margin: 0.3rem 0; line-height: 1.35; }
 

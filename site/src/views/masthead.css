@@ -8,7 +8,7 @@ header {
 }
 
 h1 {
-  margin-inline-end: auto;
+  margin: 0 auto 0 0;
   font-size: 1.75rem;
   font-style: italic;
   color: inherit;
@@ -64,3 +64,21 @@ button {
 
 button:hover:enabled { background: #ffffff1c; }
 :focus-visible { outline: 2px solid var(--gold); }
+
+@media (width <= 76rem) {
+  header { column-gap: 0.6rem; }
+  h1 { font-size: 1.5rem; }
+  button span { display: none; }
+}
+
+@media (width <= 62rem) {
+  header { padding-inline: 0.3rem; }
+  .actions { order: 1; }
+  nav { order: 2; flex: 1 1 100%; flex-wrap: wrap; justify-content: space-between; gap: 0.3rem; }
+}
+
+@media (width <= 36rem) {
+  nav { font-size: 0.88rem; }
+  .levels a { padding: 0 0.5rem; }
+  .score { order: 3; flex: 1 1 100%; justify-content: center; font-size: 0.9rem; }
+}

@@ -59,7 +59,7 @@ pub view Masthead(game: game, edition: Edition) {
         <Icon name={icons.rotate_ccw}/>
       </button>
       <button aria-label="How to play" on.click={@shows_help = true}>
-        <Icon name={icons.circle_help}/><span class="wide-only">"How to play"</span>
+        <Icon name={icons.circle_help}/><span>"How to play"</span>
       </button>
     </div>
   </header>

@@ -105,3 +105,13 @@ input.price:focus { border: 1.5px solid var(--pen); outline: 2px solid #1f4fa355
 
 .fault { color: var(--wax); }
 .reply { color: var(--pen); }
+
+@media (width <= 76rem) {
+  .ladder { --spine: 2.3rem; grid-template-rows: repeat(9, 1.75rem); }
+  .rung { gap: 0.35rem; padding: 0 0.25rem; }
+  .price { width: 2.2rem; font-size: 1.3rem; }
+}
+
+@media (width <= 62rem) {
+  .ladder { grid-template-rows: none; grid-auto-rows: minmax(1.75rem, auto); }
+}
