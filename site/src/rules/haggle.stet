@@ -56,7 +56,15 @@ pub fn Story.offers(self) -> List<Price> {
   }
 
   // The deal ends as soon as the offers meet or cross, and no sooner.
-  claim every at in 1..result.size { (gap_after(result, at) <= 0) == (at == result.size - 1) }
+  claim every at in 1..result.size {
+    (ask, bid) = if at % 2 == 0 {
+      (result[at], result[at - 1])
+    } else {
+      (result[at - 1], result[at])
+    }
+
+    (bid >= ask) == (at == result.size - 1)
+  }
 
   var offers: List<Price> = [@ask, @bid]
   while gap_after(offers, offers.size - 1) > 0 {

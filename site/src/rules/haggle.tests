@@ -40,3 +40,54 @@ test "an offer stops at 1 coin, and at 99" {
   expect offers_of(:four, :two, 3, 1) == [3, 1, 1]
   expect offers_of(:warming, :four, 99, 96) == [99, 96, 98, 99]
 }
+
+// One person's move, written from the cards' words alone. It counts coins where the code divides.
+fn plain_concession(habit: Habit, own: Int, gap: Int, direction: Int, made: [Int]) -> Int {
+  earlier_moves = made.size / 2
+  var coins = 1
+  match habit {
+    :two => coins = 2
+    :four => coins = 4
+    :half => while coins * 2 < gap { coins += 1 }
+    :mirror => coins = made.last() else 3
+    :warming => coins = earlier_moves + 1
+    :fives => while (own + direction * coins) % 5 != 0 { coins += 1 }
+    :third => while (coins + 1) * 3 <= gap { coins += 1 }
+    :outdo => if made.last() is some(theirs) { coins = theirs + 1 }
+    :cooling => if earlier_moves < 5 { coins = 5 - earlier_moves }
+    :tithe => while coins * 10 < own { coins += 1 }
+  }
+
+  coins
+}
+
+fn plain_offers(story: Story) -> List<Int> {
+  var ask: Int = story.ask, bid: Int = story.bid, made = List<Int>()
+  var offers: List<Int> = [ask, bid]
+  while bid < ask {
+    if made.size % 2 == 0 {
+      made.push(plain_concession(story.seller, ask, ask - bid, -1, made))
+      ask -= made[made.size - 1]
+      offers.push(max(ask, 1))
+    } else {
+      made.push(plain_concession(story.buyer, bid, ask - bid, 1, made))
+      bid += made[made.size - 1]
+      offers.push(min(bid, 99))
+    }
+  }
+
+  offers
+}
+
+test "every pair of habits haggles as the cards say" {
+  for seller in Habit.all {
+    for buyer in Habit.all {
+      for ask in 1..=99 {
+        for bid in 1..=99 by 7 {
+          story = Story { seller, buyer, ask, bid }
+          expect story.offers().map(offer => Int(offer)) == plain_offers(story)
+        }
+      }
+    }
+  }
+}

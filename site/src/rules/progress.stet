@@ -1,7 +1,7 @@
 // What has been proved about a ledger so far. A deal is open once only one story fits it, and
 // settling it proves the habits of both of its people.
 import ./cast { Deal, Person, deal_count, person_count, person_in }
-import ./habit { Habit }
+import ./habit { Habit, Side }
 import ./haggle { Story }
 import ./ledger { Ledger, Solution }
 
@@ -47,6 +47,13 @@ pub fn Progress.possible_stories(self, deal: Deal) -> List<Story> {
     if @ledger.allows(solution) { result.has(solution.story(deal)) }
   }
 
+  // A habit that was proved in any deal is the only one that's tried in this one.
+  claim every story in result {
+    @ledger.scraps[deal].fits(story) and every side: Side {
+      if @proved_habit(person_in(deal, side)) is some(habit) { story.habit(side) == habit }
+    }
+  }
+
   sellers = @possible_habits(person_in(deal, :seller))
   buyers = @possible_habits(person_in(deal, :buyer))
   @ledger.scraps[deal].stories(sellers, buyers)
@@ -56,6 +63,10 @@ pub fn Progress.possible_stories(self, deal: Deal) -> List<Story> {
 pub fn Progress.settle(edit self, deal: Deal) -> ignorable Bool {
   claim result == ((old self).possible_stories(deal).size == 1)
   claim if result { @settled_story(deal) is not none } else { identical(self, old self) }
+  claim every side: Side {
+    if result { @proved_habit(person_in(deal, side)) is not none }
+  }
+
   claim identical(@ledger, old @ledger)
 
   stories = @possible_stories(deal)

@@ -12,7 +12,8 @@ pub view Help(on.close) {
     <h3>"How a deal goes"</h3>
     <p>
       "The seller asks, the buyer bids, and then they take turns to give ground. Each gives up "
-      "just what their habit says, in whole coins, so a buyer never lowers an offer. "
+      "just what their habit says, so a buyer never lowers an offer. Offers are whole coins, "
+      "from 1 to 99. "
       "The deal ends as soon as the offers meet or cross, and the last offer is the price."
     </p>
     <figure>
