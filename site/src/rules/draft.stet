@@ -39,14 +39,14 @@ pub fn Draft.concession_at(self, at: Size) -> Int? {
   if side_at(at) == :seller { earlier - offer } else { offer - earlier }
 }
 
-// The turn at this position, if every offer that its maker's habit goes by is known. The parts of
-// the turn that the habit ignores may be nonsense.
+// The turn at this position, if every offer that its maker's habit goes by is known and makes
+// sense. The parts of the turn that the habit ignores may be nonsense.
 pub fn Draft.turn_for(self, habit: Habit, at: Size) -> Turn? {
   require at < @prices.size
 
   if at < 2 or @prices[at - 2] is none { return none }
-  if habit is :half | :third and @gap_after(at - 1) is none { return none }
-  if habit is :mirror | :outdo and at > 2 and @concession_at(at - 1) is none { return none }
+  if habit is :half | :third and (@gap_after(at - 1) else 0) <= 0 { return none }
+  if habit is :mirror | :outdo and at > 2 and (@concession_at(at - 1) else 0) <= 0 { return none }
   turn_at(@prices.map(price => price else 1), at)
 }
 
@@ -88,9 +88,11 @@ pub fn Draft.first_fault(self) -> (Size, Fault)? {
 }
 
 // Fills in each blank of these sides that follows from the offers before it, as a clerk would.
+// The clerk stops at a fault, rather than build on it.
 pub fn Draft.with_sums_done(self, sides: [Side]) -> Draft {
   var draft = self
   for at in 0..@prices.size {
+    if draft.first_fault() is some((faulty, _)) and faulty < at { break }
     if @prices[at] is not none or not sides.has(side_at(at)) { continue }
     habit = @habit(side_at(at)) else continue
     turn = draft.turn_for(habit, at) else continue

@@ -38,9 +38,13 @@ test "the sums are done only for the sides asked for, and only as far as they fo
   expect blank.with_sums_done([:seller, :buyer]).prices == [41, 20, 30, 22, 26, 24, 25, 26]
 }
 
-test "the sums leave what the player wrote, right or wrong" {
-  expect draft([41, 20, none, 23, none, none]).with_sums_done([:buyer]).prices
-    == [41, 20, none, 23, none, 25]
+test "the sums leave what the player wrote, and go no further than a mistake" {
+  expect draft([41, 20, none, 23, none, none]).with_sums_done([:seller, :buyer]).prices
+    == [41, 20, 30, 23, none, none]
+}
+
+test "no habit is applied to a gap that has already closed" {
+  expect draft([41, 20, 30, 35, 28, none]).turn_for(:half, 4) is none
 }
 
 test "the sums restore any deal from its opening" (story: Story) {

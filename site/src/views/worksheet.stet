@@ -90,7 +90,13 @@ view Annotation(draft: Draft, at: Size) {
       </span>
     } else if draft.concession_at(at) is some(coins) {
       <span class="step">
-        if coins > 0 { "gives up {coins}" } else { "gives nothing" }
+        if coins > 0 {
+          "gives up {coins}"
+        } else if coins == 0 {
+          "stands still"
+        } else {
+          "takes back {-coins}"
+        }
         if draft.fault_at(at) is not none { <Icon name={icons.x}/> }
       </span>
       if confirmed_working(draft, at) is some(text) {
@@ -102,11 +108,11 @@ view Annotation(draft: Draft, at: Size) {
   </span>
 }
 
-// The working behind this offer, if it's just what the chosen habit gives.
+// The working behind an offer that's written in, if it's just what the chosen habit gives.
 fn confirmed_working(draft: Draft, at: Size) -> Text? {
+  if draft.fault_at(at) is not none { return none }
   habit = try draft.habit(side_at(at))
-  turn = try draft.turn_for(habit, at)
-  if draft.prices[at] == habit.counteroffer(turn) { working(habit, turn) } else { none }
+  working(habit, try draft.turn_for(habit, at))
 }
 
 view Gap(coins: Int?) {

@@ -33,12 +33,14 @@ test "a habit that doesn't fit is explained" {
     "Otto’s second offer doesn’t fit “Half the gap”, which would give up 7 here (half of 13 is 6½, rounded up).",
   ]
   expect tab.texts(css(".faulty .price")) == ["50", "45"]
+  expect tab.count(css(".faulty .annotation small")) == 0
 }
 
 test "a buyer may not lower an offer" {
   tab = open_tab("/")
   tab.click("Cleo and Suki, locked")
   tab.type("Cleo’s second offer", "36")
+  expect tab.texts(css(".faulty .step")) == ["takes back 1"]
   expect tab.texts(css(".fault"))
     == ["Cleo’s second offer has to be higher than the one before. A buyer only goes up."]
 }
