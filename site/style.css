@@ -5,7 +5,7 @@
 :root {
   --font-sans: "Iowan Old Style", "Palatino Linotype", Palatino, Charter, "Liberation Serif", serif;
   --font-heading: var(--font-sans);
-  --font-size: 16px;
+  --font-size: 1rem;
   --radius: 7px;
 
   --desk: #1d3532;
@@ -65,7 +65,7 @@ body {
   box-shadow: inset 0 0 3rem #b98f4d40, 0 0.4rem 1.2rem #0006;
 }
 
-.ledger { container-type: inline-size; position: relative; grid-area: ledger; padding: 0.6rem 0.8rem 0.4rem; }
+.ledger { container-type: inline-size; grid-area: ledger; padding: 0.6rem 0.8rem 0.4rem; }
 .habits { container-type: inline-size; grid-area: habits; padding: 0.5rem 0.8rem 0.8rem; }
 
 .intro { margin: 0 0.3rem 0.1rem; font-size: 0.92rem; font-style: italic; line-height: 1.3; color: var(--faded); }
@@ -83,24 +83,6 @@ body {
 .habits h2 { margin: 0; font-size: 1.15rem; }
 .habits header p { margin: 0; font-size: 0.88rem; font-style: italic; color: var(--faded); }
 
-.stamp {
-  position: absolute;
-  top: 3.6rem;
-  left: 0.9rem;
-  margin: 0;
-  padding: 0 0.45rem;
-  border: 4px double;
-  border-radius: 6px;
-  background: var(--paper);
-  color: var(--wax);
-  font-size: 1.25rem;
-  font-weight: 700;
-  letter-spacing: 0.06em;
-  text-transform: uppercase;
-  rotate: -12deg;
-  animation: stamp 0.6s ease-out;
-}
-
 @keyframes stamp {
   from { scale: 2.2; opacity: 0; }
   60% { scale: 0.92; opacity: 1; }
@@ -113,7 +95,12 @@ body {
 dialog { background: var(--paper); }
 dialog,
 dialog > p { color: var(--ink); }
+dialog button:not(.primary, .danger) { background: var(--slip); }
 dialog.parchment { width: min(34rem, 100vw - 1.5rem); }
+
+@media (width > 105rem) and (height > 56rem) {
+  :root { font-size: 120%; }
+}
 
 @media (width <= 76rem) {
   .spread { grid-template-columns: minmax(0, 1fr) 26rem; }

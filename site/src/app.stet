@@ -36,7 +36,6 @@ view OpenLedger(edition: Edition) {
         ". Work out how everyone haggles, and restore what’s torn away."
       </p>
       <Board game={@game}/>
-      if @game.progress.is_finished() { <p class="stamp">"Restored"</p> }
     </section>
     <DealPanel
       game={@game}

@@ -41,9 +41,13 @@ test "nothing spills sideways, from a small phone to a laptop" {
   set_time_limit(120s)
 
   tab = open_tab("/?level=auditor&number=1")
+  for _ in 0..5 { tab.click("Hint") }
+  tab.click("Shake on it")
+  expect tab.count(css(".seal")) == 2
   for width in [340, 390, 768, 1024, 1366] {
     tab.resize(width, 800)
     expect not tab.overflows_horizontally(css("html"))
+    expect not tab.overflows_horizontally(css(".pickers"))
   }
 }
 

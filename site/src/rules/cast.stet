@@ -1,15 +1,15 @@
 // The eight people, and the sixteen deals between them.
 import ./habit { Side }
 
-pub table Person | title: Str | side: Side | trade: Str {
-  mira           | "Mira"     | :seller    | "Spices"
-  otto           | "Otto"     | :seller    | "Pots"
-  suki           | "Suki"     | :seller    | "Lanterns"
-  tariq          | "Tariq"    | :seller    | "Rugs"
-  ada            | "Ada"      | :buyer     | "Cook"
-  bram           | "Bram"     | :buyer     | "Sailor"
-  cleo           | "Cleo"     | :buyer     | "Duchess"
-  dov            | "Dov"      | :buyer     | "Scholar"
+pub table Person | title: Str | side: Side {
+  mira           | "Mira"     | :seller
+  otto           | "Otto"     | :seller
+  suki           | "Suki"     | :seller
+  tariq          | "Tariq"    | :seller
+  ada            | "Ada"      | :buyer
+  bram           | "Bram"     | :buyer
+  cleo           | "Cleo"     | :buyer
+  dov            | "Dov"      | :buyer
 }
 
 pub const sellers: [Person; 4] = [:mira, :otto, :suki, :tariq]

@@ -38,6 +38,19 @@
 .corner span:last-child { margin-top: 1.3rem; color: var(--buyer-ink); }
 .corner span:last-child::after { content: " ↓"; }
 
+.stamp {
+  display: block;
+  width: fit-content;
+  margin: auto;
+  padding: 0.1em 0.3em;
+  border: 0.25em double;
+  border-radius: 0.3em;
+  color: var(--wax);
+  font-size: min(1.15rem, 2.1cqw);
+  rotate: -14deg;
+  animation: stamp 0.6s ease-out;
+}
+
 /* Each seller stands under a striped awning with a scalloped edge. */
 .stall::before {
   content: "";

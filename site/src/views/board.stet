@@ -9,7 +9,13 @@ pub view Board(game: game) {
   <table class="board" id="board" aria-label="The ledger">
     <thead>
       <tr>
-        <td class="corner"><span>"Sellers"</span><span>"Buyers"</span></td>
+        <td class="corner">
+          if game.progress.is_finished() {
+            <b class="stamp">"Restored"</b>
+          } else {
+            <span>"Sellers"</span><span>"Buyers"</span>
+          }
+        </td>
         for seller in sellers {
           <th scope="col" class="stall tint-{seller.name}">
             <Nameplate game={game} person={seller}/>

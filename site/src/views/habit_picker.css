@@ -1,4 +1,4 @@
-.picker { display: grid; gap: 0.15rem; }
+.picker { display: grid; grid-template-columns: minmax(0, 1fr); gap: 0.15rem; }
 .picker.seller { color: var(--seller-ink); }
 .picker.buyer { color: var(--buyer-ink); }
 .who { font-size: 0.95rem; line-height: 1.2; }
@@ -39,7 +39,7 @@
   color: inherit;
 }
 
-.picker :global(.habit-options) { color: var(--ink); }
+.picker :global(.habit-options) { --popover: var(--slip); color: var(--ink); }
 .picker :global(.habit-options button) { height: auto; padding-block: 0.25rem; white-space: normal; }
 .picker :global(.habit-options) b { display: block; line-height: 1.2; }
 .picker :global(.habit-options) small { display: block; font-size: 0.8rem; line-height: 1.15; }
@@ -52,4 +52,8 @@
   }
 
   .picker :global(.habit-options) small { display: none; }
+}
+
+@media (width <= 28rem) {
+  .seal small { display: none; }
 }

@@ -7,7 +7,7 @@ fn bubbles(tab: BrowserTab) -> List<Text> { tab.texts(css(".bubble")) }
 
 test "an unsolved deal shows only its opening lines" {
   tab = open_tab("/")
-  expect tab.texts(css(".bubble.seller")) == ["A painted vase? Fired it myself. 51."]
+  expect tab.texts(css(".bubble.seller")) == ["A painted vase? I fired it myself. Only 51."]
   expect tab.texts(css(".bubble.buyer")) == ["How quaint. I might spare 38."]
 }
 
@@ -23,7 +23,7 @@ test "a solved deal plays out in speech bubbles, an offer at a time" {
   }
 
   expect heard == [
-    "A painted vase? Fired it myself. 51.",
+    "A painted vase? I fired it myself. Only 51.",
     "How quaint. I might spare 38.",
     "Call it a round 50.",
     "You gave 1, so I’ll give 1. That’s 39.",
@@ -40,7 +40,7 @@ test "Replay starts again from the top, even halfway through" {
   settle_first_deal(tab)
   wait(5s)
   tab.click("Replay")
-  expect bubbles(tab) == ["A painted vase? Fired it myself. 51."]
+  expect bubbles(tab) == ["A painted vase? I fired it myself. Only 51."]
   wait(1500ms)
   expect bubbles(tab).last() == "How quaint. I might spare 38."
 }
@@ -51,6 +51,6 @@ test "leaving a deal while it plays doesn't carry its lines to the next" {
   wait(3s)
   tab.click("Next deal")
   wait(3s)
-  expect bubbles(tab) == ["A stew pot? Fired it myself. 50.", "On a cook’s wages? 30."]
+  expect bubbles(tab) == ["A stew pot? I fired it myself. Only 50.", "On a cook’s wages? 30."]
   expect tab.count(css(".unspoken")) == 0
 }

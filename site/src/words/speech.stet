@@ -51,8 +51,8 @@ pub fn dialogue(deal: Deal, story: Story) -> List<Line> {
 
 table opening_words(person: Person) -> Str {
   :mira  => "For you, my dear,"
-  :otto  => "Fired it myself."
-  :suki  => "It glows for only"
+  :otto  => "I fired it myself. Only"
+  :suki  => "It’s yours to light for"
   :tariq => "Feel that weave! Just"
   :ada   => "On a cook’s wages?"
   :bram  => "That’s piracy! I’ll pay"
