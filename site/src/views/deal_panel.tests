@@ -27,7 +27,10 @@ test "the next deal has the proved habit in place, and proves one more" {
   pick(tab, "Ada", "Warming up")
   fill(tab, [45, 40, 35, 36])
   tab.press("enter")
-  expect advice(tab).starts_with("Sold for 36 coins. That proves Ada’s habit, and unlocks ")
+
+  // Of Ada's other deals, only Mira's opens. Suki could halve or mirror, and Tariq could do more.
+  expect advice(tab) == "Sold for 36 coins. That proves Ada’s habit, and unlocks 1 deal."
+  expect tab.texts(css("#slip-1 .restored")) == ["45", "40", "35", "36"]
   expect slip(tab, 1) == "50 30 45 31 40 33 35 36"
 }
 
@@ -153,4 +156,29 @@ test "the clerk does the sums for a proved habit, but not for a penciled one" {
   tab.click("Clerk")
   expect slip(tab, 1) == "50 30 45 31 40 33 35 _"
   expect tab.is_disabled("Clerk") and tab.is_focused("Shake on it")
+}
+
+test "a deal that proves a habit is offered before one that's only arithmetic" {
+  tab = open_tab("/")
+  tab.store(:local, "ledger-apprentice-1", `{"settled":[9,10,11,1,0]}`)
+  tab.click("Ada and Suki, open")
+  expect advice(tab).starts_with("You know both habits, so the rest is arithmetic.")
+  tab.click("Ada and Mira, settled")
+  expect advice(tab) == "Sold for 40 coins."
+  tab.click("Next deal")
+  expect tab.is_focused("Bram at Mira’s stall")
+  expect advice(tab).ends_with("Which habit gives Bram’s offers?")
+}
+
+// In this ledger Suki and Ada both warm up, and their deal reads 25, _, 24, _, _, 20, _.
+test "a lost opening offer can be worked out backward" {
+  tab = open_tab("/?level=auditor&number=1")
+  tab.store(:local, "ledger-auditor-1", `{"settled":[6,5,1]}`)
+  tab.click("Ada and Suki, open")
+  expect advice(tab).starts_with("You know both habits, but an opening offer is lost.")
+  expect tab.texts(css(".bubble.buyer b")) == ["?"]
+  tab.type("Ada’s first offer", "17")
+  tab.click("Clerk")
+  tab.click("Shake on it")
+  expect slip(tab, 2) == "25 17 24 18 22 20 19" and advice(tab) == "Sold for 19 coins."
 }

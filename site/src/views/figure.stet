@@ -28,7 +28,7 @@ pub view Portrait(person: Person, mood: Mood = :calm) {
 pub view Figure(person: Person, mood: Mood) {
   colors = colors_of(person)
 
-  <g stroke-linecap="round" stroke-linejoin="round">
+  <g data-person={person.name} stroke-linecap="round" stroke-linejoin="round">
     <BackHair person={person}/>
     <path d="M14 100C14 82 30 75 50 75S86 82 86 100Z" fill={colors.clothes}/>
     <Costume person={person}/>

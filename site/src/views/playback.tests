@@ -9,6 +9,8 @@ test "an unsolved deal shows only its opening lines" {
   tab = open_tab("/")
   expect tab.texts(css(".bubble.seller")) == ["A painted vase? I fired it myself. Only 51."]
   expect tab.texts(css(".bubble.buyer")) == ["How quaint. I might spare 38."]
+  expect tab.attribute(css(".haggler:nth-of-type(1) [data-person]"), "data-person") == "cleo"
+  expect tab.attribute(css(".haggler:nth-of-type(2) [data-person]"), "data-person") == "otto"
 }
 
 test "a solved deal plays out in speech bubbles, an offer at a time" {
