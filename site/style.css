@@ -68,7 +68,13 @@ body {
 .ledger { container-type: inline-size; grid-area: ledger; padding: 0.6rem 0.8rem 0.4rem; }
 .habits { container-type: inline-size; grid-area: habits; padding: 0.5rem 0.8rem 0.8rem; }
 
-.intro { margin: 0 0.3rem 0.1rem; font-size: 0.92rem; font-style: italic; line-height: 1.3; color: var(--faded); }
+.intro {
+  margin: 0 0.3rem 0.1rem;
+  font-size: 0.92rem;
+  font-style: italic;
+  line-height: 1.3;
+  color: var(--faded);
+}
 .intro .sellers { color: var(--seller-ink); }
 .intro .buyers { color: var(--buyer-ink); }
 

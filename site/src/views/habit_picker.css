@@ -40,7 +40,11 @@
 }
 
 .picker :global(.habit-options) { --popover: var(--slip); color: var(--ink); }
-.picker :global(.habit-options button) { height: auto; padding-block: 0.25rem; white-space: normal; }
+.picker :global(.habit-options button) {
+  height: auto;
+  padding-block: 0.25rem;
+  white-space: normal;
+}
 .picker :global(.habit-options) b { display: block; line-height: 1.2; }
 .picker :global(.habit-options) small { display: block; font-size: 0.8rem; line-height: 1.15; }
 

@@ -9,7 +9,13 @@ figure {
   margin: 0.5rem 0;
 }
 
-figcaption { margin: 0; font-size: 0.9rem; font-style: italic; line-height: 1.25; color: var(--faded); }
+figcaption {
+  margin: 0;
+  font-size: 0.9rem;
+  font-style: italic;
+  line-height: 1.25;
+  color: var(--faded);
+}
 
 .example {
   display: grid;

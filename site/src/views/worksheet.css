@@ -22,7 +22,12 @@
 }
 
 .rung.seller { grid-column: 3; color: var(--seller-ink); }
-.rung.buyer { grid-column: 1; flex-direction: row-reverse; text-align: end; color: var(--buyer-ink); }
+.rung.buyer {
+  grid-column: 1;
+  flex-direction: row-reverse;
+  text-align: end;
+  color: var(--buyer-ink);
+}
 .rung.spoken { box-shadow: 0 0 0 3px var(--gold); }
 .rung.unspoken { opacity: 0.3; }
 .rung.faulty { border-color: var(--wax); background: #fde3d8; }
