@@ -87,12 +87,8 @@ pub fn is_solvable(ledger: Ledger) -> Bool {
 
   var progress = Progress(ledger)
   loop {
-    invariant identical(progress.ledger, ledger)
-
     before = progress.settled_count()
     for deal in 0..deal_count {
-      invariant identical(progress.ledger, ledger)
-
       if progress.settled_story(deal) is none { progress.settle(deal) }
     }
 

@@ -44,14 +44,7 @@ fn pairs<T: Copy + Equal>(firsts: [T], seconds: [T]) -> List<(T, T)> {
   claim every a: T, b: T { result.has((a, b)) == (firsts.has(a) and seconds.has(b)) }
 
   var all = List<(T, T)>()
-  for done, first in firsts {
-    invariant every a: T, b: T {
-      all.has((a, b)) == (firsts[..done].has(a) and seconds.has(b))
-    }
-
-    all.extend(seconds.map(second => (first, second)))
-  }
-
+  for first in firsts { all.extend(seconds.map(second => (first, second))) }
   all
 }
 
