@@ -50,9 +50,10 @@ proved for the code in site/src/rules, and not for the page that calls it.
 - **A proved habit unlocks other deals.** Settling a deal proves both of its habits, and from then
   on no other habit is tried for those two. A habit or a deal that counts as proved is true in every
   solution that fits the ledger. The search for stories finds all that fit a slip, and no others.
-- **The judging is fair.** A deal is accepted exactly when one story is left and the player has
-  written it. An entry is never marked as a mistake while all that's written in its deal is part of
-  some true story. A hint never gives a wrong price or habit, or rules out the right habit.
+- **The judging is fair.** A deal is accepted exactly when the search leaves one story and the
+  player has written it, so nothing that could be wrong is accepted. An entry is never marked as a
+  mistake while all that's written in its deal agrees with some story. A hint never gives a wrong
+  price or habit, or rules out the right habit.
 
 ## What's only tested
 
