@@ -14,6 +14,21 @@ test "a link opens its own ledger, with that level's habits" {
   expect tab.count(css(".cards li")) == 10
 }
 
+test "the number in a link chooses the ledger, at every level" {
+  tab = open_tab("/")
+  for (query, expected) in [
+    ("level=apprentice&number=2", "51 42 _ 44 _ 46"),
+    ("level=apprentice&number=999", "35 15 30 _ 25 _ _"),
+    ("level=bookkeeper&number=2", "_ 29 _ _ _ 35 36 _"),
+    ("level=bookkeeper&number=999", "_ 20 _ 22 _ _ 26 _"),
+    ("level=auditor&number=2", "_ 22 41 _ _ _ 33 _"),
+    ("level=auditor&number=999", "64 _ _ _ _ 50 53 _"),
+  ] {
+    tab.visit("/?{query}")
+    expect slip(tab, 5) == expected
+  }
+}
+
 test "an address that names no ledger falls back to the first" {
   for query in ["level=wizard&number=2", "level=auditor&number=0", "level=auditor&number=1000"] {
     tab = open_tab("/?{query}")
@@ -55,6 +70,22 @@ test "work survives a reload, and each ledger has its own" {
   expect tab.texts(css(".score span")) == ["2/8 habits", "1/16 deals"]
   expect slip(tab, 1) == "50 30 45 31 _ 33 _ _"
   expect tab.texts(css("#person-ada small")) == ["Two coins?"]
+}
+
+test "a save that the first release wrote still means the same" {
+  tab = open_tab("/")
+  tab.store(
+    :local,
+    "ledger-apprentice-1",
+    `{"habits":[["ada","two"]],"prices":[[[1,2],45]],"settled":[9],"hints":4}`,
+  )
+  tab.reload()
+  expect deals_that_are(tab, "settled") == [9]
+  expect slip(tab, 1) == "50 30 45 31 _ 33 _ _"
+  expect tab.texts(css("#person-ada small")) == ["Two coins?"]
+
+  tab.store(:local, "bookmarks", `{"level":"auditor","numbers":[["auditor",7]]}`)
+  expect open_ledger(open_tab("/")) == "Auditor No. 7"
 }
 
 test "starting over asks first, and then forgets everything" {

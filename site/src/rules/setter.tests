@@ -1,3 +1,5 @@
+import codec
+import sha256 { Sha256 }
 import ./progress { Progress }
 import ./tearing { most_offers }
 
@@ -63,4 +65,33 @@ test "a ledger's number always gives the same ledger" {
   expect apprentice.ledger.scraps[9].prices == [51, 38, 50, 39, 45, 44, none]
   expect set_puzzle(:bookkeeper, 1).ledger.scraps[2].prices == [50, none, none, 43, none, 45, none]
   expect set_puzzle(:auditor, 1).ledger.scraps[15].prices == [45, none, none, 29, none, 33, none]
+}
+
+// A digest of all of a level's ledgers: the habits on the list, every slip, and the answer.
+fn fingerprint(level: Level) -> Text {
+  var digest = Sha256()
+  for number in 1..=999 {
+    puzzle = set_puzzle(level, number)
+    digest.add("{puzzle.ledger.habits.map(habit => habit.name).join(" ")}\n")
+    for deal, scrap in puzzle.ledger.scraps {
+      story = puzzle.solution.story(deal)
+      digest.add("{scrap.prices.map(price => "{price else 0}").join(" ")}\n")
+      digest.add("{story.seller.name} {story.buyer.name} {story.ask} {story.bid}\n")
+    }
+  }
+
+  codec.hex(digest.digest()[..8])
+}
+
+// If this fails, people's saves and links would open other ledgers than they were made for. So
+// don't paste in the new digest: undo the change, or offer the new ledgers as a level of their own.
+test "no ledger of any level has changed since it was published" {
+  set_time_limit(10m)
+
+  (level, published) = each(
+    (Level.apprentice, "a069d8853b4aa5ed"),
+    (Level.bookkeeper, "5599f43f923bc819"),
+    (Level.auditor, "1e7ca8e5ed12ef1c"),
+  )
+  expect fingerprint(level) == published
 }
