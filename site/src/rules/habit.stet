@@ -39,9 +39,25 @@ pub fn Habit.concession(self, turn: Turn) -> Int {
   // Nobody stands still, which is why every deal ends.
   claim result >= 1
 
+  claim if self == :two { result == 2 }
+  claim if self == :four { result == 4 }
+  claim if self == :warming and turn.round >= 1 { result == turn.round }
+  claim if self == :cooling {
+    if turn.round <= 5 { result + turn.round == 6 } else { result == 1 }
+  }
+
+  // These go by the other side's last concession, which in a real deal is at least 1.
+  claim match turn.their_concession {
+    some(theirs) => if theirs >= 1 {
+      (if self == :mirror { result == theirs }) and (if self == :outdo { result == theirs + 1 })
+    }
+    none => (if self == :mirror { result == 3 }) and (if self == :outdo { result == 1 })
+  }
+
   // These say what the rounding on each card means, without dividing.
   claim if self == :half and turn.gap >= 1 { turn.gap <= 2 * result <= turn.gap + 1 }
   claim if self == :third and turn.gap >= 3 { turn.gap - 2 <= 3 * result <= turn.gap }
+  claim if self == :third and turn.gap < 3 { result == 1 }
   claim if self == :tithe { turn.own_offer <= 10 * result <= turn.own_offer + 9 }
   claim if self == :fives {
     landing = if turn.side == :buyer { turn.own_offer + result } else { turn.own_offer - result }
@@ -74,6 +90,11 @@ fn distance_to_five(turn: Turn) -> Int {
 
 // Nobody offers less than 1 coin or more than 99. An offer at either limit ends the deal.
 pub fn Habit.counteroffer(self, turn: Turn) -> Price {
+  // The offer moves toward the other side by the whole concession, unless a limit stops it.
+  spec moved = if turn.side == :buyer { result - turn.own_offer } else { turn.own_offer - result }
+  spec is_at_limit = if turn.side == :buyer { result == 99 } else { result == 1 }
+  claim moved == @concession(turn) or (is_at_limit and moved < @concession(turn))
+
   match turn.side {
     :buyer => min(turn.own_offer + @concession(turn), top_price)
     :seller => max(turn.own_offer - @concession(turn), 1)

@@ -6,6 +6,8 @@ import ./habit { Difference, Habit, Price, Side, Turn }
 pub data Story { seller: Habit, buyer: Habit, ask: Price, bid: Price }
 
 pub fn Story.habit(self, side: Side) -> Habit {
+  claim if side == :buyer { result == @buyer } else { result == @seller }
+
   if side == :seller { @seller } else { @buyer }
 }
 
@@ -31,6 +33,23 @@ pub fn concession_at(offers: [Price], at: Int) -> Difference {
 // What the maker of the counteroffer at this position can see. It reads only earlier offers.
 pub fn turn_at(offers: [Price], at: Int) -> Turn {
   require 2 <= at <= offers.size
+
+  // The seller makes counteroffers 2, 4, 6 and so on, and the buyer answers each in the same round.
+  claim at == 2 * result.round + (if result.side == :seller { 0 } else { 1 })
+  claim result.own_offer == offers[at - 2]
+
+  // The gap is the latest ask minus the latest bid.
+  claim match result.side {
+    :seller => result.gap == offers[at - 2] - offers[at - 1]
+    :buyer => result.gap == offers[at - 1] - offers[at - 2]
+  }
+
+  // Their concession is how far the other side's latest offer came from their one before.
+  claim match result.side {
+    :seller if at == 2 => result.their_concession is none
+    :seller => result.their_concession == offers[at - 1] - offers[at - 3]
+    :buyer => result.their_concession == offers[at - 3] - offers[at - 1]
+  }
 
   Turn {
     side: side_at(at),
@@ -79,6 +98,8 @@ pub fn Story.offers(self) -> List<Price> {
 
 // The last offer is the one that's taken.
 pub fn Story.price(self) -> Price {
+  claim @offers().last() == result
+
   offers = @offers()
   offers[offers.size - 1]
 }
