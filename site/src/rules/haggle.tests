@@ -41,21 +41,30 @@ test "an offer stops at 1 coin, and at 99" {
   expect offers_of(:warming, :four, 99, 96) == [99, 96, 98, 99]
 }
 
-// One person's move, written from the cards' words alone. It counts coins where the code divides.
-fn plain_concession(habit: Habit, own: Int, gap: Int, direction: Int, made: [Int]) -> Int {
+// One person's move, from the words on their card alone, which are all that a player has to go by.
+// So if a card is reworded, its move here has to be read again. It counts coins where the code
+// divides.
+fn plain_concession(card: Str, own: Int, gap: Int, direction: Int, made: [Int]) -> Int {
   earlier_moves = made.size / 2
   var coins = 1
-  match habit {
-    :two => coins = 2
-    :four => coins = 4
-    :half => while coins * 2 < gap { coins += 1 }
-    :mirror => coins = made.last() else 3
-    :warming => coins = earlier_moves + 1
-    :fives => while (own + direction * coins) % 5 != 0 { coins += 1 }
-    :third => while (coins + 1) * 3 <= gap { coins += 1 }
-    :outdo => if made.last() is some(theirs) { coins = theirs + 1 }
-    :cooling => if earlier_moves < 5 { coins = 5 - earlier_moves }
-    :tithe => while coins * 10 < own { coins += 1 }
+  match card {
+    "Gives up 2 coins every time." => coins = 2
+    "Gives up 4 coins every time." => coins = 4
+    "Gives up half the gap, rounded up." => while coins * 2 < gap { coins += 1 }
+    "Matches the other side’s last concession, or gives 3 if there’s none yet." =>
+      coins = made.last() else 3
+    "Gives up 1 coin, then 2, then 3." => coins = earlier_moves + 1
+    "Moves on to the next multiple of 5." => while (own + direction * coins) % 5 != 0 { coins += 1 }
+    "Gives up a third of the gap, rounded down, but at least 1." => while (coins + 1) * 3 <= gap {
+      coins += 1
+    }
+    "Gives 1 more than the other side last did, or 1 if they haven’t yet." => if made.last()
+        is some(theirs) {
+      coins = theirs + 1
+    }
+    "Gives up 5 coins, then 4, then 3." => if earlier_moves < 5 { coins = 5 - earlier_moves }
+    "Gives up a tenth of their own last offer, rounded up." => while coins * 10 < own { coins += 1 }
+    else => panic("nothing shows that this card is true: {card}")
   }
 
   coins
@@ -66,11 +75,11 @@ fn plain_offers(story: Story) -> List<Int> {
   var offers: List<Int> = [ask, bid]
   while bid < ask {
     if made.size % 2 == 0 {
-      made.push(plain_concession(story.seller, ask, ask - bid, -1, made))
+      made.push(plain_concession(story.seller.rule, ask, ask - bid, -1, made))
       ask -= made[made.size - 1]
       offers.push(max(ask, 1))
     } else {
-      made.push(plain_concession(story.buyer, bid, ask - bid, 1, made))
+      made.push(plain_concession(story.buyer.rule, bid, ask - bid, 1, made))
       bid += made[made.size - 1]
       offers.push(min(bid, 99))
     }
