@@ -5,7 +5,15 @@ import ./haggle { Story }
 import ./scrap { Scrap }
 
 // A ledger holds only what the player is shown, and not its own answer.
-pub data Ledger { habits: List<Habit>, scraps: [Scrap; deal_count] }
+pub type Ledger { pub readonly habits: List<Habit>, pub readonly scraps: [Scrap; deal_count] }
+  // A habit that was listed twice would count each of its stories twice, and so lock its deals.
+  claim @habits.all_distinct(habit => habit)
+
+pub fn Ledger.new(take habits: List<Habit>, take scraps: [Scrap; deal_count]) -> Ledger {
+  proved require habits.all_distinct(habit => habit)
+
+  Ledger { habits, scraps }
+}
 
 pub data Opening { ask: Price, bid: Price }
 

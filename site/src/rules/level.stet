@@ -15,4 +15,8 @@ pub type LedgerNumber = Int where 1 <= it <= last_number
 // One of the ledgers that there are to play.
 pub data Edition { level: Level, number: LedgerNumber }
 
-pub fn Level.habits(self) -> List<Habit> { Habit.all[..@habit_count] }
+pub fn Level.habits(self) -> List<Habit> {
+  claim result.size == @habit_count and result.all_distinct(habit => habit)
+
+  Habit.all[..@habit_count]
+}

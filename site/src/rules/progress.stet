@@ -19,6 +19,10 @@ pub type Progress {
   claim every solution: Solution, deal: Deal {
     if @ledger.allows(solution) and @stories[deal] is some(story) { solution.story(deal) == story }
   }
+  // Only a habit that's on the list is ever proved.
+  claim every person: Person {
+    if @habits[Int(person)] is some(habit) { @ledger.habits.has(habit) }
+  }
 
 pub fn Progress.new(take ledger: Ledger) -> Progress { Progress { ledger } }
 
@@ -41,8 +45,24 @@ fn Progress.possible_habits(self, person: Person) -> List<Habit> {
   if @proved_habit(person) is some(habit) { [habit] } else { @ledger.habits }
 }
 
+// Whether a player could still believe that this person has this habit.
+pub spec fn Progress.could_have(self, person: Person, habit: Habit) -> Bool {
+  @ledger.habits.has(habit) and (@proved_habit(person) is none or @proved_habit(person) == habit)
+}
+
+// Whether a player could still believe that this deal went this way.
+pub spec fn Progress.could_be(self, deal: Deal, story: Story) -> Bool {
+  @ledger.scraps[deal].fits(story)
+    and @could_have(person_in(deal, :seller), story.seller)
+    and @could_have(person_in(deal, :buyer), story.buyer)
+}
+
 // The stories that fit this deal's scrap, given the habits that have been proved.
 pub fn Progress.possible_stories(self, deal: Deal) -> List<Story> {
+  // None is left out, made up or listed twice, so the list's size is the true number of stories.
+  claim every story: Story { result.has(story) == @could_be(deal, story) }
+  claim result.all_distinct(story => story)
+
   claim every solution: Solution {
     if @ledger.allows(solution) { result.has(solution.story(deal)) }
   }

@@ -6,7 +6,7 @@ import ./scrap { Scrap }
 fn plain_ledger(first: Scrap) -> Ledger {
   var scraps = [Scrap { prices: [32, 20, none, none, none, none] }; deal_count]
   scraps[0] = first
-  Ledger { habits: [:two, :four], scraps }
+  Ledger([:two, :four], scraps)
 }
 
 const telling = Scrap { prices: [32, 20, 30, none, none, none] }

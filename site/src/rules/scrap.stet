@@ -25,6 +25,10 @@ pub fn Scrap.stories(self, sellers: [Habit], buyers: [Habit]) -> List<Story> {
     result.has(story) == (sellers.has(story.seller) and buyers.has(story.buyer) and @fits(story))
   }
 
+  claim if sellers.all_distinct(habit => habit) and buyers.all_distinct(habit => habit) {
+    result.all_distinct(story => story)
+  }
+
   openings = pairs(possible_prices(@prices[0]), possible_prices(@prices[1]))
   habits = pairs(sellers, buyers)
   var found = List<Story>()
@@ -42,6 +46,9 @@ pub fn Scrap.stories(self, sellers: [Habit], buyers: [Habit]) -> List<Story> {
 
 fn pairs<T: Copy + Equal>(firsts: [T], seconds: [T]) -> List<(T, T)> {
   claim every a: T, b: T { result.has((a, b)) == (firsts.has(a) and seconds.has(b)) }
+  claim if firsts.all_distinct(a => a) and seconds.all_distinct(b => b) {
+    result.all_distinct(pair => pair)
+  }
 
   var all = List<(T, T)>()
   for first in firsts { all.extend(seconds.map(second => (first, second))) }
@@ -51,6 +58,7 @@ fn pairs<T: Copy + Equal>(firsts: [T], seconds: [T]) -> List<(T, T)> {
 // An opening offer that's torn away could have been anything.
 fn possible_prices(written: Price?) -> List<Price> {
   claim every price: Price { result.has(price) == (written is none or written == price) }
+  claim result.all_distinct(price => price)
 
   if written is some(price) { return [price] }
   var prices = List<Price>()

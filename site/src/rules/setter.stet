@@ -52,7 +52,7 @@ fn propose(edit rng: Rng, level: Level) -> Puzzle? {
     scraps[deal] = chosen.scrap
   }
 
-  Puzzle { ledger: Ledger { habits: level.habits(), scraps }, solution }
+  Puzzle { ledger: Ledger(level.habits(), scraps), solution }
 }
 
 // No more than two people share a habit, which keeps the market varied.
