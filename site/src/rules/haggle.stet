@@ -62,6 +62,7 @@ pub fn turn_at(offers: [Price], at: Int) -> Turn {
 
 pub fn Story.offers(self) -> List<Price> {
   claim terminates
+  claim never panics
   claim result.size >= 2 and result[0] == @ask and result[1] == @bid
 
   // Each person keeps to their habit.
@@ -88,6 +89,7 @@ pub fn Story.offers(self) -> List<Price> {
   var offers: List<Price> = [@ask, @bid]
   while gap_after(offers, offers.size - 1) > 0 {
     decreases max(gap_after(offers, offers.size - 1), 0)
+    invariant offers.size + max(gap_after(offers, offers.size - 1), 0) <= 100
 
     turn = turn_at(offers, offers.size)
     offers.push(@habit(turn.side).counteroffer(turn))

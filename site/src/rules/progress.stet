@@ -5,6 +5,8 @@ import ./habit { Habit, Side }
 import ./haggle { Story }
 import ./ledger { Ledger, Solution }
 
+part proofs/progress
+
 pub type Progress {
   pub readonly ledger: Ledger,
   habits: [Habit?; person_count] = [none; person_count],
@@ -23,8 +25,18 @@ pub type Progress {
   claim every person: Person {
     if @habits[Int(person)] is some(habit) { @ledger.habits.has(habit) }
   }
+  // A settled deal has proved both of its habits.
+  claim every deal: Deal, side: Side {
+    if @stories[deal] is not none { @habits[Int(person_in(deal, side))] is not none }
+  }
 
-pub fn Progress.new(take ledger: Ledger) -> Progress { Progress { ledger } }
+pub fn Progress.new(take ledger: Ledger) -> Progress {
+  claim identical(result.ledger, ledger)
+  claim every person: Person { result.proved_habit(person) is none }
+  claim every deal: Deal { result.settled_story(deal) is none }
+
+  Progress { ledger }
+}
 
 pub fn Progress.proved_habit(self, person: Person) -> Habit? { @habits[Int(person)] }
 
@@ -34,7 +46,11 @@ pub fn Progress.proved_count(self) -> Int { @habits.count(habit => habit is not 
 
 pub fn Progress.settled_count(self) -> Int { @stories.count(story => story is not none) }
 
-pub fn Progress.is_finished(self) -> Bool { @stories.all(story => story is not none) }
+pub fn Progress.is_finished(self) -> Bool {
+  claim result == every deal: Deal { @settled_story(deal) is not none }
+
+  @stories.all(story => story is not none)
+}
 
 // The people in this deal whose habits are still to be proved, with the buyer first.
 pub fn Progress.unproved_in(self, deal: Deal) -> List<Person> {
@@ -57,11 +73,18 @@ pub spec fn Progress.could_be(self, deal: Deal, story: Story) -> Bool {
     and @could_have(person_in(deal, :buyer), story.buyer)
 }
 
+pub spec fn Progress.has_one_story(self, deal: Deal) -> Bool {
+  any only: Story {
+    @could_be(deal, only) and every story: Story { story == only or not @could_be(deal, story) }
+  }
+}
+
 // The stories that fit this deal's scrap, given the habits that have been proved.
 pub fn Progress.possible_stories(self, deal: Deal) -> List<Story> {
   // None is left out, made up or listed twice, so the list's size is the true number of stories.
   claim every story: Story { result.has(story) == @could_be(deal, story) }
   claim result.all_distinct(story => story)
+  claim (result.size == 1) == @has_one_story(deal)
 
   claim every solution: Solution {
     if @ledger.allows(solution) { result.has(solution.story(deal)) }
@@ -76,7 +99,25 @@ pub fn Progress.possible_stories(self, deal: Deal) -> List<Story> {
 
   sellers = @possible_habits(person_in(deal, :seller))
   buyers = @possible_habits(person_in(deal, :buyer))
-  @ledger.scraps[deal].stories(sellers, buyers)
+  stories = @ledger.scraps[deal].stories(sellers, buyers)
+  prove every story: Story { stories.has(story) == @could_be(deal, story) }
+  prove every story in stories { @could_be(deal, story) }
+  prove if stories.size == 1 {
+    @could_be(deal, stories[0])
+      and every story: Story { story == stories[0] or not @could_be(deal, story) }
+  }
+
+  stories
+}
+
+// Whether the player can settle this deal next.
+pub spec fn Progress.is_open(self, deal: Deal) -> Bool {
+  @settled_story(deal) is none and @has_one_story(deal)
+}
+
+// Whether the player has nothing left that they could settle.
+pub spec fn Progress.is_at_an_end(self) -> Bool {
+  every deal: Deal { not @is_open(deal) }
 }
 
 // Returns false, and changes nothing, unless the deal is open.
@@ -87,7 +128,15 @@ pub fn Progress.settle(edit self, deal: Deal) -> ignorable Bool {
     if result { @proved_habit(person_in(deal, side)) is not none }
   }
 
+  // No other deal is settled or unsettled, and nobody else's habit is proved or forgotten.
   claim identical(@ledger, old @ledger)
+  claim every other: Deal {
+    other == deal or @settled_story(other) == old @settled_story(other)
+  }
+
+  claim every person: Person {
+    person == person_in(deal, person.side) or @proved_habit(person) == old @proved_habit(person)
+  }
 
   stories = @possible_stories(deal)
   [story] = stories else return false
@@ -105,10 +154,22 @@ pub fn is_solvable(ledger: Ledger) -> Bool {
     }
   }
 
+  // A player who settles the deals in any other order can't get stuck either.
+  claim every solution: Solution, player: Progress {
+    if result and ledger.allows(solution) and identical(player.ledger, ledger) {
+      player.is_finished() or not player.is_at_an_end()
+    }
+  }
+
   var progress = Progress(ledger)
   loop {
+    invariant identical(progress.ledger, ledger) and progress.is_unavoidable()
+
     before = progress.settled_count()
     for deal in 0..deal_count {
+      invariant identical(progress.ledger, ledger) and progress.is_unavoidable()
+
+      proof open_deal_is_unavoidable(progress, deal)
       if progress.settled_story(deal) is none { progress.settle(deal) }
     }
 

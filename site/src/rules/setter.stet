@@ -6,7 +6,7 @@ import ./cast {
 import ./habit { Habit, Side }
 import ./ledger { Ledger, Opening, Solution }
 import ./level { LedgerNumber, Level }
-import ./progress { is_solvable }
+import ./progress { Progress, is_solvable }
 import ./scrap { Scrap }
 import ./tearing { Role, tear_deal }
 
@@ -23,6 +23,13 @@ pub fn set_puzzle(level: Level, number: LedgerNumber) -> Puzzle {
 
   claim every other: Solution, deal: Deal {
     if result.ledger.allows(other) { other.story(deal) == result.solution.story(deal) }
+  }
+
+  // Whatever a player has settled so far, and in whatever order, there's a deal to settle next.
+  claim every player: Progress {
+    if identical(player.ledger, result.ledger) and not player.is_finished() {
+      any deal: Deal { player.is_open(deal) }
+    }
   }
 
   var rng = random.stream(number, Int(level))

@@ -1,6 +1,5 @@
 import codec
 import sha256 { Sha256 }
-import ./progress { Progress }
 import ./tearing { most_offers }
 
 fn open_deals(progress: Progress) -> List<Deal> {

@@ -1,0 +1,49 @@
+// Why the order of play doesn't matter. Take any player who has nothing left to settle. Whenever
+// `is_solvable` settles a deal, that player knows at least as much, so the deal has one story for
+// them too, and they must have settled it. So if `is_solvable` finishes the ledger, they have too.
+part of progress
+
+// Whether this player has settled and proved all that the other has.
+spec fn Progress.covers(self, other: Progress) -> Bool {
+  (every deal: Deal {
+    other.settled_story(deal) is none or @settled_story(deal) is not none
+  })
+    and every person: Person {
+      other.proved_habit(person) is none or @proved_habit(person) is not none
+    }
+}
+
+// Whether every player who plays on to an end gets at least this far, whatever order they choose.
+spec fn Progress.is_unavoidable(self) -> Bool {
+  every solution: Solution, player: Progress {
+    if @ledger.allows(solution) and identical(player.ledger, @ledger) and player.is_at_an_end() {
+      player.covers(self)
+    }
+  }
+}
+
+// Knowing more never locks a deal.
+proof fn stays_open(behind: Progress, ahead: Progress, solution: Solution, deal: Deal) {
+  require identical(ahead.ledger, behind.ledger) and behind.ledger.allows(solution)
+  require ahead.covers(behind) and behind.has_one_story(deal)
+  claim ahead.has_one_story(deal)
+
+  prove ahead.could_be(deal, solution.story(deal))
+  prove every story: Story {
+    if ahead.could_be(deal, story) { behind.could_be(deal, story) }
+  }
+}
+
+proof fn open_deal_is_unavoidable(progress: Progress, deal: Deal) {
+  require progress.is_unavoidable()
+  claim every solution: Solution, player: Progress {
+    if progress.ledger.allows(solution)
+        and identical(player.ledger, progress.ledger)
+        and player.is_at_an_end()
+        and progress.is_open(deal) {
+      player.settled_story(deal) is not none
+    }
+  } by {
+    stays_open(progress, player, solution, deal)
+  }
+}
