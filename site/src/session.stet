@@ -1,15 +1,14 @@
 // The state of the ledger that's being played.
 import storage
-import ./rules/cast { Deal, Person, all_deals, person_in }
+import ./rules/cast { Deal, Person, person_in }
 import ./rules/draft { Draft }
 import ./rules/habit { Habit, Price, Side }
 import ./rules/hint { Hint, hint_for }
 import ./rules/level { Edition }
 import ./rules/notes { Notes, progress_after }
 import ./rules/setter { set_puzzle }
+import ./rules/survey { Standing, Survey }
 import ./rules/verdict { Verdict, judge }
-
-pub type Standing = locked | open | settled
 
 // The edition is read once, so the view that holds a game needs it as a key.
 pub helper game(edition: Edition) {
@@ -30,20 +29,17 @@ pub helper game(edition: Edition) {
 
   live settled = @notes.settled
   pub live progress = progress_after(@ledger, @settled)
-  pub live story_counts = all_deals.map(deal => @progress.possible_stories(deal).size)
 
-  pub live open_deals = all_deals.filter(deal => standing(deal) == :open)
+  live survey = Survey.of(@progress)
+  pub live story_counts = @survey.story_counts
+  pub live open_deals = @survey.open_deals
+  pub live next_deal = @survey.next_deal
 
-  // A deal that would prove a habit comes before one that's only arithmetic.
-  pub live next_deal: Deal? = @open_deals.min_by(deal => @progress.unproved_in(deal).is_empty())
   pub live hints = @notes.hints
   pub live is_untouched = @notes == Notes {}
   pub live current: Deal = @chosen else (@next_deal else 0)
 
-  pub fn standing(deal: Deal) -> Standing {
-    if @progress.settled_story(deal) is not none { return :settled }
-    if @story_counts[deal] == 1 { :open } else { :locked }
-  }
+  pub fn standing(deal: Deal) -> Standing { @survey.standings[deal] }
 
   pub fn draft(deal: Deal) -> Draft { @notes.draft(@progress, deal) }
 

@@ -20,6 +20,8 @@ pub Notes is Json
 
 // Each deal is proved afresh, so no saved text can make a wrong habit count as proved.
 pub fn progress_after(ledger: Ledger, settled: [Deal]) -> Progress {
+  claim identical(result.ledger, ledger)
+
   var progress = Progress(ledger)
   for deal in settled { progress.settle(deal) }
   progress

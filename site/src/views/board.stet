@@ -1,8 +1,9 @@
 // The ledger itself, with a row for each buyer, a column for each seller and a slip for each deal.
 import icons { Icon }
-import ../session { Standing, game }
+import ../session { game }
 import ../rules/cast { Deal, Person, buyers, deal_between, person_in, sellers }
 import ../rules/haggle { side_at }
+import ../rules/survey { Standing }
 import ./figure { Portrait }
 
 pub view Board(game: game) {
