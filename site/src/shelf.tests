@@ -125,3 +125,18 @@ test "saved notes that are damaged or forged prove nothing" {
     expect deals_that_are(tab, "open") == [9] and deals_that_are(tab, "settled") == []
   }
 }
+
+// A tab can leave such a save by settling a deal just as another tab starts over.
+test "a deal that a save lists too early can still be settled once it's unlocked" {
+  tab = open_tab("/")
+  tab.store(:local, "ledger-apprentice-1", `{"settled":[1]}`)
+  tab.reload()
+  settle_first_deal(tab)
+  tab.click("Ada and Otto, open")
+  pick(tab, "Ada", "Warming up")
+  fill(tab, [45, 40, 35, 36])
+  tab.click("Shake on it")
+  expect deals_that_are(tab, "settled") == [1, 9]
+  tab.reload()
+  expect deals_that_are(tab, "settled") == [1, 9]
+}

@@ -56,8 +56,12 @@ pub fn Notes.write_habit(edit self, person: Person, habit: Habit?) {
 
 pub fn Notes.rub_out(edit self, deal: Deal) { @prices.retain(((other, _), _) => other != deal) }
 
+// The deal goes at the end even if it's listed already, since it may have been locked at that
+// point.
 pub fn Notes.settle(edit self, deal: Deal) {
-  if not @settled.has(deal) { @settled.push(deal) }
+  claim @settled == old @settled + [deal]
+
+  @settled.push(deal)
   @rub_out(deal)
 }
 

@@ -1,0 +1,34 @@
+import ./cast { deal_count }
+import ./hint { hint_for }
+import ./level { LedgerNumber, Level }
+import ./setter { set_puzzle }
+import ./survey { Survey }
+import ./verdict { judge }
+
+test "hints and handshakes finish a ledger, whatever its save held" (
+  level: Level,
+  number: LedgerNumber,
+  habits: Map<Person, Habit>,
+  prices: Map<(Deal, Size), Price>,
+  settled: List<Deal>,
+) {
+  set_time_limit(3m)
+
+  ledger = set_puzzle(level, number).ledger
+  var notes = Notes { habits, prices, settled }
+  var progress = progress_after(ledger, settled)
+  while Survey.of(progress).next_deal is some(deal) {
+    for _ in 0..10 {
+      notes.take_hint(deal, hint_for(progress, deal, notes.draft(progress, deal)))
+    }
+
+    expect judge(progress, deal, notes.draft(progress, deal)) == :accepted
+
+    before = progress.settled_count()
+    notes.settle(deal)
+    progress = progress_after(ledger, notes.settled)
+    expect progress.settled_count() == before + 1
+  }
+
+  expect progress.settled_count() == deal_count
+}
