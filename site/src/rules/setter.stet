@@ -12,6 +12,17 @@ import ./tearing { Role, tear_deal }
 
 pub data Puzzle { ledger: Ledger, solution: Solution }
 
+// Whether no three people have the same habit.
+spec fn at_most_two_share(habits: [Habit]) -> Bool {
+  every third in 0..habits.size {
+    every second in 0..third {
+      every first in 0..second {
+        habits[first] != habits[second] or habits[second] != habits[third]
+      }
+    }
+  }
+}
+
 // The same level and number always give the same puzzle.
 pub fn set_puzzle(level: Level, number: LedgerNumber) -> Puzzle {
   claim result.ledger.allows(result.solution)
@@ -32,6 +43,9 @@ pub fn set_puzzle(level: Level, number: LedgerNumber) -> Puzzle {
     }
   }
 
+  claim result.ledger.habits == level.habits()
+  claim at_most_two_share(result.solution.habits)
+
   var rng = random.stream(number, Int(level))
   loop {
     puzzle = propose(edit rng, level) else continue
@@ -40,6 +54,10 @@ pub fn set_puzzle(level: Level, number: LedgerNumber) -> Puzzle {
 }
 
 fn propose(edit rng: Rng, level: Level) -> Puzzle? {
+  claim if result is some(puzzle) {
+    puzzle.ledger.habits == level.habits() and at_most_two_share(puzzle.solution.habits)
+  }
+
   var solution = Solution {
     habits: draw_habits(edit rng, level),
     openings: [Opening { ask: 1, bid: 1 }; deal_count],
@@ -64,9 +82,26 @@ fn propose(edit rng: Rng, level: Level) -> Puzzle? {
 
 // No more than two people share a habit, which keeps the market varied.
 fn draw_habits(edit rng: Rng, level: Level) -> [Habit; person_count] {
-  drawn = rng.sample(level.habits() + level.habits(), person_count)
+  claim at_most_two_share(result)
+
+  // Everyone draws a different card, from a deck that has each habit twice.
+  deck = level.habits() + level.habits()
+  drawn = rng.sample(List.filled_by(deck.size, card => card), person_count)
+  prove drawn.size == person_count and drawn.all_distinct(card => card)
+  prove every card in drawn { 0 <= card < deck.size }
+  prove every later in 0..deck.size {
+    every earlier in 0..later {
+      if deck[earlier] == deck[later] { later == earlier + level.habit_count }
+    }
+  }
+
   var habits = [Habit.two; person_count]
-  for i, habit in drawn { habits[i] = habit }
+  for i, card in drawn {
+    invariant every done in 0..i { habits[done] == deck[drawn[done]] }
+
+    habits[i] = deck[card]
+  }
+
   habits
 }
 

@@ -12,12 +12,15 @@ fn open_deals(progress: Progress) -> List<Deal> {
   open
 }
 
-test "every ledger can be set, fits its slips, and leaves something to restore in each deal" {
+test "every ledger can be set, suits its level, fits its slips, and leaves something to restore" {
   set_time_limit(10m)
 
   for level in Level.all {
     for number in 1..=999 {
       puzzle = set_puzzle(level, number)
+      expect puzzle.ledger.habits.size == [6, 8, 10][Int(level)]
+      expect puzzle.ledger.scraps.any(scrap => scrap.prices[..2].has(none))
+        == (level != :apprentice)
       for deal, scrap in puzzle.ledger.scraps {
         expect 4 <= scrap.prices.size <= most_offers
         expect scrap.prices.has(none)
