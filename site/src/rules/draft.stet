@@ -44,6 +44,13 @@ pub fn Draft.concession_at(self, at: Size) -> Int? {
 pub fn Draft.turn_for(self, habit: Habit, at: Size) -> Turn? {
   require at < @prices.size
 
+  // The nonsense does no harm: a true draft gives the true counteroffer.
+  claim every story: Story {
+    if @is_part_of(story) and habit == story.habit(side_at(at)) and result is some(turn) {
+      habit.counteroffer(turn) == story.offers()[at]
+    }
+  }
+
   if at < 2 or @prices[at - 2] is none { return none }
   if habit is :half | :third and (@gap_after(at - 1) else 0) <= 0 { return none }
   if habit is :mirror | :outdo and at > 2 and (@concession_at(at - 1) else 0) <= 0 { return none }
@@ -51,7 +58,7 @@ pub fn Draft.turn_for(self, habit: Habit, at: Size) -> Turn? {
 }
 
 // Whether all that the draft says so far is true of this story.
-spec fn Draft.is_part_of(self, story: Story) -> Bool {
+pub spec fn Draft.is_part_of(self, story: Story) -> Bool {
   (@seller is none or @seller == story.seller)
     and (@buyer is none or @buyer == story.buyer)
     and @prices.size == story.offers().size
@@ -80,6 +87,13 @@ pub fn Draft.fault_at(self, at: Size) -> Fault? {
 }
 
 pub fn Draft.first_fault(self) -> (Size, Fault)? {
+  claim match result {
+    some((at, fault)) => at < @prices.size
+      and @fault_at(at) == fault
+      and every earlier in 0..at { @fault_at(earlier) is none }
+    none => every at in 0..@prices.size { @fault_at(at) is none }
+  }
+
   for at in 0..@prices.size {
     if @fault_at(at) is some(fault) { return (at, fault) }
   }
@@ -87,11 +101,57 @@ pub fn Draft.first_fault(self) -> (Size, Fault)? {
   none
 }
 
+// Whether the draft has both habits and both opening offers.
+spec fn Draft.is_set_up(self) -> Bool {
+  @seller is not none
+    and @buyer is not none
+    and @prices.size >= 2
+    and @prices[0] is not none
+    and @prices[1] is not none
+}
+
 // Fills in each blank of these sides that follows from the offers before it, as a clerk would.
 // The clerk stops at a fault, rather than build on it.
 pub fn Draft.with_sums_done(self, sides: [Side]) -> Draft {
+  // The habits and all that's written stay as they are, and so do the other side's blanks.
+  claim result.seller == @seller and result.buyer == @buyer and result.prices.size == @prices.size
+  claim every at in 0..@prices.size {
+    if @prices[at] is not none or not sides.has(side_at(at)) { result.prices[at] == @prices[at] }
+  }
+
+  // If the draft is true so far, then so is every price that's added.
+  claim every story: Story {
+    if @is_part_of(story) { result.is_part_of(story) }
+  }
+
+  // Given both habits and both openings, the clerk finishes the deal.
+  claim every story: Story {
+    if @is_part_of(story) and @is_set_up() and sides.has(:seller) and sides.has(:buyer) {
+      every price in result.prices { price is not none }
+    }
+  }
+
   var draft = self
   for at in 0..@prices.size {
+    invariant draft.seller == @seller
+      and draft.buyer == @buyer
+      and draft.prices.size == @prices.size
+    invariant every other in 0..@prices.size {
+      if other >= at or @prices[other] is not none or not sides.has(side_at(other)) {
+        draft.prices[other] == @prices[other]
+      }
+    }
+
+    invariant every story: Story {
+      if @is_part_of(story) { draft.is_part_of(story) }
+    }
+
+    invariant every story: Story {
+      if @is_part_of(story) and @is_set_up() and sides.has(:seller) and sides.has(:buyer) {
+        every done in 0..at { draft.prices[done] is not none }
+      }
+    }
+
     if draft.first_fault() is some((faulty, _)) and faulty < at { break }
     if @prices[at] is not none or not sides.has(side_at(at)) { continue }
     habit = @habit(side_at(at)) else continue
