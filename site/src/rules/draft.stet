@@ -14,6 +14,8 @@ pub type Fault =
   | never_ends
 
 pub fn Draft.of(story: Story) -> Draft {
+  claim result.is_part_of(story) and result.is_full()
+
   Draft { seller: story.seller, buyer: story.buyer, prices: story.offers().map(it => some(it)) }
 }
 
@@ -65,6 +67,11 @@ pub spec fn Draft.is_part_of(self, story: Story) -> Bool {
     and every at in 0..@prices.size { @prices[at] is none or @prices[at] == story.offers()[at] }
 }
 
+// Whether both habits are chosen, and no price is blank.
+pub spec fn Draft.is_full(self) -> Bool {
+  @seller is not none and @buyer is not none and every price in @prices { price is not none }
+}
+
 pub fn Draft.fault_at(self, at: Size) -> Fault? {
   require at < @prices.size
 
@@ -99,6 +106,19 @@ pub fn Draft.first_fault(self) -> (Size, Fault)? {
   }
 
   none
+}
+
+// No wrong price gets by: a full draft with no fault is just what its habits and openings give.
+pub proof fn faultless_draft_is_a_story(draft: Draft, story: Story) {
+  require draft.is_full() and draft.prices.size >= 2
+  require every at in 0..draft.prices.size { draft.fault_at(at) is none }
+  require draft.seller == story.seller and draft.buyer == story.buyer
+  require draft.prices[0] == story.ask and draft.prices[1] == story.bid
+  claim draft.is_part_of(story)
+
+  prove every at in 0..draft.prices.size {
+    at < story.offers().size and draft.prices[at] == story.offers()[at]
+  }
 }
 
 // Whether the draft has both habits and both opening offers.

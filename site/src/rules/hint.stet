@@ -2,6 +2,7 @@
 import ./cast { Deal }
 import ./draft { Draft }
 import ./habit { Habit, Price, Side }
+import ./haggle { Story }
 import ./ledger { Solution }
 import ./progress { Progress }
 
@@ -25,6 +26,24 @@ pub fn hint_for(progress: Progress, deal: Deal, draft: Draft) -> Hint {
         :nothing_wrong | :locked => true
       }
     }
+  }
+
+  // A hint is refused only at a locked deal, and says that all is well only when it is.
+  claim (result == :locked) == not progress.has_one_story(deal)
+  claim every story: Story {
+    if result == :nothing_wrong
+        and progress.could_be(deal, story)
+        and draft.prices.size == story.offers().size {
+      draft == Draft.of(story)
+    }
+  }
+
+  // Hints are counted, so none repeats what the player has written.
+  claim match result {
+    :not_habit(side, habit) => draft.habit(side) == habit
+    :price(at, price) => draft.prices.get(at) is some(written) and written != price
+    :habit(side, _) => draft.habit(side) is none
+    :nothing_wrong | :locked => true
   }
 
   stories = progress.possible_stories(deal)

@@ -33,6 +33,23 @@ pub fn Notes.habit_of(self, progress: Progress, person: Person) -> Habit? {
 }
 
 pub fn Notes.draft(self, progress: Progress, deal: Deal) -> Draft {
+  spec slip = progress.ledger.scraps[deal].prices
+  spec is_settled = progress.settled_story(deal) is not none
+  claim if progress.settled_story(deal) is some(story) { result == Draft.of(story) }
+
+  // Until then, the notes fill the slip's blanks, and can't overwrite a price or a proved habit.
+  claim if not is_settled {
+    result.prices.size == slip.size and every at in 0..slip.size {
+      result.prices[at] == if slip[at] is none { @prices.get((deal, at)) } else { slip[at] }
+    }
+  }
+
+  claim every side: Side {
+    if not is_settled and progress.proved_habit(person_in(deal, side)) is some(habit) {
+      result.habit(side) == habit
+    }
+  }
+
   if progress.settled_story(deal) is some(story) { return Draft.of(story) }
   var prices = progress.ledger.scraps[deal].prices
   for at in 0..prices.size {

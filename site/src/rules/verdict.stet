@@ -24,6 +24,15 @@ pub fn judge(progress: Progress, deal: Deal, draft: Draft) -> Verdict {
     }
   }
 
+  // Each refusal gives a true reason.
+  claim match result {
+    :accepted => true
+    :faulty(at, fault) => at < draft.prices.size and draft.fault_at(at) == fault
+    :blank(at) => at < draft.prices.size and draft.prices[at] is none
+    :no_habit(side) => draft.habit(side) is none
+    :unproved => draft.is_full() and every at in 0..draft.prices.size { draft.fault_at(at) is none }
+  }
+
   if progress.possible_stories(deal) is [story] and draft == Draft.of(story) { return :accepted }
   if draft.first_fault() is some((at, fault)) { return :faulty(at, fault) }
   if draft.prices.find(none) is some(at) { return :blank(at) }
