@@ -87,6 +87,19 @@ test "a right guess at a locked deal has to wait, and is accepted once the deal 
   expect deals_that_are(tab, "settled") == [1, 9]
 }
 
+// Deal 12 reads 27, 12, _, 16, _, 20. Dov could give four coins to a Mira who gives four, halves,
+// mirrors or goes by fives, or he could mirror her four. Deal 13 proves that he gives four.
+test "a locked deal says how many stories are left, as habits are proved" {
+  tab = open_tab("/")
+  tab.click("Dov and Mira, locked")
+  expect advice(tab)
+    .starts_with("Locked: 5 different stories fit these prices. Prove Dov’s or Mira’s")
+  tab.store(:local, "ledger-apprentice-1", `{"settled":[9,13]}`)
+  tab.reload()
+  tab.click("Dov and Mira, locked")
+  expect advice(tab).starts_with("Locked: 4 different stories fit these prices. Prove Mira’s habit")
+}
+
 test "rubbing out clears this deal's prices and no other's" {
   tab = open_tab("/")
   expect tab.is_disabled("Rub out")

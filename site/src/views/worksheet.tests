@@ -43,6 +43,8 @@ test "a buyer may not lower an offer" {
   expect tab.texts(css(".faulty .step")) == ["takes back 1"]
   expect tab.texts(css(".fault"))
     == ["Cleo’s second offer has to be higher than the one before. A buyer only goes up."]
+  tab.type("Cleo’s second offer", "37")
+  expect tab.texts(css(".faulty .step")) == ["stands still"]
 }
 
 test "one digit isn't called a mistake until the field is left" {
