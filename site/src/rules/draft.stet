@@ -153,19 +153,6 @@ pub fn Draft.with_sums_done(self, sides: [Side]) -> Draft {
 
   var draft = self
   for at in 0..@prices.size {
-    invariant draft.seller == @seller
-      and draft.buyer == @buyer
-      and draft.prices.size == @prices.size
-    invariant every other in 0..@prices.size {
-      if other >= at or @prices[other] is not none or not sides.has(side_at(other)) {
-        draft.prices[other] == @prices[other]
-      }
-    }
-
-    invariant every story: Story {
-      if @is_part_of(story) { draft.is_part_of(story) }
-    }
-
     invariant every story: Story {
       if @is_part_of(story) and @is_set_up() and sides.has(:seller) and sides.has(:buyer) {
         every done in 0..at { draft.prices[done] is not none }

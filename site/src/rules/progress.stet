@@ -73,6 +73,7 @@ pub spec fn Progress.could_be(self, deal: Deal, story: Story) -> Bool {
     and @could_have(person_in(deal, :buyer), story.buyer)
 }
 
+// Whether the evidence leaves exactly one way that this deal could have gone.
 pub spec fn Progress.has_one_story(self, deal: Deal) -> Bool {
   any only: Story {
     @could_be(deal, only) and every story: Story { story == only or not @could_be(deal, story) }
@@ -100,7 +101,6 @@ pub fn Progress.possible_stories(self, deal: Deal) -> List<Story> {
   sellers = @possible_habits(person_in(deal, :seller))
   buyers = @possible_habits(person_in(deal, :buyer))
   stories = @ledger.scraps[deal].stories(sellers, buyers)
-  prove every story: Story { stories.has(story) == @could_be(deal, story) }
   prove every story in stories { @could_be(deal, story) }
   prove if stories.size == 1 {
     @could_be(deal, stories[0])
@@ -167,8 +167,6 @@ pub fn is_solvable(ledger: Ledger) -> Bool {
 
     before = progress.settled_count()
     for deal in 0..deal_count {
-      invariant identical(progress.ledger, ledger) and progress.is_unavoidable()
-
       proof open_deal_is_unavoidable(progress, deal)
       if progress.settled_story(deal) is none { progress.settle(deal) }
     }

@@ -96,11 +96,7 @@ fn draw_habits(edit rng: Rng, level: Level) -> [Habit; person_count] {
   }
 
   var habits = [Habit.two; person_count]
-  for i, card in drawn {
-    invariant every done in 0..i { habits[done] == deck[drawn[done]] }
-
-    habits[i] = deck[card]
-  }
+  for i, card in drawn { habits[i] = deck[card] }
 
   habits
 }

@@ -28,6 +28,7 @@ proof fn stays_open(behind: Progress, ahead: Progress, solution: Solution, deal:
   require ahead.covers(behind) and behind.has_one_story(deal)
   claim ahead.has_one_story(deal)
 
+  // The true story is still there, and no other has appeared.
   prove ahead.could_be(deal, solution.story(deal))
   prove every story: Story {
     if ahead.could_be(deal, story) { behind.could_be(deal, story) }
@@ -44,6 +45,7 @@ proof fn open_deal_is_unavoidable(progress: Progress, deal: Deal) {
       player.settled_story(deal) is not none
     }
   } by {
+    // The deal has one story for the player too, and they've left no such deal unsettled.
     stays_open(progress, player, solution, deal)
   }
 }
