@@ -36,43 +36,67 @@ It's written in Stet, and Stet's pages are experimental. It has been tried only 
 A story is two habits and two opening offers, from which the rest of a deal follows. These are
 proved for the code in site/src/rules, and not for the page that calls it.
 
-- **Offers are whole coins, with the rounding shown.** An offer is from 1 to 99. Half the gap and
-  a tenth round up, a third rounds down but is at least 1, and round fives moves to the next
-  multiple of 5. Each counteroffer is the one that its maker's habit gives. That each habit reads
-  the right gap, turn and last concession, and gives what its card says, is only tested.
+- **Offers are whole coins, with the rounding shown.** An offer is from 1 to 99. Each counteroffer
+  moves by just what its maker's habit gives, unless it stops at 1 or 99. What each of the ten
+  habits gives is proved, rounding included, and so is that it goes by the right gap, round and last
+  concession. That the words on the cards say the same is only tested.
 - **Buyers never lower an offer.** Each counteroffer of a buyer is higher than their last, and each
   of a seller is lower.
-- **A deal ends as soon as the offers meet or cross,** and no sooner. Every deal ends.
+- **A deal ends as soon as the offers meet or cross,** and no sooner. Every deal ends, and its last
+  offer is the price.
 - **Enough is revealed.** Every ledger that's set has a solution, and no other habit for anyone, or
   other price anywhere, fits what's shown. The setter gets there by trial: this rule is checked on
   every call, by a check that's proved sound, and a ledger that fails is drawn again. That the
   setter finishes is only tested, for all 2,997 ledgers.
-- **A proved habit unlocks other deals.** Settling a deal proves both of its habits, and from then
-  on no other habit is tried for those two. A habit or a deal that counts as proved is true in every
-  solution that fits the ledger. The search for stories finds all that fit a slip, and no others.
+- **A player can't get stuck.** Whichever deals they've settled, in whatever order, an unfinished
+  ledger has an open deal, and one is chosen as the next. This rests on the same check, made on
+  every call. That a handshake is then saved, and counts when the save is read, is only tested.
+- **No more than two people share a habit,** and every habit is on the level's list.
+- **A proved habit unlocks other deals.** Settling a deal proves both of its habits and nobody
+  else's, and from then on no other habit is tried for those two. A habit or a deal that counts as
+  proved is true in every solution that fits the ledger.
+- **The number of stories is true.** It counts every story that fits the slip, the list of habits
+  and the habits proved so far, once each, and no other. An unsettled deal is open exactly when that
+  number is 1.
 - **The judging is fair.** A deal is accepted exactly when the search leaves one story and the
   player has written it, so nothing that could be wrong is accepted. An entry is never marked as a
-  mistake while all that's written in its deal agrees with some story. A hint never gives a wrong
-  price or habit, or rules out the right habit.
+  mistake while all that's written in its deal agrees with some story. Once a deal is filled in, a
+  mistake is found unless it's just what its two habits and openings give. Notes can't overwrite a
+  surviving price or a proved habit.
+- **Hints are true.** A hint never gives a wrong price or habit, rules out the right habit, or
+  repeats what the player has written. It's refused only at a locked deal, and says that all is
+  correct only when it is.
+- **The clerk is honest.** It leaves alone all that's written, and the blanks of a side that it
+  wasn't asked to do. If the deal is true so far, every price that it adds is true, and given both
+  habits and both openings it finishes the deal. That the page asks it only for proved habits, and
+  that it stops at a mistake, are only tested.
 
 ## What's only tested
 
-- The haggling matches a separate, plain model of the cards, for every pair of habits.
-- Every ledger fits its slips, and has something to restore in each deal. In a sample of them, most
-  deals start locked, and a player can't get stuck, whichever open deal they choose.
-- A wrong price is pointed out, hints lead to the answer, and the clerk's sums are right.
-- All of the page: the slips, the worksheet, the cards' examples, the ruler, the speech bubbles, the
-  final accounts, links, saving, damaged saves, two tabs, small screens and random clicking.
+- A separate, plain model plays from the words on the cards, and matches the haggling for every pair
+  of habits. Rewording a card fails that test until the model has the new words.
+- No ledger has changed since it was published, and a save from the first release still reads.
+- Every ledger fits its slips, has something to restore in each deal, and loses opening offers only
+  at the two harder levels. In a sample of them, most deals start locked.
+- Hints and handshakes finish a ledger, whatever its save held, and the final accounts add up. These
+  are tried on a sample of ledgers.
+- Every counteroffer's line in the speech bubbles is pinned. In a sample of ledgers, each bubble has
+  the right speaker and price, and any coins that it names are the ones that were given.
+- All of the page: the slips, the worksheet and its working, the cards and their examples, the
+  ruler, the playback, links, saving, damaged saves, two tabs, small screens and random clicking.
 
 ## The code
 
 - site/src/rules has the habits, the search, the setter and the judging, with no vars or views.
+  Its proofs/progress.stet has the argument that the order of play doesn't matter.
 - site/src/words has what the page says: the working, the advice and the hagglers' lines.
 - site/src/views draws it, in HTML and SVG. session.stet holds the game that's being played, and
   shelf.stet says which ledger that is.
 
 Saves and links name a ledger by its level and number alone. So a change to the setter that alters
-what it draws also changes everyone's ledgers, and a test pins a few of them.
+what it draws also changes everyone's ledgers, and a test pins all of them by a digest for each
+level. The setter uses `between` and `choice` from Stet's `random`, whose results aren't promised to
+stay the same, so that test may also fail after an upgrade of Stet.
 
 It uses Stet's look, icons, dialog, toasts, menus and tooltips. These parts were left:
 
