@@ -70,6 +70,14 @@ test "a field takes only whole coins, and can be emptied" {
   expect slip(tab, 9) == "51 38 50 39 45 44 _"
 }
 
+test "40 can be mended to 30 by changing its first digit" {
+  tab = open_tab("/")
+  tab.type("Otto’s fourth offer", "40")
+  for key in ["left", "backspace", "3"] { tab.press(key) }
+  expect tab.value("Otto’s fourth offer") == "30"
+  expect slip(tab, 9) == "51 38 50 39 45 44 30"
+}
+
 test "a half-filled deal keeps its prices, and they don't stray to another" {
   tab = open_tab("/")
   tab.click("Ada and Otto, locked")
