@@ -78,6 +78,44 @@ test "40 can be mended to 30 by changing its first digit" {
   expect slip(tab, 9) == "51 38 50 39 45 44 30"
 }
 
+// Zero is the one digit that isn't a price by itself.
+table Key   | pressed: Str {
+  zero      | "0"
+  four      | "4"
+  left      | "left"
+  right     | "right"
+  backspace | "backspace"
+  delete    | "delete"
+}
+
+test "digits are edited as in any field of two places, and the slip follows" (keys: [Key; 12]) {
+  set_time_limit(120s)
+
+  tab = open_tab("/")
+  tab.focus("Otto’s fourth offer")
+  var digits = List<Text>(), caret = 0
+  for key in keys {
+    tab.press(key.pressed)
+    match key {
+      :zero | :four => if digits.size < 2 {
+        digits.insert(caret, key.pressed)
+        caret += 1
+      }
+      :left => caret = max(caret - 1, 0)
+      :right => caret = min(caret + 1, digits.size)
+      :backspace => if caret > 0 {
+        caret -= 1
+        digits.remove(caret)
+      }
+      :delete => if caret < digits.size { digits.remove(caret) }
+    }
+
+    expect tab.value("Otto’s fourth offer") == digits.join("")
+    coins = digits.join("").to_int() else 0
+    expect slip(tab, 9) == "51 38 50 39 45 44 {if coins == 0 { "_" } else { "{coins}" }}"
+  }
+}
+
 test "a half-filled deal keeps its prices, and they don't stray to another" {
   tab = open_tab("/")
   tab.click("Ada and Otto, locked")
