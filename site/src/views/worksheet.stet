@@ -11,8 +11,18 @@ import ../words/working { describe_fault, offer_name, working }
 // else `advice`. While the deal is playing out, `reached` is the offer that's being spoken.
 pub view Worksheet(game: game, deal: Deal, reached: Size?, reply: Text?, advice: Str, on.edit) {
   var focused: Size? = none
+
+  // This is what has been typed in the focused field, which may not be a price yet.
+  var typed = ""
   live draft = game.draft(deal)
   live checked = without_half_typed(@draft, @focused)
+
+  // Anything but digits is turned down, and the field keeps what it had.
+  fn write(at: Size, text: Str) {
+    if not text.trim().bytes.all(byte => byte.is_digit()) { return }
+    @typed = text.trim()
+    game.write_price(deal, at, price_in(@typed))
+  }
 
   <ol class="ladder">
     for at, price in @draft.prices key at {
@@ -34,12 +44,17 @@ pub view Worksheet(game: game, deal: Deal, reached: Size?, reply: Text?, advice:
             placeholder="?"
             aria-label={offer_name(deal, at)}
             aria-invalid={@checked.fault_at(at) is not none}
-            value={price_text(price)}
+            value={
+              if @focused == at and price_in(@typed) == price { @typed } else { price_text(price) }
+            }
             on.input={
-              write(game, deal, at, value)
+              write(at, value)
               on.edit()
             }
-            on.focus={@focused = at}
+            on.focus={
+              @focused = at
+              @typed = ""
+            }
             on.blur={@focused = none}
           />
         } else {
@@ -75,12 +90,8 @@ fn price_text(price: Price?) -> Text {
   if price is some(coins) { "{coins}" } else { "" }
 }
 
-// Anything but a price or an empty field is turned down, and the field keeps what it had.
-fn write(game: game, deal: Deal, at: Size, typed: Str) {
-  if typed.is_blank() { return game.write_price(deal, at, none) }
-  number = typed.trim().parse_digits(10) else return
-  if Price.of(number) is some(price) { game.write_price(deal, at, price) }
-}
+// A lone 0, as on the way from 40 to 30, counts as a blank.
+fn price_in(digits: Str) -> Price? { Price.of(try digits.parse_digits(10)) }
 
 view Annotation(draft: Draft, at: Size) {
   <span class="annotation">

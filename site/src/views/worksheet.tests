@@ -59,7 +59,7 @@ test "one digit isn't called a mistake until the field is left" {
 test "a field takes only whole coins, and can be emptied" {
   tab = open_tab("/")
   tab.type("Otto’s fourth offer", "40")
-  for nonsense in ["x", "-", "0", "."] {
+  for nonsense in ["x", "-", "."] {
     tab.type("Otto’s fourth offer", nonsense)
     expect tab.value("Otto’s fourth offer") == "40"
   }
@@ -68,6 +68,13 @@ test "a field takes only whole coins, and can be emptied" {
   expect tab.value("Otto’s fourth offer") == "4"
   tab.type("Otto’s fourth offer", "")
   expect slip(tab, 9) == "51 38 50 39 45 44 _"
+}
+
+test "a 0 that's left in a field is a blank" {
+  tab = open_tab("/")
+  tab.type("Otto’s fourth offer", "0")
+  tab.focus("Cleo’s habit")
+  expect tab.value("Otto’s fourth offer") == "" and slip(tab, 9) == "51 38 50 39 45 44 _"
 }
 
 test "40 can be mended to 30 by changing its first digit" {
