@@ -1,9 +1,61 @@
-import test_tabs { css, open_tab }
+import test_tabs { BrowserTab, css, open_tab }
+import ./playing { fill, pick }
 
 with test_tabs
 
 const save = "ledger-apprentice-1"
 const finished = `{"settled":[9,10,11,1,0,2,3,5,4,6,7,8,13,12,14,15]}`
+
+type Doing = typing | picking | reading_a_hint | watching | closing_the_books
+
+// A player who is partway through something, at Ada and Otto's deal.
+fn busy_tab(doing: Doing) -> BrowserTab {
+  tab = open_tab("/")
+  tab.store(:local, save, `{"settled":[9]}`)
+  match doing {
+    :typing => tab.type("Otto’s second offer", "4")
+    :picking => pick(tab, "Ada", "Mirror")
+    :reading_a_hint => tab.click("Hint")
+    :watching => {
+      pick(tab, "Ada", "Warming up")
+      fill(tab, [45, 40, 35, 36])
+      tab.click("Shake on it")
+    }
+    :closing_the_books => {
+      tab.store(:local, save, finished)
+      tab.click(css("#slip-1"))
+      tab.click("Close the books")
+    }
+  }
+
+  tab
+}
+
+fn panel_and_focus(tab: BrowserTab) -> (List<Text>, Text?) {
+  (
+    tab.texts(css("#deal")),
+    if tab.count(css(":focus")) == 1 { tab.name_of(css(":focus")) } else { none },
+  )
+}
+
+test "work on another deal, in another tab, interrupts nothing in this one" {
+  tab = busy_tab(each(Doing.typing, :picking, :reading_a_hint, :watching))
+  before = panel_and_focus(tab)
+  other = open_tab("/")
+  other.click(css("#slip-11"))
+  other.click("Hint")
+  expect panel_and_focus(tab) == before
+}
+
+test "nothing is left over from notes that another tab has replaced" {
+  tab = busy_tab(each(Doing.all))
+  for notes in [`{}`, finished] {
+    tab.store(:local, save, notes)
+    fresh = open_tab("/")
+    fresh.click(css("#slip-1"))
+    expect tab.screen() == fresh.screen()
+  }
+}
 
 test "the books don't close by themselves after another tab has started over" {
   tab = open_tab("/")
