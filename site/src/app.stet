@@ -27,6 +27,13 @@ view OpenLedger(edition: Edition) {
   live game = session.game(edition)
   var shows_finale = false
 
+  // Another tab may start over while the finale is open.
+  task close_finale {
+    run while not @game.progress.is_finished()
+
+    @shows_finale = false
+  }
+
   <Masthead game={@game} edition={edition}/>
   <main class="spread">
     <section class="page ledger">

@@ -12,15 +12,10 @@ import ./rules/verdict { Verdict, judge }
 
 // The edition is read once, so the view that holds a game needs it as a key.
 pub helper game(edition: Edition) {
-  live saved = storage.slot(
-    "ledger-{edition.level.name}-{edition.number}",
-    Notes {},
-    on.outside_change: @resets += 1,
-  )
-
+  live saved = storage.slot("ledger-{edition.level.name}-{edition.number}", Notes {})
   live notes = @saved.value
 
-  // This goes up whenever the notes are replaced, so that views can drop what they said about them.
+  // This goes up whenever the player starts over, so that views can start over too.
   pub var resets = 0
   var chosen: Deal? = none
 
@@ -53,15 +48,21 @@ pub helper game(edition: Edition) {
     Window.scroll_into_view("deal")
   }
 
+  // A player who has begun on a deal stays there, whatever becomes the next one.
+  fn change_notes<R: Owned>(make_change: pure fn(edit Notes) -> R) -> R {
+    @chosen = @current
+    @saved.change(make_change)
+  }
+
   pub fn write_price(deal: Deal, at: Size, price: Price?) {
-    @saved.change(it => it.write_price(deal, at, price))
+    change_notes(it => it.write_price(deal, at, price))
   }
 
   pub fn write_habit(person: Person, habit: Habit?) {
-    @saved.change(it => it.write_habit(person, habit))
+    change_notes(it => it.write_habit(person, habit))
   }
 
-  pub fn rub_out(deal: Deal) { @saved.change(it => it.rub_out(deal)) }
+  pub fn rub_out(deal: Deal) { change_notes(it => it.rub_out(deal)) }
 
   // The deal with every blank filled in that follows from a proved habit.
   pub fn summed_draft(deal: Deal) -> Draft {
@@ -77,15 +78,14 @@ pub helper game(edition: Edition) {
 
   pub fn take_hint(deal: Deal) -> Hint {
     hint = hint_for(@progress, deal, draft(deal))
-    @saved.change(it => it.take_hint(deal, hint))
+    change_notes(it => it.take_hint(deal, hint))
     hint
   }
 
-  // Settles the deal if the player has it right, and stays on it either way.
+  // Settles the deal if the player has it right.
   pub fn shake_on(deal: Deal) -> Verdict {
-    @chosen = deal
     verdict = judge(@progress, deal, draft(deal))
-    if verdict == :accepted { @saved.change(it => it.settle(deal)) }
+    if verdict == :accepted { change_notes(it => it.settle(deal)) }
     verdict
   }
 

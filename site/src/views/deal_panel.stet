@@ -1,6 +1,7 @@
 // The deal that the player is working on.
 import icons { Icon }
 import ../rules/cast { Deal, person_in }
+import ../rules/draft { Draft }
 import ../session { game }
 import ../words/advice { advice_on, congratulation, describe_hint, refusal }
 import ./counter { Counter }
@@ -9,23 +10,38 @@ import ./playback { playback }
 import ./scene { Scene }
 import ./worksheet { Worksheet }
 
+// The answer to something that the player asked for, and how things stood when it was given.
+data Reply { text: Text, draft: Draft, open_deals: List<Deal> }
+
 pub view DealPanel(game: game, deal: Deal, on.finish) {
-  // This answers the last thing that the player asked for, and lasts until they change something.
-  var reply: Text? = none
+  // This lasts until the player changes something, or another tab puts it out of date.
+  var reply: Reply? = none
+  live reply_text: Text? = if @reply is some(reply) and reply == reply_of(reply.text) {
+    reply.text
+  } else {
+    none
+  }
+
   live advice = advice_on(game.progress, deal, game.story_counts[deal])
   live show = playback(game, deal)
+
+  fn reply_of(text: Str) -> Reply {
+    Reply { text, draft: game.draft(deal), open_deals: game.open_deals }
+  }
+
+  fn say(text: Text?) { @reply = text.map(it => reply_of(it)) }
 
   fn shake() {
     (unproved, open_before) = (game.progress.unproved_in(deal), game.open_deals)
     verdict = game.shake_on(deal)
-    @reply = refusal(game.progress, deal, verdict)
+    say(refusal(game.progress, deal, verdict))
     match verdict {
       :faulty(at, _) | :blank(at) => if game.is_torn(deal, at) { Window.focus("offer-{at}") }
       :no_habit(side) => Window.focus("pick-{side.name}")
       :unproved => {}
       :accepted => if game.progress.settled_story(deal) is some(story) {
         unlocked = game.open_deals.count(other => not open_before.has(other))
-        @reply = congratulation(story.price(), unproved, unlocked)
+        say(congratulation(story.price(), unproved, unlocked))
         @show.play()
         Window.focus("onward")
         Window.scroll_into_view("deal")
@@ -52,7 +68,7 @@ pub view DealPanel(game: game, deal: Deal, on.finish) {
         game={game}
         deal={deal}
         reached={@show.reached}
-        reply={@reply}
+        reply={@reply_text}
         advice={@advice}
         on.edit={@reply = none}
       />
@@ -61,7 +77,7 @@ pub view DealPanel(game: game, deal: Deal, on.finish) {
           <button type="button" on.click={@show.play()}><Icon name={icons.play}/>"Replay"</button>
           <Onward game={game} on.finish={on.finish()}/>
         } else {
-          <Tools game={game} deal={deal} on.use={@reply = value}/>
+          <Tools game={game} deal={deal} on.use={say(value)}/>
           <button class="primary" id="shake"><Icon name={icons.handshake}/>"Shake on it"</button>
         }
       </div>

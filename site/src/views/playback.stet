@@ -43,4 +43,12 @@ pub helper playback(game: game, deal: Deal) {
 
     @reached = none
   }
+
+  // Another tab may start over while the deal is playing.
+  task stop_if_unsettled {
+    run while @story is none
+
+    play.stop()
+    @reached = none
+  }
 }
