@@ -1,5 +1,5 @@
 import test_tabs { BrowserTab, css, open_tab }
-import ./playing { fill, pick }
+import ./playing { advice, fill, pick, slip }
 
 with test_tabs
 
@@ -76,4 +76,29 @@ test "a price can be typed while another tab saves" {
   other.type("Mira’s second offer", "36")
   tab.press("0")
   expect tab.value("Otto’s fourth offer") == "40"
+}
+
+// A tab that's frozen, or in the back/forward cache, doesn't hear of another's saves.
+fn tab_that_missed(heard: Str, missed: Str) -> BrowserTab {
+  tab = open_tab("/")
+  tab.store(:local, save, heard)
+  tab.click(css("#slip-1"))
+  tab.store(:local, save, missed, is_heard: false)
+  tab
+}
+
+test "the clerk keeps a price that was written while this tab was frozen" {
+  tab = tab_that_missed(`{"settled":[9]}`, `{"settled":[9],"prices":[[[1,7],36]]}`)
+  tab.click("Clerk")
+  expect slip(tab, 1) == "50 30 45 31 40 33 35 36"
+}
+
+test "a hint keeps a habit that was put right while this tab was frozen" {
+  tab = tab_that_missed(
+    `{"settled":[9],"habits":[["ada","two"]]}`,
+    `{"settled":[9],"habits":[["ada","warming"]]}`,
+  )
+  tab.click("Hint")
+  expect tab.texts(css("#person-ada small")) == ["Warming up?"]
+  expect advice(tab) == "Otto’s second offer was 45."
 }
