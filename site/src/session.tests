@@ -1,5 +1,7 @@
+import json
 import test_tabs { BrowserTab, css, open_tab }
 import ./playing { advice, fill, pick, slip }
+import ./rules/notes { Notes }
 
 with test_tabs
 
@@ -85,6 +87,42 @@ fn tab_that_missed(heard: Str, missed: Str) -> BrowserTab {
   tab.click(css("#slip-1"))
   tab.store(:local, save, missed, is_heard: false)
   tab
+}
+
+test "a move ends the same way whether or not the tab heard of the latest save" {
+  set_time_limit(120s)
+
+  begun = `{"settled":[9],"habits":[["ada","warming"]],"prices":[[[1,2],45]]}`
+  ready = `{"settled":[9],"habits":[["ada","warming"]],"prices":[[[1,2],45],[[1,4],40],[[1,6],35],[[1,7],36]]}`
+  (heard, move) = each(
+    (begun, "Clerk"),
+    (begun, "Hint"),
+    (begun, "Rub out"),
+    (begun, "Shake on it"),
+    (ready, "Hint"),
+    (ready, "Shake on it"),
+  )
+  latest = each(
+    ready,
+    `{"settled":[9],"habits":[["ada","two"]],"prices":[[[1,2],44],[[1,7],36],[[3,2],50]]}`,
+    `{"settled":[9,1],"hints":2}`,
+    `{"prices":[[[1,7],36]]}`,
+  )
+
+  behind = tab_that_missed(heard, latest)
+  behind.click(move)
+
+  current = open_tab("/", browser: "another")
+  current.store(:local, save, latest)
+  current.click(css("#slip-1"))
+  if current.is_visible(move) and current.is_enabled(move) { current.click(move) }
+
+  expect saved_notes(behind) == saved_notes(current)
+  expect behind.screen() == current.screen()
+}
+
+fn saved_notes(tab: BrowserTab) -> Notes {
+  json.decode<Notes>(tab.stored(:local, save) else panic("nothing is saved"))
 }
 
 test "the clerk keeps a price that was written while this tab was frozen" {
