@@ -1,14 +1,14 @@
 // The state of the ledger that's being played.
 import storage
-import ./rules/cast { Deal, Person, person_in }
+import ./rules/cast { Deal, Person }
 import ./rules/draft { Draft }
-import ./rules/habit { Habit, Price, Side }
-import ./rules/hint { Hint, hint_for }
+import ./rules/habit { Habit, Price }
+import ./rules/hint { Hint }
 import ./rules/level { Edition }
 import ./rules/notes { Notes, progress_after }
 import ./rules/setter { set_puzzle }
 import ./rules/survey { Standing, Survey }
-import ./rules/verdict { Verdict, judge }
+import ./rules/verdict { Verdict }
 
 // The edition is read once, so the view that holds a game needs it as a key.
 pub helper game(edition: Edition) {
@@ -64,29 +64,21 @@ pub helper game(edition: Edition) {
 
   pub fn rub_out(deal: Deal) { change_notes(it => it.rub_out(deal)) }
 
-  // The deal with every blank filled in that follows from a proved habit.
-  pub fn summed_draft(deal: Deal) -> Draft {
-    proved = Side.all.filter(side => @progress.proved_habit(person_in(deal, side)) is not none)
-    draft(deal).with_sums_done(proved)
-  }
+  pub fn summed_draft(deal: Deal) -> Draft { @notes.summed_draft(@progress, deal) }
 
   pub fn do_sums(deal: Deal) {
-    for at, price in summed_draft(deal).prices {
-      if is_torn(deal, at) { write_price(deal, at, price) }
-    }
+    played = @ledger
+    change_notes(it => it.do_sums(played, deal))
   }
 
   pub fn take_hint(deal: Deal) -> Hint {
-    hint = hint_for(@progress, deal, draft(deal))
-    change_notes(it => it.take_hint(deal, hint))
-    hint
+    played = @ledger
+    change_notes(it => it.take_hint(played, deal))
   }
 
-  // Settles the deal if the player has it right.
   pub fn shake_on(deal: Deal) -> Verdict {
-    verdict = judge(@progress, deal, draft(deal))
-    if verdict == :accepted { change_notes(it => it.settle(deal)) }
-    verdict
+    played = @ledger
+    change_notes(it => it.shake_on(played, deal))
   }
 
   pub fn start_over() {

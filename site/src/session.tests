@@ -94,6 +94,7 @@ test "a move ends the same way whether or not the tab heard of the latest save" 
 
   begun = `{"settled":[9],"habits":[["ada","warming"]],"prices":[[[1,2],45]]}`
   ready = `{"settled":[9],"habits":[["ada","warming"]],"prices":[[[1,2],45],[[1,4],40],[[1,6],35],[[1,7],36]]}`
+  settled = `{"settled":[9,1],"hints":2}`
   (heard, move) = each(
     (begun, "Clerk"),
     (begun, "Hint"),
@@ -105,7 +106,7 @@ test "a move ends the same way whether or not the tab heard of the latest save" 
   latest = each(
     ready,
     `{"settled":[9],"habits":[["ada","two"]],"prices":[[[1,2],44],[[1,7],36],[[3,2],50]]}`,
-    `{"settled":[9,1],"hints":2}`,
+    settled,
     `{"prices":[[[1,7],36]]}`,
   )
 
@@ -118,7 +119,13 @@ test "a move ends the same way whether or not the tab heard of the latest save" 
   if current.is_visible(move) and current.is_enabled(move) { current.click(move) }
 
   expect saved_notes(behind) == saved_notes(current)
-  expect behind.screen() == current.screen()
+
+  // A handshake plays out even if the other tab got there first.
+  if move == "Shake on it" and latest == settled {
+    expect advice(behind) == "Sold for 36 coins. That proves Ada’s habit, and unlocks 1 deal."
+  } else {
+    expect behind.screen() == current.screen()
+  }
 }
 
 fn saved_notes(tab: BrowserTab) -> Notes {

@@ -21,9 +21,7 @@ test "hints lead from any mess to a deal that's accepted" (
   for at, price in scribbles { notes.write_price(deal, at, price) }
 
   // At worst, two habits are ruled out, six prices are mended, and two habits are given.
-  for _ in 0..10 {
-    notes.take_hint(deal, hint_for(progress, deal, notes.draft(progress, deal)))
-  }
+  for _ in 0..10 { _ = notes.take_hint(progress.ledger, deal) }
 
   expect hint_for(progress, deal, notes.draft(progress, deal)) == :nothing_wrong
   expect judge(progress, deal, notes.draft(progress, deal)) == :accepted

@@ -3,9 +3,10 @@ import json { Json }
 import ./cast { Deal, Person, person_in }
 import ./draft { Draft }
 import ./habit { Habit, Price, Side }
-import ./hint { Hint }
+import ./hint { Hint, hint_for }
 import ./ledger { Ledger }
 import ./progress { Progress }
+import ./verdict { Verdict, judge }
 
 pub data Notes {
   habits: Map<Person, Habit> = Map(),
@@ -73,17 +74,8 @@ pub fn Notes.write_habit(edit self, person: Person, habit: Habit?) {
 
 pub fn Notes.rub_out(edit self, deal: Deal) { @prices.retain(((other, _), _) => other != deal) }
 
-// The deal goes at the end even if it's listed already, since it may have been locked at that
-// point.
-pub fn Notes.settle(edit self, deal: Deal) {
-  claim @settled == old @settled + [deal]
-
-  @settled.push(deal)
-  @rub_out(deal)
-}
-
 // Writes in what the hint says. One that gives nothing away isn't counted.
-pub fn Notes.take_hint(edit self, deal: Deal, hint: Hint) {
+fn Notes.write_hint(edit self, deal: Deal, hint: Hint) {
   match hint {
     :not_habit(side, _) => @write_habit(person_in(deal, side), none)
     :price(at, price) => @write_price(deal, at, price)
@@ -92,4 +84,46 @@ pub fn Notes.take_hint(edit self, deal: Deal, hint: Hint) {
   }
 
   @hints += 1
+}
+
+// The deal with every blank filled in that follows from a proved habit.
+pub fn Notes.summed_draft(self, progress: Progress, deal: Deal) -> Draft {
+  proved = Side.all.filter(side => progress.proved_habit(person_in(deal, side)) is not none)
+  @draft(progress, deal).with_sums_done(proved)
+}
+
+// The moves below take a ledger, and work out its progress from the notes that they change. What
+// the page last saw of the notes may be older, if it has missed another tab's save.
+
+pub fn Notes.do_sums(edit self, ledger: Ledger, deal: Deal) {
+  progress = progress_after(ledger, @settled)
+  written = @draft(progress, deal).prices
+  for at, price in @summed_draft(progress, deal).prices {
+    if written[at] is none { @write_price(deal, at, price) }
+  }
+}
+
+pub fn Notes.take_hint(edit self, ledger: Ledger, deal: Deal) -> Hint {
+  progress = progress_after(ledger, @settled)
+  hint = hint_for(progress, deal, @draft(progress, deal))
+  @write_hint(deal, hint)
+  hint
+}
+
+// Settles the deal if the player has it right. It goes at the end even if it's listed already,
+// since it may have been locked at that point.
+pub fn Notes.shake_on(edit self, ledger: Ledger, deal: Deal) -> Verdict {
+  claim if result == :accepted
+      and progress_after(ledger, old @settled).settled_story(deal) is none {
+    @settled == old @settled + [deal]
+  }
+
+  progress = progress_after(ledger, @settled)
+  verdict = judge(progress, deal, @draft(progress, deal))
+  if verdict == :accepted and progress.settled_story(deal) is none {
+    @settled.push(deal)
+    @rub_out(deal)
+  }
+
+  verdict
 }

@@ -1,9 +1,7 @@
 import ./cast { deal_count }
-import ./hint { hint_for }
 import ./level { LedgerNumber, Level }
 import ./setter { set_puzzle }
 import ./survey { Survey }
-import ./verdict { judge }
 
 test "hints and handshakes finish a ledger, whatever its save held" (
   level: Level,
@@ -19,13 +17,11 @@ test "hints and handshakes finish a ledger, whatever its save held" (
   var progress = progress_after(ledger, settled)
   while Survey.of(progress).next_deal is some(deal) {
     for _ in 0..10 {
-      notes.take_hint(deal, hint_for(progress, deal, notes.draft(progress, deal)))
+      notes.write_hint(deal, hint_for(progress, deal, notes.draft(progress, deal)))
     }
 
-    expect judge(progress, deal, notes.draft(progress, deal)) == :accepted
-
     before = progress.settled_count()
-    notes.settle(deal)
+    expect notes.shake_on(ledger, deal) == :accepted
     progress = progress_after(ledger, notes.settled)
     expect progress.settled_count() == before + 1
   }

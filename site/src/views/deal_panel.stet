@@ -77,7 +77,11 @@ pub view DealPanel(game: game, deal: Deal, on.finish) {
           <button type="button" on.click={@show.play()}><Icon name={icons.play}/>"Replay"</button>
           <Onward game={game} on.finish={on.finish()}/>
         } else {
-          <Tools game={game} deal={deal} on.use={say(value)}/>
+          <Tools
+            game={game}
+            deal={deal}
+            on.use={if game.standing(deal) != :settled { say(value) }}
+          />
           <button class="primary" id="shake"><Icon name={icons.handshake}/>"Shake on it"</button>
         }
       </div>
