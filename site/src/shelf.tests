@@ -126,7 +126,19 @@ test "saved notes that are damaged or forged prove nothing" {
   }
 }
 
-// A tab can leave such a save by settling a deal just as another tab starts over.
+// Deal 11 reads 47, 38, 42, _. Cooling off would fit it, but isn't on an apprentice's list.
+test "a saved habit that isn't on the list counts as no habit" {
+  tab = open_tab("/")
+  tab.store(
+    :local,
+    "ledger-apprentice-1",
+    `{"settled":[9],"habits":[["tariq","cooling"]],"prices":[[[11,3],43]]}`,
+  )
+  tab.click("Cleo and Tariq, open")
+  tab.click("Shake on it")
+  expect advice(tab) == "The prices are all in. Now choose Tariq’s habit."
+}
+
 test "a deal that a save lists too early can still be settled once it's unlocked" {
   tab = open_tab("/")
   tab.store(:local, "ledger-apprentice-1", `{"settled":[1]}`)
