@@ -113,10 +113,13 @@ pub fn Notes.take_hint(edit self, ledger: Ledger, deal: Deal) -> Hint {
 // Settles the deal if the player has it right. It goes at the end even if it's listed already,
 // since it may have been locked at that point.
 pub fn Notes.shake_on(edit self, ledger: Ledger, deal: Deal) -> Verdict {
-  claim if result == :accepted
-      and progress_after(ledger, old @settled).settled_story(deal) is none {
+  spec before = progress_after(ledger, old @settled)
+  claim if result == :accepted and before.settled_story(deal) is none {
     @settled == old @settled + [deal]
   }
+
+  // Whatever the notes hold, nobody is told that other stories fit a deal that has only one.
+  claim if result == :unproved { not before.has_one_story(deal) }
 
   progress = progress_after(ledger, @settled)
   verdict = judge(progress, deal, @draft(progress, deal))
