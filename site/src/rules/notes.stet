@@ -6,7 +6,7 @@ import ./habit { Habit, Price, Side }
 import ./hint { Hint, hint_for }
 import ./ledger { Ledger }
 import ./progress { Progress }
-import ./verdict { Verdict, judge }
+import ./verdict { Verdict, judge, keeps_to_evidence }
 
 pub data Notes {
   habits: Map<Person, Habit> = Map(),
@@ -30,7 +30,13 @@ pub fn progress_after(ledger: Ledger, settled: [Deal]) -> Progress {
 
 // What's proved or survives always shows in place of what's penciled.
 pub fn Notes.habit_of(self, progress: Progress, person: Person) -> Habit? {
-  if progress.proved_habit(person) is some(habit) { habit } else { @habits.get(person) }
+  claim if result is some(habit) { progress.could_have(person, habit) }
+
+  if progress.proved_habit(person) is some(habit) { return habit }
+
+  // A damaged save may name a habit that isn't on this ledger's list.
+  penciled = try @habits.get(person)
+  if progress.ledger.habits.has(penciled) { penciled } else { none }
 }
 
 pub fn Notes.draft(self, progress: Progress, deal: Deal) -> Draft {
@@ -50,6 +56,8 @@ pub fn Notes.draft(self, progress: Progress, deal: Deal) -> Draft {
       result.habit(side) == habit
     }
   }
+
+  claim if not is_settled { keeps_to_evidence(progress, deal, result) }
 
   if progress.settled_story(deal) is some(story) { return Draft.of(story) }
   var prices = progress.ledger.scraps[deal].prices
@@ -118,8 +126,8 @@ pub fn Notes.shake_on(edit self, ledger: Ledger, deal: Deal) -> Verdict {
     @settled == old @settled + [deal]
   }
 
-  // Whatever the notes hold, nobody is told that other stories fit a deal that has only one.
-  claim if result == :unproved { not before.has_one_story(deal) }
+  // Whatever the notes hold, nobody is told that other stories fit an open deal.
+  claim if result == :unproved { not before.is_open(deal) }
 
   progress = progress_after(ledger, @settled)
   verdict = judge(progress, deal, @draft(progress, deal))
