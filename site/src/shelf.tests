@@ -139,6 +139,13 @@ test "a saved habit that isn't on the list counts as no habit" {
   expect advice(tab) == "The prices are all in. Now choose Tariq’s habit."
 }
 
+test "a hint is given even if the saved count of hints can go no higher" {
+  tab = open_tab("/")
+  tab.store(:local, "ledger-apprentice-1", `{"hints":72057594037927936}`)
+  tab.click("Hint")
+  expect advice(tab) == "Otto’s fourth offer was 40."
+}
+
 test "a deal that a save lists too early can still be settled once it's unlocked" {
   tab = open_tab("/")
   tab.store(:local, "ledger-apprentice-1", `{"settled":[1]}`)
