@@ -84,6 +84,8 @@ pub fn Notes.rub_out(edit self, deal: Deal) { @prices.retain(((other, _), _) => 
 
 // Writes in what the hint says. One that gives nothing away isn't counted.
 fn Notes.write_hint(edit self, deal: Deal, hint: Hint) {
+  claim never panics
+
   match hint {
     :not_habit(side, _) => @write_habit(person_in(deal, side), none)
     :price(at, price) => @write_price(deal, at, price)
