@@ -93,7 +93,8 @@ fn Notes.write_hint(edit self, deal: Deal, hint: Hint) {
     :nothing_wrong | :locked => return
   }
 
-  @hints += 1
+  // Only a damaged save has a count that can go no higher.
+  @hints = Size.of(@hints + 1) else @hints
 }
 
 // The deal with every blank filled in that follows from a proved habit.
