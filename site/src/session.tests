@@ -1,6 +1,6 @@
 import json
 import test_tabs { BrowserTab, css, open_tab }
-import ./playing { advice, fill, pick, slip }
+import ./playing { advice, deals_that_are, fill, pick, settle_first_deal, slip }
 import ./rules/notes { Notes }
 
 with test_tabs
@@ -146,4 +146,14 @@ test "a hint keeps a habit that was put right while this tab was frozen" {
   tab.click("Hint")
   expect tab.texts(css("#person-ada small")) == ["Warming up?"]
   expect advice(tab) == "Otto’s second offer was 45."
+}
+
+test "work that couldn't be saved isn't lost by a click on the next ledger" {
+  tab = open_tab("/")
+  tab.set_storage_full(true)
+  settle_first_deal(tab)
+  tab.click("Next ledger")
+  expect tab.browser_messages()
+    == ["Your latest work on this ledger couldn’t be saved. Leave it anyway?"]
+  expect deals_that_are(tab, "settled") == [9]
 }
