@@ -157,3 +157,25 @@ test "work that couldn't be saved isn't lost by a click on the next ledger" {
     == ["Your latest work on this ledger couldn’t be saved. Leave it anyway?"]
   expect deals_that_are(tab, "settled") == [9]
 }
+
+test "every way of leaving a ledger asks first, exactly when there's work to lose" {
+  tab = open_tab("/")
+  tab.click("Next ledger")
+  tab.set_allowed(:dialogs, true)
+  (first_fails, last_fails) = (each(false, true), each(false, true))
+  for is_full in [first_fails, last_fails] {
+    tab.set_storage_full(is_full)
+    tab.click("Hint")
+  }
+
+  written = slip(tab, 1)
+  match each("back", "reload", "Previous ledger", "Auditor") {
+    "back" => tab.back()
+    "reload" => tab.reload()
+    link => tab.click(link)
+  }
+
+  expect tab.browser_messages().size == if last_fails { 1 } else { 0 }
+  tab.visit("/?level=apprentice&number=2")
+  expect (slip(tab, 1) == written) == not last_fails
+}
