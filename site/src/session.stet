@@ -1,4 +1,5 @@
 // The state of the ledger that's being played.
+import router
 import storage
 import ./rules/cast { Deal, Person }
 import ./rules/draft { Draft }
@@ -33,6 +34,15 @@ pub helper game(edition: Edition) {
   pub live hints = @notes.hints
   pub live is_untouched = @notes == Notes {}
   pub live current: Deal = @chosen else (@next_deal else 0)
+
+  // Notes that couldn't be saved last only as long as this game does.
+  task guard_unsaved_notes {
+    run while @saved.has_failed
+
+    await router.ask_before_leaving(
+      "Your latest work on this ledger couldn’t be saved. Leave it anyway?"
+    )
+  }
 
   pub fn standing(deal: Deal) -> Standing { @survey.standings[deal] }
 
