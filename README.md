@@ -95,8 +95,8 @@ proved for the code in site/src/rules, and not for the page that calls it.
 
 Saves and links name a ledger by its level and number alone. So a change to the setter that alters
 what it draws also changes everyone's ledgers, and a test pins all of them by a digest for each
-level. The setter uses `between` and `choice` from Stet's `random`, whose results aren't promised to
-stay the same, so that test may also fail after an upgrade of Stet.
+level. That test runs natively, and the page runs as JavaScript. So after a change to the setter or
+an upgrade of Stet, run slow/ledgers_as_javascript.sh too.
 
 It uses Stet's look, icons, dialog, toasts, menus and tooltips. These parts were left:
 

@@ -23,7 +23,8 @@ spec fn at_most_two_share(habits: [Habit]) -> Bool {
   }
 }
 
-// The same level and number always give the same puzzle.
+// The same level and number always give the same puzzle. So the setter draws only with `below`,
+// `sample` and `shuffle`, whose results Stet promises to keep from one release to the next.
 pub fn set_puzzle(level: Level, number: LedgerNumber) -> Puzzle {
   claim result.ledger.allows(result.solution)
 

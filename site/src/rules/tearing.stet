@@ -45,12 +45,12 @@ pub fn tear_deal(
 
 // A deal has at least six offers, unless its two habits close every gap sooner than that.
 fn draw_story(edit rng: Rng, seller: Habit, buyer: Habit) -> Story {
-  bid = rng.between(12, 48)
+  bid = 12 + rng.below(37)
   var stories = List.filled_by(28, i => Story { seller, buyer, ask: bid + 5 + i, bid })
   stories.retain(story => story.offers().size <= most_offers)
-  longest = stories.map(story => story.offers().size).max() else 0
+  longest = stories.map(story => story.offers().size).max() else panic("a gap of 5 always closes within eight offers")
   stories.retain(story => story.offers().size >= min(longest, 6))
-  rng.choice(stories) else panic("a gap of 5 always closes within eight offers")
+  stories[rng.below(stories.size)]
 }
 
 fn tear(edit rng: Rng, level: Level, role: Role, offers: [Price]) -> Scrap {
