@@ -3,6 +3,7 @@ import json { Json }
 import ./cast { Deal, Person, person_in }
 import ./draft { Draft }
 import ./habit { Habit, Price, Side }
+import ./haggle { side_at }
 import ./hint { Hint, hint_for }
 import ./ledger { Ledger }
 import ./progress { Progress }
@@ -31,6 +32,9 @@ pub fn progress_after(ledger: Ledger, settled: [Deal]) -> Progress {
 // What's proved or survives always shows in place of what's penciled.
 pub fn Notes.habit_of(self, progress: Progress, person: Person) -> Habit? {
   claim if result is some(habit) { progress.could_have(person, habit) }
+  claim if @habits.get(person) is some(habit) and progress.could_have(person, habit) {
+    result == habit
+  }
 
   if progress.proved_habit(person) is some(habit) { return habit }
 
@@ -57,6 +61,10 @@ pub fn Notes.draft(self, progress: Progress, deal: Deal) -> Draft {
     }
   }
 
+  claim every side: Side {
+    is_settled or result.habit(side) == @habit_of(progress, person_in(deal, side))
+  }
+
   claim if not is_settled { keeps_to_evidence(progress, deal, result) }
 
   if progress.settled_story(deal) is some(story) { return Draft.of(story) }
@@ -73,18 +81,41 @@ pub fn Notes.draft(self, progress: Progress, deal: Deal) -> Draft {
 }
 
 pub fn Notes.write_price(edit self, deal: Deal, at: Size, price: Price?) {
+  claim identical(self, Notes { ..old self, prices: @prices })
+  claim every place: (Deal, Size) {
+    @prices.get(place) == if place == (deal, at) { price } else { old @prices.get(place) }
+  }
+
   if price is some(coins) { @prices[(deal, at)] = coins } else { @prices.swap_remove((deal, at)) }
 }
 
 pub fn Notes.write_habit(edit self, person: Person, habit: Habit?) {
+  claim identical(self, Notes { ..old self, habits: @habits })
+  claim every other: Person {
+    @habits.get(other) == if other == person { habit } else { old @habits.get(other) }
+  }
+
   if habit is some(chosen) { @habits[person] = chosen } else { @habits.swap_remove(person) }
 }
 
-pub fn Notes.rub_out(edit self, deal: Deal) { @prices.retain(((other, _), _) => other != deal) }
+pub fn Notes.rub_out(edit self, deal: Deal) {
+  claim identical(self, Notes { ..old self, prices: @prices })
+  claim every place: (Deal, Size) {
+    @prices.get(place) == if place.0 == deal { none } else { old @prices.get(place) }
+  }
+
+  @prices.retain(((other, _), _) => other != deal)
+}
 
 // Writes in what the hint says. One that gives nothing away isn't counted.
 fn Notes.write_hint(edit self, deal: Deal, hint: Hint) {
   claim never panics
+  claim @settled == old @settled
+  claim if hint is :nothing_wrong | :locked {
+    identical(self, old self)
+  } else {
+    @hints == old @hints + 1 or Size.of(old @hints + 1) is none
+  }
 
   match hint {
     :not_habit(side, _) => @write_habit(person_in(deal, side), none)
@@ -107,6 +138,17 @@ pub fn Notes.summed_draft(self, progress: Progress, deal: Deal) -> Draft {
 // the page last saw of the notes may be older, if it has missed another tab's save.
 
 pub fn Notes.do_sums(edit self, ledger: Ledger, deal: Deal) {
+  // The clerk writes only in this deal's blanks, and only for someone whose habit is proved.
+  spec before = progress_after(ledger, old @settled)
+  claim identical(self, Notes { ..old self, prices: @prices })
+  claim every other: Deal, at: Size {
+    if @prices.get((other, at)) != old @prices.get((other, at)) {
+      other == deal
+        and not old @prices.has((deal, at))
+        and before.proved_habit(person_in(deal, side_at(at))) is not none
+    }
+  }
+
   progress = progress_after(ledger, @settled)
   written = @draft(progress, deal).prices
   for at, price in @summed_draft(progress, deal).prices {
@@ -127,6 +169,13 @@ pub fn Notes.shake_on(edit self, ledger: Ledger, deal: Deal) -> Verdict {
   spec before = progress_after(ledger, old @settled)
   claim if result == :accepted and before.settled_story(deal) is none {
     @settled == old @settled + [deal]
+  }
+
+  // A refusal changes nothing, and no handshake touches another deal's prices.
+  claim result == :accepted or identical(self, old self)
+  claim @habits == old @habits and @hints == old @hints
+  claim every place: (Deal, Size) {
+    place.0 == deal or @prices.get(place) == old @prices.get(place)
   }
 
   // Whatever the notes hold, nobody is told that other stories fit an open deal.

@@ -48,7 +48,8 @@ fn draw_story(edit rng: Rng, seller: Habit, buyer: Habit) -> Story {
   bid = 12 + rng.below(37)
   var stories = List.filled_by(28, i => Story { seller, buyer, ask: bid + 5 + i, bid })
   stories.retain(story => story.offers().size <= most_offers)
-  longest = stories.map(story => story.offers().size).max() else panic("a gap of 5 always closes within eight offers")
+  longest = stories.map(story => story.offers().size).max()
+    else panic("a gap of 5 always closes within eight offers")
   stories.retain(story => story.offers().size >= min(longest, 6))
   stories[rng.below(stories.size)]
 }
