@@ -23,9 +23,23 @@ pub Notes is Json
 // Each deal is proved afresh, so no saved text can make a wrong habit count as proved.
 pub fn progress_after(ledger: Ledger, settled: [Deal]) -> Progress {
   claim identical(result.ledger, ledger)
+  claim identical(result, reached_by(ledger, settled))
 
   var progress = Progress(ledger)
-  for deal in settled { progress.settle(deal) }
+  for done, deal in settled {
+    invariant identical(progress, reached_by(ledger, settled[..done]))
+
+    progress.settle(deal)
+  }
+
+  progress
+}
+
+// Where a player stood just after the last of these handshakes.
+spec fn reached_by(ledger: Ledger, settled: [Deal]) -> Progress {
+  last = settled.last() else return Progress(ledger)
+  var progress = reached_by(ledger, settled[..settled.size - 1])
+  progress.settle(last)
   progress
 }
 
@@ -169,6 +183,14 @@ pub fn Notes.shake_on(edit self, ledger: Ledger, deal: Deal) -> Verdict {
   spec before = progress_after(ledger, old @settled)
   claim if result == :accepted and before.settled_story(deal) is none {
     @settled == old @settled + [deal]
+  }
+
+  // When these notes are next read, an accepted deal is settled, and every other is as it was.
+  claim if progress_after(ledger, @settled) returns after {
+    every other: Deal {
+      (after.settled_story(other) is not none)
+        == (before.settled_story(other) is not none or (other == deal and result == :accepted))
+    }
   }
 
   // A refusal changes nothing, and no handshake touches another deal's prices.
