@@ -72,6 +72,26 @@ pub spec fn Draft.is_full(self) -> Bool {
   @seller is not none and @buyer is not none and every price in @prices { price is not none }
 }
 
+// Whether the offer at this position has this fault, going by the written prices.
+spec fn Draft.shows(self, fault: Fault, at: Size) -> Bool {
+  require at < @prices.size
+
+  price = @prices[at] else return false
+  is_ask = at % 2 == 0
+  match fault {
+    :wrong_way => at >= 2
+      and @prices[at - 2] is some(own)
+      and (if is_ask { price >= own } else { price <= own })
+    :against_habit(habit, turn) => (if is_ask { @seller } else { @buyer }) == habit
+      and @turn_for(habit, at) == turn
+      and habit.counteroffer(turn) != price
+    :ends_early | :never_ends => at >= 1
+      and @prices[at - 1] is some(theirs)
+      and (if is_ask { price <= theirs } else { price >= theirs }) == (fault == :ends_early)
+      and (at < @prices.size - 1) == (fault == :ends_early)
+  }
+}
+
 pub fn Draft.fault_at(self, at: Size) -> Fault? {
   require at < @prices.size
 
@@ -79,6 +99,9 @@ pub fn Draft.fault_at(self, at: Size) -> Fault? {
   claim every story: Story {
     if @is_part_of(story) { result is none }
   }
+
+  // The reason that's given is true of the prices that are written.
+  claim if result is some(fault) { @shows(fault, at) }
 
   price = try @prices[at]
   if @concession_at(at) is some(coins) and coins <= 0 { return :wrong_way }
@@ -142,6 +165,13 @@ pub fn Draft.with_sums_done(self, sides: [Side]) -> Draft {
   // If the draft is true so far, then so is every price that's added.
   claim every story: Story {
     if @is_part_of(story) { result.is_part_of(story) }
+  }
+
+  // Nothing is added after a mistake that was there to be seen.
+  claim every faulty in 0..@prices.size {
+    if @fault_at(faulty) is not none {
+      every at in faulty..@prices.size { result.prices[at] == @prices[at] }
+    }
   }
 
   // Given both habits and both openings, the clerk finishes the deal.

@@ -23,6 +23,10 @@ pub data Solution { habits: [Habit; person_count], openings: [Opening; deal_coun
 pub fn Solution.habit_of(self, person: Person) -> Habit { @habits[Int(person)] }
 
 pub fn Solution.story(self, deal: Deal) -> Story {
+  // Every claim about solutions goes through this. Each person brings one habit to all four deals.
+  claim result.seller == @habits[deal % 4] and result.buyer == @habits[4 + deal / 4]
+  claim Opening { ask: result.ask, bid: result.bid } == @openings[deal]
+
   Story {
     seller: @habit_of(person_in(deal, :seller)),
     buyer: @habit_of(person_in(deal, :buyer)),

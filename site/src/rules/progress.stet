@@ -120,7 +120,7 @@ pub spec fn Progress.is_at_an_end(self) -> Bool {
   every deal: Deal { not @is_open(deal) }
 }
 
-// Returns false, and changes nothing, unless the deal is open.
+// Returns false, and changes nothing, unless just one story fits the deal.
 pub fn Progress.settle(edit self, deal: Deal) -> ignorable Bool {
   claim result == ((old self).possible_stories(deal).size == 1)
   claim if result { @settled_story(deal) is not none } else { identical(self, old self) }
