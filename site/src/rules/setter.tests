@@ -52,10 +52,11 @@ test "a player can't get stuck, whichever open deal they choose" (
 }
 
 test "most deals start locked, and there's always one that doesn't" {
-  for level in Level.all {
-    for number in 1..=20 {
-      expect 1 <= open_deals(Progress(set_puzzle(level, number).ledger)).size <= 5
-    }
+  set_time_limit(10m)
+
+  level = each(Level.all)
+  for number in 1..=999 {
+    expect 1 <= open_deals(Progress(set_puzzle(level, number).ledger)).size <= 5
   }
 }
 
