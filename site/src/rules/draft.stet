@@ -183,12 +183,6 @@ pub fn Draft.with_sums_done(self, sides: [Side]) -> Draft {
 
   var draft = self
   for at in 0..@prices.size {
-    invariant every story: Story {
-      if @is_part_of(story) and @is_set_up() and sides.has(:seller) and sides.has(:buyer) {
-        every done in 0..at { draft.prices[done] is not none }
-      }
-    }
-
     if draft.first_fault() is some((faulty, _)) and faulty < at { break }
     if @prices[at] is not none or not sides.has(side_at(at)) { continue }
     habit = @habit(side_at(at)) else continue

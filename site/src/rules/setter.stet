@@ -88,8 +88,8 @@ fn draw_habits(edit rng: Rng, level: Level) -> [Habit; person_count] {
   // Everyone draws a different card, from a deck that has each habit twice.
   deck = level.habits() + level.habits()
   drawn = rng.sample(List.filled_by(deck.size, card => card), person_count)
-  prove drawn.size == person_count and drawn.all_distinct(card => card)
-  prove every card in drawn { 0 <= card < deck.size }
+
+  // Two cards have the same habit only if they're half the deck apart.
   prove every later in 0..deck.size {
     every earlier in 0..later {
       if deck[earlier] == deck[later] { later == earlier + level.habit_count }

@@ -28,8 +28,10 @@ proof fn stays_open(behind: Progress, ahead: Progress, solution: Solution, deal:
   require ahead.covers(behind) and behind.has_one_story(deal)
   claim ahead.has_one_story(deal)
 
-  // The true story is still there, and no other has appeared.
+  // The true story is still there.
   prove ahead.could_be(deal, solution.story(deal))
+
+  // No other story has appeared.
   prove every story: Story {
     if ahead.could_be(deal, story) { behind.could_be(deal, story) }
   }
