@@ -12,7 +12,7 @@ Work out the eight habits, and put back the missing prices.
 There are three levels, with 6, 8 or 10 habits on the list, and the harder two also lose some
 opening offers. Each has 999 numbered ledgers, and the address names the one you're on, so you can
 send it to a friend. The clerk does the sums for a proved habit for free, and hints are counted.
-Your work is saved in your browser.
+Your work is saved in your browser. If that fails, the page says so, and asks before you leave.
 
     stet run --watch    # serves it at http://127.0.0.1:8080
     stet test           # runs the tests, which need Node 22.15 or later, and Chromium
@@ -20,6 +20,20 @@ Your work is saved in your browser.
     stet release        # writes the site to site/dist
 
 It's written in Stet, and Stet's pages are experimental. It has been tried only in Chromium.
+
+## Open questions for the owner
+
+- **Should a proved habit unlock all of that person's deals?** Today it unlocks only those that are
+  left with one story. Opening the rest would ask the player to guess.
+- **What's paid when offers cross?** Today it's the last offer, so a seller who was bid 44 may sell
+  for 40. Offers cross in 63% of deals. The price could be the offer that was already standing.
+- **Should Rub out ask first?** One press clears all of a deal's penciled prices, with no undo.
+- **Should a save outlast a crash?** A browser that's killed can lose its last minute of saves.
+  Stet's `:unsent` storage would keep them, but everyone's saves would have to be moved there.
+- **Should the page say when a save can't be read?** Today the ledger opens blank without a word,
+  and the old text is kept under another key.
+- **Should a friend's link move your bookmark?** Today it does. Your work is kept, but you have to
+  remember its number.
 
 ## Where the brief was silent
 
@@ -50,7 +64,11 @@ proved for the code in site/src/rules, and not for the page that calls it.
   setter finishes is only tested, for all 2,997 ledgers.
 - **A player can't get stuck.** Whichever deals they've settled, in whatever order, an unfinished
   ledger has an open deal, and one is chosen as the next. This rests on the same check, made on
-  every call. That a handshake is then saved, and counts when the save is read, is only tested.
+  every call.
+- **Work is kept.** An accepted handshake counts when the notes are next read, and every other deal
+  stays settled or unsettled as it was. A refused one changes nothing. Writing a price or a habit
+  changes only that entry, and rubbing out clears only that deal's prices. That the notes reach the
+  browser's storage, and come back, is only tested.
 - **No more than two people share a habit,** and every habit is on the level's list.
 - **A proved habit unlocks other deals.** Settling a deal proves both of its habits and nobody
   else's, and from then on no other habit is tried for those two. A habit or a deal that counts as
@@ -62,14 +80,16 @@ proved for the code in site/src/rules, and not for the page that calls it.
   player has written it, so nothing that could be wrong is accepted. An entry is never marked as a
   mistake while all that's written in its deal agrees with some story. Once a deal is filled in, a
   mistake is found unless it's just what its two habits and openings give. Notes can't overwrite a
-  surviving price or a proved habit.
+  surviving price or a proved habit. The reason for a refusal is true of what's written, and an open
+  deal is never refused for having other stories. Putting that reason into words is only tested.
 - **Hints are true.** A hint never gives a wrong price or habit, rules out the right habit, or
   repeats what the player has written. It's refused only at a locked deal, and says that all is
-  correct only when it is.
-- **The clerk is honest.** It leaves alone all that's written, and the blanks of a side that it
-  wasn't asked to do. If the deal is true so far, every price that it adds is true, and given both
-  habits and both openings it finishes the deal. That the page asks it only for proved habits, and
-  that it stops at a mistake, are only tested.
+  correct only when it is. One that gives nothing away isn't counted. That a hint is written in the
+  right place is only tested.
+- **The clerk is honest.** It leaves alone all that's written, and the blanks of anyone whose habit
+  isn't proved. If the deal is true so far, every price that it works out is true, and given both
+  habits and both openings it finishes the deal. It goes no further than a mistake that's already
+  marked. That its sums are then copied into the notes is only tested.
 
 ## What's only tested
 
@@ -77,13 +97,14 @@ proved for the code in site/src/rules, and not for the page that calls it.
   of habits. Rewording a card fails that test until the model has the new words.
 - No ledger has changed since it was published, and a save from the first release still reads.
 - Every ledger fits its slips, has something to restore in each deal, and loses opening offers only
-  at the two harder levels. In a sample of them, most deals start locked.
+  at the two harder levels. In each, most deals start locked.
 - Hints and handshakes finish a ledger, whatever its save held, and the final accounts add up. These
   are tried on a sample of ledgers.
 - Every counteroffer's line in the speech bubbles is pinned. In a sample of ledgers, each bubble has
   the right speaker and price, and any coins that it names are the ones that were given.
 - All of the page: the slips, the worksheet and its working, the cards and their examples, the
-  ruler, the playback, links, saving, damaged saves, two tabs, small screens and random clicking.
+  ruler, the playback, links, saving, damaged saves, full storage, two tabs, a tab that has missed
+  a save, small screens and random clicking.
 
 ## The code
 
