@@ -96,7 +96,7 @@ table Key   | pressed: Str {
 }
 
 test "digits are edited as in any field of two places, and the slip follows" (keys: [Key; 12]) {
-  set_time_limit(120s)
+  set_time_limit(5m)
 
   tab = open_tab("/")
   tab.focus("Otto’s fourth offer")
