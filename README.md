@@ -21,24 +21,28 @@ Your work is saved in your browser. If that fails, the page says so, and asks be
 
 It's written in Stet, and Stet's pages are experimental. It has been tried only in Chromium.
 
-## Open questions for the owner
+## Rules and limits of play
 
-- **Should a proved habit unlock all of that person's deals?** Today it unlocks only those that are
-  left with one story. Opening the rest would ask the player to guess.
-- **What's paid when offers cross?** Today it's the last offer, so a seller who was bid 44 may sell
-  for 40. Offers cross in 63% of deals. The price could be the offer that was already standing.
-- **Should Rub out ask first?** One press clears all of a deal's penciled prices, with no undo.
-- **Should a save outlast a crash?** A browser that's killed can lose its last minute of saves.
-  Stet's `:unsent` storage would keep them, but everyone's saves would have to be moved there.
-- **Should the page say when a save can't be read?** Today the ledger opens blank without a word,
-  and the old text is kept under another key.
-- **Should a friend's link move your bookmark?** Today it does. Your work is kept, but you have to
-  remember its number.
+- **When offers cross, the standing offer is paid.** The price is the offer before the last one, so
+  a seller who was bid 44, and whose habit gives 40, sells for 44. The 40 stays in the ledger, and
+  is restored like any other offer. In the bubbles, whoever crosses says how far they would have
+  gone, and takes the standing offer.
+- **The coins that a person gave up** run from their opening offer to the price paid.
+- **A proved habit unlocks only the deals that are left with one story,** so nobody has to guess.
+- **Rub out doesn't ask.** One press clears all of a deal's penciled prices, with no undo.
+- **The keyboard keeps its place.** After Rub out, the focus is in the deal's first blank price.
+  After Start over, or the finale's link to the next ledger, it's on the deal that's showing. It
+  stays on a level or an arrow that's used, or goes to the other arrow at No. 1 and No. 999. Loading
+  the page doesn't move it, and nor does a save in another tab.
+- **A save that can't be read is announced,** and that ledger starts blank. The notice goes when
+  it's dismissed, when you write in that ledger, or when you turn to another. The old text is kept.
+- **Saves are in the browser's local storage.** A browser that's killed can lose its last minute of
+  them.
+- **A friend's link moves your bookmark.** Your work is kept, but you have to remember its number.
 
 ## Where the brief was silent
 
-- **Who goes first, and what's paid?** The seller asks, the buyer bids, and then they take turns.
-  The last offer is the price, even when it crosses the other side's.
+- **Who goes first?** The seller asks, the buyer bids, and then they take turns.
 - **May two people share a habit?** Yes, though no more than two do. "From all the others" is read
   as every other habit on the list.
 - **Can a whole offer vanish?** No. A lost price leaves a blank, so the number of offers is a clue.
