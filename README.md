@@ -60,8 +60,12 @@ proved for the code in site/src/rules, and not for the page that calls it.
   concession. That the words on the cards say the same is only tested.
 - **Buyers never lower an offer.** Each counteroffer of a buyer is higher than their last, and each
   of a seller is lower.
-- **A deal ends as soon as the offers meet or cross,** and no sooner. Every deal ends, and its last
-  offer is the price.
+- **A deal ends as soon as the offers meet or cross,** and no sooner. Every deal ends.
+- **The standing offer is paid.** The price is the offer before the last, which the other side had
+  already made. It lies between the two opening offers, and is no worse for either person than any
+  offer that they had turned down.
+- **The coins given up add up to the opening gap,** in every deal. Each person's run from their
+  opening offer to the price. Adding them up for the finale is only tested.
 - **Enough is revealed.** Every ledger that's set has a solution, and no other habit for anyone, or
   other price anywhere, fits what's shown. The setter gets there by trial: this rule is checked on
   every call, by a check that's proved sound, and a ledger that fails is drawn again. That the
@@ -105,7 +109,8 @@ proved for the code in site/src/rules, and not for the page that calls it.
 - Hints and handshakes finish a ledger, whatever its save held, and the final accounts add up. These
   are tried on a sample of ledgers.
 - Every counteroffer's line in the speech bubbles is pinned. In a sample of ledgers, each bubble has
-  the right speaker and price, and any coins that it names are the ones that were given.
+  the right speaker and price, and any coins that it names are the ones that were given. In a sample
+  of deals, nobody is offered a better price than the one that's paid.
 - All of the page: the slips, the worksheet and its working, the cards and their examples, the
   ruler, the playback, links, saving, damaged saves, full storage, two tabs, a tab that has missed
   a save, small screens and random clicking.

@@ -33,6 +33,7 @@ test "the help opens and closes, and its example is a true deal" {
   tab.click("How to play")
   example = Story { seller: :half, buyer: :four, ask: 41, bid: 20 }
   expect tab.texts(css(".example b")) == example.offers().map(offer => "{offer}")
+  expect tab.has_text(css("figcaption"), "so the price is {example.price()}.")
   tab.press("escape")
   expect tab.count(css("dialog")) == 0 and tab.is_focused("How to play")
 }

@@ -37,3 +37,9 @@ pub fn settle_first_deal(tab: BrowserTab) {
 }
 
 pub fn advice(tab: BrowserTab) -> Text { tab.texts(css(".advice")).join("") }
+
+// A save that finishes any ledger. A deal that's listed while it's locked is passed over, so this
+// goes round them all once for each person whose habit there is to prove.
+pub fn finished_save() -> Text {
+  "\{\"settled\":[{List.filled_by(8 * 16, turn => "{turn % 16}").join(",")}]}"
+}

@@ -122,7 +122,7 @@ test "a move ends the same way whether or not the tab heard of the latest save" 
 
   // A handshake plays out even if the other tab got there first.
   if move == "Shake on it" and latest == settled {
-    expect advice(behind) == "Sold for 36 coins. That proves Ada’s habit, and unlocks 1 deal."
+    expect advice(behind) == "Sold for 35 coins. That proves Ada’s habit, and unlocks 1 deal."
   } else {
     expect behind.screen() == current.screen()
   }

@@ -1,15 +1,21 @@
 // The totals of a ledger's settled deals.
 import ./cast { Person, all_deals, deal_between }
-import ./haggle { Story, side_at }
+import ./haggle { Story }
 import ./habit { Side }
 import ./progress { Progress }
 
-// How far this side moved from its opening offer.
+// How far it is from this side's opening offer to the price paid.
 fn coins_given_up(story: Story, side: Side) -> Int {
-  offers = story.offers()
-  last = offers.size - 1
-  final_offer = offers[if side_at(last) == side { last } else { last - 1 }]
-  if side == :seller { story.ask - final_offer } else { final_offer - story.bid }
+  claim if story.bid <= story.ask {
+    result == (story.price() - if side == :seller { story.ask } else { story.bid }).abs()
+  }
+
+  if side == :seller { story.ask - story.price() } else { story.price() - story.bid }
+}
+
+// Between them, the two people give up just the opening gap.
+pub proof fn the_gap_is_shared(story: Story) {
+  claim coins_given_up(story, :seller) + coins_given_up(story, :buyer) == story.ask - story.bid
 }
 
 pub data Account { key person: Person, given_up: Int }

@@ -98,10 +98,19 @@ pub fn Story.offers(self) -> List<Price> {
   offers
 }
 
-// The last offer is the one that's taken.
+// Whoever meets or crosses the other side's standing offer takes it.
 pub fn Story.price(self) -> Price {
-  claim @offers().last() == result
+  // It's the latest offer of the side that didn't end the deal.
+  spec made = @offers()
+  claim result == made[made.size - 2]
+
+  // No seller gets less than an offer that they'd had, and no buyer pays more than one.
+  claim every at in 0..made.size - 1 {
+    if side_at(at) == :buyer { result >= made[at] } else { result <= made[at] }
+  }
+
+  claim min(@bid, @ask) <= result <= max(@bid, @ask)
 
   offers = @offers()
-  offers[offers.size - 1]
+  offers[offers.size - 2]
 }

@@ -10,6 +10,17 @@ test "a deal ends when the offers cross" {
   expect offers_of(:four, :two, 29, 20) == [29, 20, 25, 22, 21]
 }
 
+test "the standing offer is paid, whichever side crosses it or meets it" {
+  // These go 29 20 25 22 21, then 31 20 29 24 27 28, and then 32 20 30 24 28 28.
+  expect Story { seller: :four, buyer: :two, ask: 29, bid: 20 }.price() == 22
+  expect Story { seller: :two, buyer: :four, ask: 31, bid: 20 }.price() == 27
+  expect Story { seller: :two, buyer: :four, ask: 32, bid: 20 }.price() == 28
+}
+
+test "a buyer who opens above the ask pays the ask" {
+  expect Story { seller: :two, buyer: :two, ask: 20, bid: 25 }.price() == 20
+}
+
 test "opening offers that already meet leave nothing to haggle over" {
   expect offers_of(:two, :two, 20, 20) == [20, 20]
 }

@@ -1,5 +1,5 @@
 import test_tabs { css, open_tab }
-import ../playing { advice, deals_that_are, fill, pick, settle_first_deal, slip }
+import ../playing { advice, deals_that_are, fill, finished_save, pick, settle_first_deal, slip }
 
 with test_tabs
 
@@ -12,7 +12,7 @@ test "settling a deal proves two habits, and unlocks those people's other deals"
   // first move, so it stays locked.
   expect deals_that_are(tab, "open") == [1, 5, 10, 11, 13]
   expect advice(tab)
-    == "Sold for 40 coins. That proves Cleo’s and Otto’s habits, and unlocks 5 deals."
+    == "Sold for 44 coins. That proves Cleo’s and Otto’s habits, and unlocks 5 deals."
   expect tab.texts(css(".nameplate.proved small")) == ["Round fives", "Mirror"]
   expect tab.attribute(css("#habit-fives .owner"), "aria-label") == "Otto, proved"
   expect tab.count(css("input")) == 0 and tab.is_focused("Next deal")
@@ -29,9 +29,22 @@ test "the next deal has the proved habit in place, and proves one more" {
   tab.press("enter")
 
   // Of Ada's other deals, only Mira's opens. Suki could halve or mirror, and Tariq could do more.
-  expect advice(tab) == "Sold for 36 coins. That proves Ada’s habit, and unlocks 1 deal."
+  expect advice(tab) == "Sold for 35 coins. That proves Ada’s habit, and unlocks 1 deal."
   expect tab.texts(css("#slip-1 .restored")) == ["45", "40", "35", "36"]
   expect slip(tab, 1) == "50 30 45 31 40 33 35 36"
+}
+
+test "the standing offer is paid, and the one that crosses it stays on the slip" {
+  (number, deal, offers, price) = each(
+    (1, 9, "51 38 50 39 45 44 40", 44),
+    (1, 11, "47 38 42 43", 42),
+    (1, 13, "35 17 30 21 25 25", 25),
+    (21, 3, "60 46 55 47 50 49 45", 49),
+  )
+  tab = open_tab("/?level=apprentice&number={number}")
+  tab.store(:local, "ledger-apprentice-{number}", finished_save())
+  tab.click(css("#slip-{deal}"))
+  expect slip(tab, deal) == offers and advice(tab) == "Sold for {price} coins."
 }
 
 test "shaking too soon leads to whatever is missing" {
@@ -177,7 +190,7 @@ test "a deal that proves a habit is offered before one that's only arithmetic" {
   tab.click("Ada and Suki, open")
   expect advice(tab).starts_with("You know both habits, so the rest is arithmetic.")
   tab.click("Ada and Mira, settled")
-  expect advice(tab) == "Sold for 40 coins."
+  expect advice(tab) == "Sold for 39 coins."
   tab.click("Next deal")
   expect tab.is_focused("Bram at Mira’s stall")
   expect advice(tab).ends_with("Which habit gives Bram’s offers?")
@@ -193,5 +206,5 @@ test "a lost opening offer can be worked out backward" {
   tab.type("Ada’s first offer", "17")
   tab.click("Clerk")
   tab.click("Shake on it")
-  expect slip(tab, 2) == "25 17 24 18 22 20 19" and advice(tab) == "Sold for 19 coins."
+  expect slip(tab, 2) == "25 17 24 18 22 20 19" and advice(tab) == "Sold for 20 coins."
 }

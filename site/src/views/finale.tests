@@ -50,18 +50,33 @@ test "a whole ledger can be restored, and its accounts add up" {
 
   tab.click("Close the books")
   expect tab.texts(css(".summary"))
-    == ["You restored Apprentice No. 1 without a hint. In all, 591 coins changed hands."]
+    == ["You restored Apprentice No. 1 without a hint. In all, 581 coins changed hands."]
   expect tab.texts(css(".ranking .name b"))
     == ["Bram", "Ada", "Cleo", "Suki", "Dov", "Tariq", "Otto", "Mira"]
-  expect tab.texts(css(".ranking .coins")) == ["15", "18", "20", "21", "32", "40", "48", "51"]
+  expect tab.texts(css(".ranking .coins")) == ["13", "15", "17", "21", "26", "40", "44", "51"]
   expect tab.texts(css(".ranking small"))[4] == "Four coins"
-  expect tab.attribute(css(".tint-ada > .bar"), "style") == "width: 35%;"
+  expect tab.attribute(css(".tint-ada > .bar"), "style") == "width: 29%;"
 
   tab.click("Copy link")
   expect (tab.copied() else "").ends_with("?level=apprentice&number=1")
   tab.click("Open No. 2")
   expect tab.texts(css("#number")) == ["No. 2"] and tab.count(css("dialog")) == 0
   expect deals_that_are(tab, "settled") == []
+}
+
+test "a ledger that was finished when the last offer was paid is counted by today's rule" {
+  tab = open_tab("/")
+  tab.store(
+    :local,
+    "ledger-apprentice-1",
+    `{"habits":[["otto","fives"],["cleo","mirror"]],"prices":[],"settled":[9,10,11,1,0,2,3,5,4,6,7,8,13,12,14,15],"hints":2}`,
+  )
+  tab.reload()
+  tab.click("Close the books")
+  expect tab.texts(css(".summary"))
+    == ["You restored Apprentice No. 1 with 2 hints. In all, 581 coins changed hands."]
+  expect tab.texts(css(".ranking .name b, .ranking .coins")).join(" ")
+    == "Bram 13 Ada 15 Cleo 17 Suki 21 Dov 26 Tariq 40 Otto 44 Mira 51"
 }
 
 test "only the hints that gave something away are counted" {

@@ -14,7 +14,8 @@ pub view Help(on.close) {
       "The seller asks, the buyer bids, and then they take turns to give ground. Each gives up "
       "just what their habit says, so a buyer never lowers an offer. Offers are whole coins, "
       "from 1 to 99. "
-      "The deal ends as soon as the offers meet or cross, and the last offer is the price."
+      "The deal ends as soon as the offers meet or cross. The price is the standing offer, "
+      "which is the one before the last."
     </p>
     <figure>
       <div class="example">
@@ -23,7 +24,8 @@ pub view Help(on.close) {
       </div>
       <figcaption>
         "This seller gives half the gap, rounded up: 11 of 21, and then 3 of 6. "
-        "The buyer gives four coins. The offers cross at 28."
+        "The buyer gives four coins, and would go to 28. That crosses the standing offer, "
+        "so the price is 27."
       </figcaption>
     </figure>
     <h3>"What you do"</h3>

@@ -31,10 +31,20 @@ test "a solved deal plays out in speech bubbles, an offer at a time" {
     "You gave 1, so I’ll give 1. That’s 39.",
     "I can’t abide odd change. 45.",
     "Coin for coin. 44.",
-    "Let’s keep it tidy. 40.",
+    "I’d have gone down to 40, but I’ll take your 44.",
   ]
-  expect tab.texts(css(".bubble.buyer")) == ["Done at 40! Send it to the palace."]
+  expect tab.texts(css(".bubble.buyer")) == ["Done at 44! Send it to the palace."]
   expect tab.count(css(".scene.agreed")) == 1 and tab.count(css(".unspoken")) == 0
+}
+
+test "a deal ends on a buyer who crosses, or on the habit's own line if the offers meet" {
+  tab = open_tab("/")
+  tab.store(:local, "ledger-apprentice-1", `{"settled":[9,11,13]}`)
+  tab.click("Cleo and Tariq, settled")
+  expect bubbles(tab)
+    == ["I’d have gone up to 43, but I’ll take your 42.", "Done at 42! You rob me, my friend."]
+  tab.click("Dov and Otto, settled")
+  expect bubbles(tab) == ["Four more, then. 25.", "Done at 25! Mind you don’t drop it."]
 }
 
 test "Replay starts again from the top, even halfway through" {

@@ -28,7 +28,7 @@ pub fn opening_lines(deal: Deal, draft: Draft) -> List<Line> {
   ]
 }
 
-// A line for each offer, and then one in which the last offer is taken.
+// A line for each offer, and then one that names the price.
 pub fn dialogue(deal: Deal, story: Story) -> List<Line> {
   offers = story.offers()
   var lines = opening_lines(deal, Draft.of(story))
@@ -38,15 +38,31 @@ pub fn dialogue(deal: Deal, story: Story) -> List<Line> {
     lines.push(Line { side, before: "{words} ", price: offers[at] })
   }
 
-  taker = person_in(deal, side_at(offers.size))
+  last = offers.size - 1
+  if offers[last] != story.price() {
+    lines[last] = crossing_line(side_at(last), offers[last], story.price())
+  }
+
+  closer = person_in(deal, side_at(offers.size))
   lines.push(Line {
-    side: taker.side,
+    side: closer.side,
     before: "Done at ",
     price: story.price(),
-    after: "! {closing_words(taker)}",
+    after: "! {closing_words(closer)}",
   })
 
   lines
+}
+
+// This takes the place of the habit's own line, which would sound like a better offer than the one
+// that's paid.
+fn crossing_line(side: Side, limit: Price, standing: Price) -> Line {
+  Line {
+    side,
+    before: "I’d have gone {if side == :seller { "down" } else { "up" }} to ",
+    price: limit,
+    after: ", but I’ll take your {standing}.",
+  }
 }
 
 table opening_words(person: Person) -> Str {

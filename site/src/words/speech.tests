@@ -64,14 +64,37 @@ test "a half and a third name their shares of the gap" {
 }
 
 test "a tenth and round fives say what they go by" {
+  expect haggling(:tithe, :fives, 56, 27) == [
+    "A tenth, by my abacus. 50.",
+    "Call it a round 30.",
+    "Another tenth. 45.",
+    "I can’t abide odd change. 35.",
+    "A tenth, as my mother taught me. 40.",
+    "Let’s keep it tidy. 40.",
+  ]
+}
+
+test "whoever crosses says how far they would have gone, and takes the standing offer" {
+  expect haggling(:four, :two, 29, 20).last() == "I’d have gone down to 21, but I’ll take your 22."
   expect haggling(:tithe, :fives, 51, 27) == [
     "A tenth, by my abacus. 45.",
     "Call it a round 30.",
     "Another tenth. 40.",
     "I can’t abide odd change. 35.",
     "A tenth, as my mother taught me. 36.",
-    "Let’s keep it tidy. 40.",
+    "I’d have gone up to 40, but I’ll take your 36.",
   ]
+}
+
+test "in any deal, nobody is offered a better price than the one that closes it" (story: Story) {
+  lines = dialogue(0, story)
+  paid = lines[lines.size - 1].price else panic("the closing line names no price")
+  for line in lines {
+    named = line.price else panic("a line names no price")
+    is_better = if line.side == :seller { named < paid } else { named > paid }
+    expect is_better == line.before.starts_with("I’d have gone")
+    expect is_better == (line.after == ", but I’ll take your {paid}.")
+  }
 }
 
 // The numbers in a line, whether in figures or in words. "One better" is an idiom, not a count.
@@ -94,7 +117,7 @@ test "in any ledger, a bubble has the right speaker and price, and names the rig
   for deal in 0..deal_count {
     offers = solution.story(deal).offers()
     lines = dialogue(deal, solution.story(deal))
-    expect lines.map(line => line.price else 0) == offers + [offers[offers.size - 1]]
+    expect lines.map(line => line.price else 0) == offers + [offers[offers.size - 2]]
     for at, line in lines {
       expect line.side == if at % 2 == 0 { Side.seller } else { :buyer }
     }
@@ -110,10 +133,10 @@ test "in any ledger, a bubble has the right speaker and price, and names the rig
   }
 }
 
-test "the last offer is taken by the side that didn't make it" {
+test "the side whose offer was standing closes the deal, at that price" {
   // Deal 6 is between Suki and Bram.
   met = dialogue(6, Story { seller: :two, buyer: :four, ask: 32, bid: 20 })
   expect spoken(met[met.size - 1]) == "Done at 28! May it light your way."
   crossed = dialogue(6, Story { seller: :four, buyer: :two, ask: 29, bid: 20 })
-  expect spoken(crossed[crossed.size - 1]) == "Done at 21! Heave it aboard."
+  expect spoken(crossed[crossed.size - 1]) == "Done at 22! Heave it aboard."
 }
