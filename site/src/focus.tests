@@ -13,7 +13,7 @@ test "an arrow or a level keeps the focus, so it can be pressed again" {
 
   tab.focus("Previous ledger")
   for _ in 0..2 { tab.press("enter") }
-  expect number(tab) == "No. 1" and tab.is_focused("Next ledger")
+  expect number(tab) == "No. 1" and focused(tab) == "Next ledger"
 
   tab.press_in("Bookkeeper", "enter")
   expect tab.texts(css(".levels [aria-current]")) == ["Bookkeeper"] and tab.is_focused("Bookkeeper")
@@ -22,7 +22,7 @@ test "an arrow or a level keeps the focus, so it can be pressed again" {
 test "at the last ledger, the focus goes to the other arrow" {
   tab = open_tab("/?level=apprentice&number=998")
   tab.press_in("Next ledger", "enter")
-  expect number(tab) == "No. 999" and tab.is_focused("Previous ledger")
+  expect number(tab) == "No. 999" and focused(tab) == "Previous ledger"
 }
 
 test "rubbing out goes to the blank price, and starting over goes to the deal" {
@@ -52,4 +52,137 @@ test "the finale's link goes to the next ledger's deal" {
   tab.press_in("Close the books", "enter")
   tab.press_in("Open No. 2", "enter")
   expect number(tab) == "No. 2" and tab.is_focused(css("#deal"))
+}
+
+const save = "ledger-apprentice-1"
+
+// Between them, these show every control of a ledger.
+table Stage | notes: Str {
+  blank     | `{}`
+  begun     | `{"settled":[9],"prices":[[[1,2],45]]}`
+  ready     | `{"habits":[["otto","fives"],["cleo","mirror"]],"prices":[[[9,6],40]]}`
+  finished  | `{"settled":[9,10,11,1,0,2,3,5,4,6,7,8,13,12,14,15]}`
+}
+
+fn tab_at(stage: Stage) -> BrowserTab {
+  tab = open_tab("/")
+  tab.store(:local, save, stage.notes)
+  tab
+}
+
+fn return_to(tab: BrowserTab, stage: Stage) {
+  tab.store(:local, save, stage.notes)
+  tab.visit("/?level=apprentice&number=1")
+}
+
+// The name of whatever has the focus, if that can take a key.
+fn focused(tab: BrowserTab) -> Text? {
+  if tab.count(css(":focus:not(:disabled)")) == 1 { tab.name_of(css(":focus")) } else { none }
+}
+
+// A target for each control that Tab reaches, with one slip standing for all sixteen.
+fn controls(tab: BrowserTab) -> List<Text> {
+  var names = List<Text>(), targets = List<Text>()
+  tab.focus("Apprentice")
+  while focused(tab) is some(name) and not names.has(name) {
+    names.push(name)
+    if tab.count(css(".slip:focus, .seal:focus")) == 0 {
+      // A control's tooltip may have the same name.
+      is_labeled = tab.attribute(css(":focus"), "aria-label") is not none
+      targets.push(if is_labeled { css("[aria-label=\"{name}\"]") } else { name })
+    }
+
+    tab.press("tab")
+  }
+
+  expect targets.size >= 8
+  targets + [css("#slip-0")]
+}
+
+test "whichever control is pressed, and then pressed again, something still has the focus" {
+  set_time_limit(5m)
+
+  stage = each(Stage.all)
+  tab = tab_at(stage)
+  for control in controls(tab) {
+    return_to(tab, stage)
+    tab.focus(control)
+    for _ in 0..2 {
+      tab.press("enter")
+      expect focused(tab) is not none
+    }
+  }
+}
+
+test "Back and Forward keep the focus on a level or an arrow, and otherwise go to the deal" {
+  set_time_limit(2m)
+
+  tab = open_tab("/?level=apprentice&number=2")
+  tab.click("Next ledger")
+  for control in controls(tab) {
+    tab.focus(control)
+    expected = if tab.count(css("nav :focus")) == 1 { control } else { css("#deal") }
+    tab.back()
+    expect number(tab) == "No. 2" and tab.is_focused(expected)
+    tab.forward()
+    expect number(tab) == "No. 3" and tab.is_focused(expected)
+  }
+}
+
+test "another tab's save leaves the focus alone, or on the deal if it takes the control away" {
+  set_time_limit(5m)
+
+  before = each(Stage.all)
+  after = each(Stage.all.filter(stage => stage != before))
+  tab = tab_at(before)
+  for control in controls(tab) {
+    return_to(tab, before)
+    tab.focus(control)
+    tab.store(:local, save, after.notes)
+    is_kept = tab.is_visible(control) and tab.is_enabled(control)
+    expect tab.is_focused(if is_kept { control } else { css("#deal") })
+  }
+}
+
+test "another tab's save doesn't swap the deal that has the focus for a new next one" {
+  tab = tab_at(:begun)
+  tab.focus("Otto’s third offer")
+  tab.store(:local, save, `{"settled":[9,11]}`)
+  expect tab.is_focused("Otto’s third offer") and tab.is_visible("Ada at Otto’s stall")
+  tab.store(:local, save, `{}`)
+  expect tab.is_focused("Otto’s third offer") and tab.is_visible("Ada at Otto’s stall")
+}
+
+test "rubbing out goes to the first blank, even in a tab that has missed a save" {
+  tab = tab_at(:begun)
+  tab.focus("Rub out")
+  tab.store(:local, save, `{"settled":[9,11],"prices":[[[1,4],40]]}`, is_heard: false)
+  tab.press("enter")
+  expect tab.is_focused("Otto’s second offer") and tab.value("Otto’s third offer") == ""
+}
+
+test "a player who decides not to leave or start over keeps their place" {
+  tab = open_tab("/")
+  tab.set_storage_full(true)
+  tab.click("Hint")
+  tab.press_in("Next ledger", "enter")
+  expect number(tab) == "No. 1" and focused(tab) == "Next ledger"
+  tab.press_in("Start over", "enter")
+  tab.press("escape")
+  expect focused(tab) == "Start over"
+}
+
+test "neither loading the page nor another tab's save takes the focus" {
+  tab = open_tab("/")
+  expect focused(tab) is none
+  for stage in Stage.all {
+    tab.store(:local, save, stage.notes)
+    expect focused(tab) is none
+    tab.reload()
+    expect focused(tab) is none
+  }
+
+  tab.press_in("Next ledger", "enter")
+  tab.reload()
+  expect number(tab) == "No. 2" and focused(tab) is none
 }
