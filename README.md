@@ -33,7 +33,8 @@ It's written in Stet, and Stet's pages are experimental. It has been tried only 
 - **The keyboard keeps its place.** After Rub out, the focus is in the deal's first blank price.
   After Start over, or the finale's link to the next ledger, it's on the deal that's showing. It
   stays on a level or an arrow that's used, or goes to the other arrow at No. 1 and No. 999. Loading
-  the page doesn't move it, and nor does a save in another tab.
+  the page doesn't move it, and nor does a save in another tab. If such a save, or Back or Forward,
+  takes away the control that has the focus, it goes to the deal.
 - **A save that can't be read is announced,** and that ledger starts blank. The notice goes when
   it's dismissed, when you write in that ledger, or when you turn to another. The old text is kept.
 - **Saves are in the browser's local storage.** A browser that's killed can lose its last minute of

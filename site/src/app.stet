@@ -3,6 +3,7 @@ import site
 import widgets/dialog
 import widgets/toasts
 import widgets/tooltips
+import ./focus
 import ./rules/level { Edition }
 import ./session
 import ./shelf
@@ -13,6 +14,13 @@ import ./views/habit_cards { HabitCards }
 import ./views/masthead { Masthead }
 
 const config = site.Config { base: "./" }
+
+// Another ledger replaces the whole page. A file's task runs before that's drawn.
+task keep_focus {
+  restart on shelf.edition
+
+  focus.keep()
+}
 
 view Page() {
   <div class="light desk">

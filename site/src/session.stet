@@ -1,6 +1,7 @@
 // The state of the ledger that's being played.
 import router
 import storage
+import ./focus
 import ./rules/cast { Deal, Person }
 import ./rules/draft { Draft }
 import ./rules/habit { Habit, Price }
@@ -13,7 +14,12 @@ import ./rules/verdict { Verdict }
 
 // The edition is read once, so the view that holds a game needs it as a key.
 pub helper game(edition: Edition) {
-  live saved = storage.slot("ledger-{edition.level.name}-{edition.number}", Notes {})
+  live saved = storage.slot(
+    "ledger-{edition.level.name}-{edition.number}",
+    Notes {},
+    on.outside_change: focus.keep(),
+  )
+
   live notes = @saved.value
 
   // This goes up whenever the player starts over, so that views can start over too.
@@ -58,6 +64,9 @@ pub helper game(edition: Edition) {
     Window.scroll_into_view("deal")
   }
 
+  // Once the focus is in a deal, another tab's save can't swap it for a new next one.
+  pub fn stay() { @chosen = @chosen else @next_deal }
+
   // A player who has begun on a deal stays there, whatever becomes the next one.
   fn change_notes<R: Owned>(make_change: pure fn(edit Notes) -> R) -> R {
     @chosen = @current
@@ -95,5 +104,6 @@ pub helper game(edition: Edition) {
     @saved.set(Notes {})
     @chosen = none
     @resets += 1
+    Window.focus("deal")
   }
 }

@@ -56,6 +56,7 @@ pub view DealPanel(game: game, deal: Deal, on.finish) {
     id="deal"
     tabindex="-1"
     aria-label="{buyer.title} at {seller.title}’s stall"
+    on.focusin={game.stay()}
   >
     <Scene deal={deal} lines={@show.lines} phase={@show.phase}/>
     <Counter prices={game.draft(deal).prices} reached={@show.reached}/>
@@ -101,6 +102,7 @@ view Tools(game: game, deal: Deal, on.use: Text?) {
     on.click={
       game.rub_out(deal)
       on.use(none)
+      if game.draft(deal).prices.find(none) is some(at) { Window.focus("offer-{at}") }
     }
   >
     <Icon name={icons.eraser}/>

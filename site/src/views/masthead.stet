@@ -30,6 +30,7 @@ pub view Masthead(game: game, edition: Edition) {
       <div class="levels">
         for level in Level.all {
           <a
+            id="level-{level.name}"
             href={shelf.address_of(
               if level == edition.level { edition } else { shelf.latest_at(level) }
             )}
@@ -68,7 +69,12 @@ pub view Masthead(game: game, edition: Edition) {
 
 view TurnTo(edition: Edition, step: Int, label: Str, icon: icons.Drawing) {
   if LedgerNumber.of(edition.number + step) is some(number) {
-    <a href={shelf.address_of(Edition { ..edition, number })} aria-label={label} data-tip={label}>
+    <a
+      id={if step < 0 { "previous" } else { "next" }}
+      href={shelf.address_of(Edition { ..edition, number })}
+      aria-label={label}
+      data-tip={label}
+    >
       <Icon name={icon}/>
     </a>
   } else {
