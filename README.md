@@ -133,5 +133,7 @@ It uses Stet's look, icons, dialog, toasts, menus and tooltips. These parts were
 
 - extra/data_table: the ledger is a fixed board of four by four, with nothing to sort or filter, and
   it has to keep that shape on a phone.
+- toasts, for the notice of an unreadable save: a toast that stays covers Shake on it on a laptop.
+  The notice is the look's alert, at the top of the ledger.
 - tabs: the levels are links, each with an address of its own.
 - shortcuts and extra/undo: there are few commands, and an entry is undone by typing over it.

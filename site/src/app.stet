@@ -11,6 +11,7 @@ import ./views/board { Board }
 import ./views/deal_panel { DealPanel }
 import ./views/finale { Finale }
 import ./views/habit_cards { HabitCards }
+import ./views/lost_save { LostSave }
 import ./views/masthead { Masthead }
 
 const config = site.Config { base: "./" }
@@ -45,6 +46,7 @@ view OpenLedger(edition: Edition) {
   <Masthead game={@game} edition={edition}/>
   <main class="spread">
     <section class="page ledger">
+      if @game.has_lost_save { <LostSave game={@game}/> }
       <p class="intro">
         "Each slip is one deal, with the " <b class="sellers">"seller’s offers"</b> " above the "
         <b class="buyers">"buyer’s"</b>

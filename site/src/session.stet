@@ -41,6 +41,9 @@ pub helper game(edition: Edition) {
   pub live is_untouched = @notes == Notes {}
   pub live current: Deal = @chosen else (@next_deal else 0)
 
+  // This lasts until the player writes. Writing replaces the unreadable text, unless that fails.
+  pub live has_lost_save = @saved.is_unreadable and not @saved.has_failed
+
   // Notes that couldn't be saved last only as long as this game does.
   task guard_unsaved_notes {
     run while @saved.has_failed
