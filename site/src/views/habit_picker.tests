@@ -1,4 +1,5 @@
 import test_tabs { BrowserTab, css, open_tab, wait }
+import ../rules/level { Level }
 
 with test_tabs
 
@@ -19,4 +20,17 @@ test "at 1280 wide, an apprentice's menu doesn't leave one option alone in a col
   tab = open_tab("/")
   tab.resize(1280, 800)
   expect not column_sizes(tab).has(1)
+}
+
+test "at any level and width, the menu's columns are as even as they can be" {
+  set_time_limit(2m)
+
+  level = each(Level.all)
+  tab = open_tab("/?level={level.name}&number=1")
+  for width in [340, 768, 1024, 1280, 1920] {
+    tab.resize(width, 900)
+    sizes = column_sizes(tab)
+    expect sizes.sum() == level.habit_count + 1
+    expect sizes.all(size => 0 <= sizes[0] - size <= 1)
+  }
 }
