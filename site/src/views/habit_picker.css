@@ -52,7 +52,7 @@
 @media (width > 62rem) {
   .picker :global(.habit-options > *) {
     display: grid;
-    grid: repeat(6, auto) / auto-flow 10.5rem;
+    grid: repeat(var(--menu-rows), auto) / auto-flow 10.5rem;
   }
 
   .picker :global(.habit-options) small { display: none; }

@@ -15,7 +15,10 @@ pub view HabitPicker(game: game, person: Person, on.edit) {
     on.edit()
   }
 
-  <div class="picker {person.side.name}">
+  // On a wide screen, the habits and "Not sure yet" are shared between two columns.
+  menu_rows = (game.ledger.habits.size + 1).ceil_div(2)
+
+  <div class="picker {person.side.name}" style.--menu-rows="{menu_rows}">
     <span class="who">
       <b>{person.title}</b>if person.side == :buyer { " buys" } else { " sells" }
     </span>

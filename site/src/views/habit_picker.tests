@@ -30,6 +30,7 @@ test "at any level and width, the menu's columns are as even as they can be" {
   for width in [340, 768, 1024, 1280, 1920] {
     tab.resize(width, 900)
     sizes = column_sizes(tab)
+    expect sizes.size == if width < 1024 { 1 } else { 2 }
     expect sizes.sum() == level.habit_count + 1
     expect sizes.all(size => 0 <= sizes[0] - size <= 1)
   }
