@@ -140,6 +140,7 @@ tr:nth-child(odd) td:nth-child(even) .slip::before { scale: -1 -1; }
 .offer {
   display: grid;
   place-items: center;
+  justify-self: center;
   font-size: 1.02rem;
   font-weight: 700;
   line-height: 1;
@@ -150,6 +151,7 @@ tr:nth-child(odd) td:nth-child(even) .slip::before { scale: -1 -1; }
 .offer.restored { color: var(--pen); font-style: italic; font-weight: 400; }
 
 .offer.torn {
+  justify-self: stretch;
   margin: 1px 3px;
   background: #8a67394d;
   clip-path: var(--hole);
