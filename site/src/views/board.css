@@ -184,7 +184,8 @@ tr:nth-child(odd) td:nth-child(even) .slip::before { scale: -1 -1; }
   .board .corner { width: 5.4rem; }
   .nameplate { --portrait-size: 2.4rem; flex-direction: column; gap: 0.1rem; text-align: center; }
   .nameplate b { font-size: 0.92rem; line-height: 1; }
-  .offer { font-size: 0.92rem; }
+  .slip { padding: 0.95rem 0.15rem 0.65rem; }
+  .offer { font-size: min(0.92rem, 2.6cqw); }
 }
 
 @container (width <= 32rem) {
@@ -200,4 +201,12 @@ tr:nth-child(odd) td:nth-child(even) .slip::before { scale: -1 -1; }
   .offer { font-size: min(0.85rem, 3.3cqw); }
   .offer.torn { margin: 1px; }
   .mark { width: 1.1rem; height: 1.1rem; right: -0.1rem; }
+}
+
+/* A phone has no room for the zigzag, so each bid goes straight under the ask that it answers. */
+@container (width <= 29rem) {
+  .board { width: calc(100% + 0.4rem); margin-inline: -0.2rem; }
+  .slip { padding-inline: 0; }
+  .offers { grid-template-columns: repeat(4, 0 minmax(0, 1fr)) 0; }
+  .offer.torn { margin-inline: 2px; }
 }
