@@ -65,8 +65,8 @@ proved for the code in site/src/rules, and not for the page that calls it.
 - **The standing offer is paid.** The price is the offer before the last, which the other side had
   already made. It lies between the two opening offers, and is no worse for either person than any
   offer that they had turned down.
-- **The coins given up add up to the opening gap,** in every deal. Each person's run from their
-  opening offer to the price. Adding them up for the finale is only tested.
+- **The coins given up add up to the opening gap,** in every deal. Each person's share runs from
+  their opening offer to the price. Adding them up for the finale is only tested.
 - **Enough is revealed.** Every ledger that's set has a solution, and no other habit for anyone, or
   other price anywhere, fits what's shown. The setter gets there by trial: this rule is checked on
   every call, by a check that's proved sound, and a ledger that fails is drawn again. That the
@@ -113,16 +113,17 @@ proved for the code in site/src/rules, and not for the page that calls it.
   the right speaker and price, and any coins that it names are the ones that were given. In a sample
   of deals, nobody is offered a better price than the one that's paid.
 - All of the page: the slips, the worksheet and its working, the cards and their examples, the
-  ruler, the playback, links, saving, damaged saves, full storage, two tabs, a tab that has missed
-  a save, small screens and random clicking.
+  ruler, the playback, links, saving, damaged saves and their notice, full storage, two tabs, a tab
+  that has missed a save, the keyboard's focus, small screens and random clicking. The notice has
+  the role of an alert, but no screen reader has been tried.
 
 ## The code
 
 - site/src/rules has the habits, the search, the setter and the judging, with no vars or views.
   Its proofs/progress.stet has the argument that the order of play doesn't matter.
 - site/src/words has what the page says: the working, the advice and the hagglers' lines.
-- site/src/views draws it, in HTML and SVG. session.stet holds the game that's being played, and
-  shelf.stet says which ledger that is.
+- site/src/views draws it, in HTML and SVG. session.stet holds the game that's being played,
+  shelf.stet says which ledger that is, and focus.stet keeps the keyboard's place.
 
 Saves and links name a ledger by its level and number alone. So a change to the setter that alters
 what it draws also changes everyone's ledgers, and a test pins all of them by a digest for each
