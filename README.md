@@ -8,11 +8,14 @@ Work out the eight habits, and put back the missing prices.
 2. Choose the two habits, fill in the prices, and **shake on it**. The bargain plays out in speech
    bubbles.
 3. Both habits are now proved, which can unlock those people's other deals. Restore all sixteen.
+4. Or pick a nameplate, to read that person's four slips together in their **dossier**. Cross off
+   the habits that can't be theirs, pencil in the one that's left, and **prove it**.
 
-There are three levels, with 6, 8 or 10 habits on the list, and the harder two also lose some
-opening offers. Each has 999 numbered ledgers, and the address names the one you're on, so you can
-send it to a friend. The clerk does the sums for a proved habit for free, and hints are counted.
-Your work is saved in your browser. If that fails, the page says so, and asks before you leave.
+Apprentice, Bookkeeper and Auditor have 6, 8 and 10 habits on the list, and the last two also lose
+some opening offers. Magistrate has 8, and can't be finished without the dossiers. Each level has
+999 numbered ledgers, and the address names the one you're on, so you can send it to a friend. The
+clerk does the sums for a proved habit for free, and hints are counted. Your work is saved in your
+browser. If that fails, the page says so, and asks before you leave.
 
     stet run --watch    # serves it at http://127.0.0.1:8080
     stet test           # runs the tests, which need Node 22.15 or later, and Chromium
@@ -29,12 +32,32 @@ It's written in Stet, and Stet's pages are experimental. It has been tried only 
   gone, and takes the standing offer.
 - **The coins that a person gave up** run from their opening offer to the price paid.
 - **A proved habit unlocks only the deals that are left with one story,** so nobody has to guess.
+- **A habit fits a person** if each of their four slips has a story with it, given the habits proved
+  so far. Pencil marks, crosses and the limit of two people to a habit play no part. A dossier says
+  how many habits fit, and not which. It takes the deal's place on the page, and can't be edited
+  once its person is proved.
+- **Prove it judges the penciled habit,** and nothing is proved until the player asks. If that habit
+  alone fits, it's proved, and no deal is settled. If others fit too, it stays penciled, and a lucky
+  guess gets the same answer as a wrong one. If it doesn't fit, the first slip that rules it out is
+  named, the habit is crossed off, and that counts as a hint.
+- **Crosses are only notes.** They're never judged, and unlock nothing. Penciling in a crossed habit
+  restores it, and crossing off the penciled one clears the pencil. A hint that rules a habit out
+  crosses it off. Start over clears proofs and crosses, and Rub out doesn't.
+- **A locked deal names only the people whose habit differs among its stories,** and leads to their
+  dossiers. When no deal is open, opening the ledger, Next deal and a locked deal's hint lead to the
+  first person who can be proved, taking the sellers before the buyers.
+- **A Magistrate's ledger starts with every deal locked,** and loses no opening offer. No single
+  slip gives away a habit, at least two people can't be proved until someone else has been, and
+  handshakes with just one proof never finish it.
+- **A save lists proofs and handshakes in the order that they were made.** One that the slips didn't
+  allow at that point is passed over.
 - **Rub out doesn't ask.** One press clears all of a deal's penciled prices, with no undo.
 - **The keyboard keeps its place.** After Rub out, the focus is in the deal's first blank price.
-  After Start over, or the finale's link to the next ledger, it's on the deal that's showing. It
-  stays on a level or an arrow that's used, or goes to the other arrow at No. 1 and No. 999. Loading
-  the page doesn't move it, and nor does a save in another tab. If such a save, or Back or Forward,
-  takes away the control that has the focus, it goes to the deal.
+  After a proof, as after a handshake, it's on Next deal. After Start over, or the finale's link to
+  the next ledger, it's on the deal or dossier that's showing. It stays on a level or an arrow
+  that's used, or goes to the other arrow at No. 1 and No. 999. Loading the page doesn't move it,
+  and nor does a save in another tab. If such a save, or Back or Forward, takes away the control
+  that has the focus, it goes to the deal or dossier.
 - **A save that can't be read is announced,** and that ledger starts blank. The notice goes when
   it's dismissed, when you write in that ledger, or when you turn to another. The old text is kept.
 - **Saves are in the browser's local storage.** A browser that's killed can lose its last minute of
@@ -48,7 +71,8 @@ It's written in Stet, and Stet's pages are experimental. It has been tried only 
   as every other habit on the list.
 - **Can a whole offer vanish?** No. A lost price leaves a blank, so the number of offers is a clue.
 - **When is a habit proved?** When the player restores a deal that only one story fits, given the
-  habits proved so far. A right guess at a locked deal is kept, but has to wait.
+  habits proved so far, or proves in a dossier the one habit that fits. A right guess at a locked
+  deal is kept, but has to wait.
 
 ## The rules, and what's proved of them
 
