@@ -36,3 +36,10 @@ pub fn deal_between(one: Person, other: Person) -> Deal {
   (seller, buyer) = if one.side == :seller { (one, other) } else { (other, one) }
   (Int(buyer) - 4) * 4 + Int(seller)
 }
+
+// This person's four deals, in the board's order.
+pub fn deals_of(person: Person) -> List<Deal> {
+  claim every deal: Deal { result.has(deal) == (person_in(deal, person.side) == person) }
+
+  all_deals.filter(deal => person_in(deal, person.side) == person)
+}

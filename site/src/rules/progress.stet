@@ -1,6 +1,7 @@
 // What has been proved about a ledger so far. A deal is open once only one story fits it, and
-// settling it proves the habits of both of its people.
-import ./cast { Deal, Person, deal_count, person_count, person_in }
+// settling it proves the habits of both of its people. A habit can also be proved by itself, once
+// no other fits all four of its owner's slips.
+import ./cast { Deal, Person, deal_count, deals_of, person_count, person_in }
 import ./habit { Habit, Side }
 import ./haggle { Story }
 import ./ledger { Ledger, Solution }
@@ -143,6 +144,73 @@ pub fn Progress.settle(edit self, deal: Deal) -> ignorable Bool {
   @stories[deal] = story
   @habits[Int(person_in(deal, :seller))] = story.seller
   @habits[Int(person_in(deal, :buyer))] = story.buyer
+  true
+}
+
+// Whether this slip, read by itself, has a story in which this side has this habit.
+pub spec fn Progress.slip_allows(self, deal: Deal, side: Side, habit: Habit) -> Bool {
+  any story: Story { @could_be(deal, story) and story.habit(side) == habit }
+}
+
+// Whether each of this person's four slips has a story with this habit.
+pub spec fn Progress.fits(self, person: Person, habit: Habit) -> Bool {
+  every deal: Deal {
+    person_in(deal, person.side) != person or @slip_allows(deal, person.side, habit)
+  }
+}
+
+// Whether this habit fits this person, and no other does.
+pub spec fn Progress.alone_fits(self, person: Person, habit: Habit) -> Bool {
+  every other: Habit { @fits(person, other) == (other == habit) }
+}
+
+// Whether the player can prove this person's habit next, in their dossier.
+pub spec fn Progress.can_prove(self, person: Person) -> Bool {
+  @proved_habit(person) is none and any habit: Habit { @alone_fits(person, habit) }
+}
+
+// The habits that this side has, among all of this deal's stories.
+pub fn Progress.habits_in(self, deal: Deal, side: Side) -> List<Habit> {
+  claim every habit: Habit { result.has(habit) == @slip_allows(deal, side, habit) }
+  claim result.all_distinct(habit => habit)
+
+  stories = @possible_stories(deal)
+  @ledger.habits.filter(habit => stories.any(story => story.habit(side) == habit))
+}
+
+pub fn Progress.fitting_habits(self, person: Person) -> List<Habit> {
+  // None is left out, made up or listed twice, so the list's size is the true number that fit.
+  claim every habit: Habit { result.has(habit) == @fits(person, habit) }
+  claim result.all_distinct(habit => habit)
+
+  // A person's real habit is never ruled out.
+  claim every solution: Solution {
+    if @ledger.allows(solution) { result.has(solution.habit_of(person)) }
+  }
+
+  allowed = deals_of(person).map(deal => @habits_in(deal, person.side))
+  @ledger.habits.filter(habit => allowed.all(habits => habits.has(habit)))
+}
+
+// Returns false, and changes nothing, unless just one habit fits the person.
+pub fn Progress.prove_habit(edit self, person: Person) -> ignorable Bool {
+  claim result == any habit: Habit { (old self).alone_fits(person, habit) }
+  claim if result {
+    @proved_habit(person) is some(habit) and (old self).alone_fits(person, habit)
+  } else {
+    identical(self, old self)
+  }
+
+  // No deal is settled or unsettled, and nobody else's habit is proved or forgotten.
+  claim identical(@ledger, old @ledger)
+  claim every deal: Deal { @settled_story(deal) == old @settled_story(deal) }
+  claim every other: Person {
+    other == person or @proved_habit(other) == old @proved_habit(other)
+  }
+
+  fitting = @fitting_habits(person)
+  [habit] = fitting else return false
+  @habits[Int(person)] = habit
   true
 }
 

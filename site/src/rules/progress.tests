@@ -1,4 +1,5 @@
 import ./scrap { Scrap }
+import ./setter { set_puzzle }
 
 // Every seller gives two coins and every buyer gives four, so each deal goes 32, 20, 30, 24, 28,
 // 28. With only its opening left, a deal also fits a seller who gives four to a buyer who gives
@@ -32,4 +33,28 @@ test "a ledger is solvable only if there's somewhere to begin" {
 test "a scrap that no story fits can't be settled" {
   var progress = Progress(plain_ledger(Scrap { prices: [32, 20, 31, none, none, none] }))
   expect not progress.settle(0)
+}
+
+test "two slips that each allow two habits can leave just one" {
+  var progress = Progress(set_puzzle(:apprentice, 4).ledger)
+  expect progress.habits_in(12, :buyer) == [:mirror, :warming]
+  expect progress.habits_in(13, :buyer) == [:two, :warming]
+  expect progress.fitting_habits(:dov) == [:warming]
+  expect progress.prove_habit(:dov) and progress.proved_habit(:dov) == :warming
+  expect (progress.proved_count(), progress.settled_count()) == (1, 0)
+}
+
+test "a habit can't be proved while another fits, until a partner's proof rules that out" {
+  var progress = Progress(set_puzzle(:bookkeeper, 5).ledger)
+  expect progress.fitting_habits(:mira) == [:warming, :outdo]
+  expect not progress.prove_habit(:mira) and progress.proved_count() == 0
+
+  expect progress.prove_habit(:ada) and progress.proved_habit(:ada) == :third
+  expect progress.fitting_habits(:mira) == [:warming] and progress.proved_habit(:mira) is none
+  expect progress.prove_habit(:mira) and progress.proved_habit(:mira) == :warming
+}
+
+test "someone whom no habit fits can't be proved" {
+  var progress = Progress(plain_ledger(Scrap { prices: [32, 20, 31, none, none, none] }))
+  expect progress.fitting_habits(:mira).is_empty() and not progress.prove_habit(:mira)
 }
