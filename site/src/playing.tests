@@ -22,6 +22,16 @@ pub fn pick(tab: BrowserTab, person: Str, habit: Str) {
   tab.click(css(".habit-options b", text: habit))
 }
 
+// The habits that this person's menu shows as crossed off, which a screen reader is told too.
+pub fn crossed_in_menu(tab: BrowserTab, person: Str) -> List<Text> {
+  tab.click("{person}’s habit")
+  struck = tab.texts(css(".habit-options .crossed b"))
+  expect tab.texts(css(".habit-options b:has(+ .sr-only)")) == struck
+  expect tab.texts(css(".habit-options .sr-only")).all(words => words == ", crossed off")
+  tab.press("escape")
+  struck
+}
+
 // Types these prices into the current deal's fields, from the top down.
 pub fn fill(tab: BrowserTab, prices: [Int]) {
   fields = List.filled_by(8, at => at).filter(at => tab.count(css("#offer-{at}")) == 1)

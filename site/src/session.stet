@@ -59,6 +59,8 @@ pub helper game(edition: Edition) {
 
   pub fn habit_of(person: Person) -> Habit? { @notes.habit_of(@progress, person) }
 
+  pub fn is_crossed(person: Person, habit: Habit) -> Bool { @notes.crosses.has((person, habit)) }
+
   pub fn is_torn(deal: Deal, at: Size) -> Bool { @ledger.scraps[deal].prices[at] is none }
 
   pub fn choose(deal: Deal) {

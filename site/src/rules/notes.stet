@@ -16,6 +16,8 @@ pub data Notes {
   // These are in the order that they were settled.
   settled: List<Deal> = [],
   hints: Size = 0,
+  // No judging reads these.
+  crosses: Set<(Person, Habit)> = Set(),
 }
 
 pub Notes is Json
@@ -104,12 +106,48 @@ pub fn Notes.write_price(edit self, deal: Deal, at: Size, price: Price?) {
 }
 
 pub fn Notes.write_habit(edit self, person: Person, habit: Habit?) {
-  claim identical(self, Notes { ..old self, habits: @habits })
+  claim identical(self, Notes { ..old self, habits: @habits, crosses: @crosses })
   claim every other: Person {
     @habits.get(other) == if other == person { habit } else { old @habits.get(other) }
   }
 
-  if habit is some(chosen) { @habits[person] = chosen } else { @habits.swap_remove(person) }
+  // Penciling in a crossed habit restores it, and no other.
+  claim every cross: (Person, Habit) {
+    @crosses.has(cross)
+      == (old @crosses.has(cross) and not (cross.0 == person and cross.1 == habit))
+  }
+
+  if habit is some(chosen) {
+    @habits[person] = chosen
+    @restore(person, chosen)
+  } else {
+    @habits.swap_remove(person)
+  }
+}
+
+pub fn Notes.cross_off(edit self, person: Person, habit: Habit) {
+  claim identical(self, Notes { ..old self, habits: @habits, crosses: @crosses })
+  claim every cross: (Person, Habit) {
+    @crosses.has(cross) == (old @crosses.has(cross) or cross == (person, habit))
+  }
+
+  // Crossing off the penciled habit clears that pencil, and no other.
+  claim every other: Person {
+    penciled = old @habits.get(other)
+    @habits.get(other) == if other == person and penciled == habit { none } else { penciled }
+  }
+
+  @crosses.add((person, habit))
+  if @habits.get(person) == habit { @habits.swap_remove(person) }
+}
+
+pub fn Notes.restore(edit self, person: Person, habit: Habit) {
+  claim identical(self, Notes { ..old self, crosses: @crosses })
+  claim every cross: (Person, Habit) {
+    @crosses.has(cross) == (old @crosses.has(cross) and cross != (person, habit))
+  }
+
+  @crosses.swap_remove((person, habit))
 }
 
 pub fn Notes.rub_out(edit self, deal: Deal) {
@@ -132,7 +170,7 @@ fn Notes.write_hint(edit self, deal: Deal, hint: Hint) {
   }
 
   match hint {
-    :not_habit(side, _) => @write_habit(person_in(deal, side), none)
+    :not_habit(side, habit) => @cross_off(person_in(deal, side), habit)
     :price(at, price) => @write_price(deal, at, price)
     :habit(side, habit) => @write_habit(person_in(deal, side), habit)
     :nothing_wrong | :locked => return
@@ -195,7 +233,7 @@ pub fn Notes.shake_on(edit self, ledger: Ledger, deal: Deal) -> Verdict {
 
   // A refusal changes nothing, and no handshake touches another deal's prices.
   claim result == :accepted or identical(self, old self)
-  claim @habits == old @habits and @hints == old @hints
+  claim @habits == old @habits and @crosses == old @crosses and @hints == old @hints
   claim every place: (Deal, Size) {
     place.0 == deal or @prices.get(place) == old @prices.get(place)
   }

@@ -9,11 +9,12 @@ test "hints and handshakes finish a ledger, whatever its save held" (
   habits: Map<Person, Habit>,
   prices: Map<(Deal, Size), Price>,
   settled: List<Deal>,
+  crosses: Set<(Person, Habit)>,
 ) {
   set_time_limit(3m)
 
   ledger = set_puzzle(level, number).ledger
-  var notes = Notes { habits, prices, settled }
+  var notes = Notes { habits, prices, settled, crosses }
   var progress = progress_after(ledger, settled)
   while Survey.of(progress).next_deal is some(deal) {
     for _ in 0..10 {
@@ -27,4 +28,18 @@ test "hints and handshakes finish a ledger, whatever its save held" (
   }
 
   expect progress.settled_count() == deal_count
+}
+
+test "crossing off the penciled habit clears the pencil, and penciling it in restores it" {
+  var notes = Notes {}
+  notes.write_habit(:otto, :fives)
+  notes.cross_off(:otto, :half)
+  notes.cross_off(:ada, :fives)
+  expect notes.habits.get(:otto) == :fives
+  notes.cross_off(:otto, :fives)
+  expect notes.habits.is_empty() and notes.crosses.size == 3
+
+  notes.write_habit(:otto, :fives)
+  notes.restore(:otto, :half)
+  expect notes.habits.get(:otto) == :fives and notes.crosses.keys() == [(:ada, :fives)]
 }

@@ -47,6 +47,7 @@
 }
 .picker :global(.habit-options) b { display: block; line-height: 1.2; }
 .picker :global(.habit-options) small { display: block; font-size: 0.8rem; line-height: 1.15; }
+.crossed b { color: var(--faded); font-weight: 400; text-decoration: line-through var(--wax) 2px; }
 
 /* Where the cards are in sight, the list is kept short so that it doesn't cover the offers. */
 @media (width > 62rem) {

@@ -43,7 +43,11 @@ pub view HabitPicker(game: game, person: Person, on.edit) {
         for habit in game.ledger.habits {
           <menus.Option selected={@chosen == habit} on.click={pencil_in(habit)}>
             <HabitIcon habit={habit}/>
-            <span><b>{habit.title}</b><small>{habit.rule}</small></span>
+            <span class.crossed={game.is_crossed(person, habit)}>
+              <b>{habit.title}</b>
+              if game.is_crossed(person, habit) { <span class="sr-only">", crossed off"</span> }
+              <small>{habit.rule}</small>
+            </span>
           </menus.Option>
         }
         <menus.Option selected={@chosen is none} on.click={pencil_in(none)}>

@@ -1,4 +1,5 @@
 import test_tabs { BrowserTab, css, open_tab, wait }
+import ../playing { crossed_in_menu, pick }
 import ../rules/level { Level }
 
 with test_tabs
@@ -34,4 +35,26 @@ test "at any level and width, the menu's columns are as even as they can be" {
     expect sizes.sum() == level.habit_count + 1
     expect sizes.all(size => 0 <= sizes[0] - size <= 1)
   }
+}
+
+test "a hint crosses off the habit that it rules out, and choosing that again restores it" {
+  tab = open_tab("/")
+  for habit in ["Two coins", "Warming up"] {
+    pick(tab, "Cleo", habit)
+    tab.click("Hint")
+  }
+
+  tab.reload()
+  expect crossed_in_menu(tab, "Cleo") == ["Two coins", "Warming up"]
+  expect crossed_in_menu(tab, "Otto") == [] and tab.texts(css("#person-cleo small")) == ["unknown"]
+  pick(tab, "Cleo", "Two coins")
+  expect crossed_in_menu(tab, "Cleo") == ["Warming up"]
+}
+
+test "a hint that gives a habit restores it, if it was crossed off" {
+  tab = open_tab("/")
+  tab.store(:local, "ledger-apprentice-1", `{"crosses":[["otto","fives"],["otto","two"]]}`)
+  for _ in 0..2 { tab.click("Hint") }
+  expect tab.texts(css("#person-otto small")) == ["Round fives?"]
+  expect crossed_in_menu(tab, "Otto") == ["Two coins"]
 }
