@@ -29,8 +29,8 @@ pub helper game(edition: Edition) {
   // The setter's solution is dropped here, so the page can judge only by what it shows.
   pub live ledger = set_puzzle(edition.level, edition.number).ledger
 
-  live settled = @notes.settled
-  pub live progress = progress_after(@ledger, @settled)
+  live steps = @notes.steps()
+  pub live progress = progress_after(@ledger, @steps)
 
   live survey = Survey.of(@progress)
   pub live story_counts = @survey.story_counts

@@ -2,19 +2,23 @@
 import json { Json }
 import ./cast { Deal, Person, person_in }
 import ./draft { Draft }
+import ./finding { Finding, judge_habit }
 import ./habit { Habit, Price, Side }
 import ./haggle { side_at }
 import ./hint { Hint, hint_for }
 import ./ledger { Ledger }
 import ./progress { Progress }
+import ./step { Step }
 import ./verdict { Verdict, judge, keeps_to_evidence }
 
 pub data Notes {
   habits: Map<Person, Habit> = Map(),
   // These are keyed by the deal and the offer's position in it.
   prices: Map<(Deal, Size), Price> = Map(),
-  // These are in the order that they were settled.
+  // The handshakes before the first proof, in order. Saves had only these before there were proofs.
   settled: List<Deal> = [],
+  // The first proof, and every proof and handshake since, in order.
+  later_steps: List<Step> = [],
   hints: Size = 0,
   // No judging reads these.
   crosses: Set<(Person, Habit)> = Set(),
@@ -22,26 +26,46 @@ pub data Notes {
 
 pub Notes is Json
 
-// Each deal is proved afresh, so no saved text can make a wrong habit count as proved.
-pub fn progress_after(ledger: Ledger, settled: [Deal]) -> Progress {
+pub fn Notes.steps(self) -> List<Step> { @settled.map(deal => Step.deal(deal)) + @later_steps }
+
+fn Notes.add_step(edit self, step: Step) {
+  claim @steps() == old @steps() + [step]
+  claim identical(self, Notes { ..old self, settled: @settled, later_steps: @later_steps })
+
+  if step is :deal(deal) and @later_steps.is_empty() {
+    @settled.push(deal)
+  } else {
+    @later_steps.push(step)
+  }
+}
+
+// Each step is proved afresh, so no saved text can make a wrong habit count as proved.
+pub fn progress_after(ledger: Ledger, steps: [Step]) -> Progress {
   claim identical(result.ledger, ledger)
-  claim identical(result, reached_by(ledger, settled))
+  claim identical(result, reached_by(ledger, steps))
 
   var progress = Progress(ledger)
-  for done, deal in settled {
-    invariant identical(progress, reached_by(ledger, settled[..done]))
+  for done, step in steps {
+    invariant identical(progress, reached_by(ledger, steps[..done]))
 
-    progress.settle(deal)
+    match step {
+      :deal(deal) => progress.settle(deal)
+      :dossier(person) => progress.prove_habit(person)
+    }
   }
 
   progress
 }
 
-// Where a player stood just after the last of these handshakes.
-spec fn reached_by(ledger: Ledger, settled: [Deal]) -> Progress {
-  last = settled.last() else return Progress(ledger)
-  var progress = reached_by(ledger, settled[..settled.size - 1])
-  progress.settle(last)
+// Where a player stood just after the last of these steps.
+spec fn reached_by(ledger: Ledger, steps: [Step]) -> Progress {
+  last = steps.last() else return Progress(ledger)
+  var progress = reached_by(ledger, steps[..steps.size - 1])
+  match last {
+    :deal(deal) => progress.settle(deal)
+    :dossier(person) => progress.prove_habit(person)
+  }
+
   progress
 }
 
@@ -162,7 +186,7 @@ pub fn Notes.rub_out(edit self, deal: Deal) {
 // Writes in what the hint says. One that gives nothing away isn't counted.
 fn Notes.write_hint(edit self, deal: Deal, hint: Hint) {
   claim never panics
-  claim @settled == old @settled
+  claim @steps() == old @steps()
   claim if hint is :nothing_wrong | :locked {
     identical(self, old self)
   } else {
@@ -176,9 +200,11 @@ fn Notes.write_hint(edit self, deal: Deal, hint: Hint) {
     :nothing_wrong | :locked => return
   }
 
-  // Only a damaged save has a count that can go no higher.
-  @hints = Size.of(@hints + 1) else @hints
+  @count_hint()
 }
+
+// Only a damaged save has a count that can go no higher.
+fn Notes.count_hint(edit self) { @hints = Size.of(@hints + 1) else @hints }
 
 // The deal with every blank filled in that follows from a proved habit.
 pub fn Notes.summed_draft(self, progress: Progress, deal: Deal) -> Draft {
@@ -191,7 +217,7 @@ pub fn Notes.summed_draft(self, progress: Progress, deal: Deal) -> Draft {
 
 pub fn Notes.do_sums(edit self, ledger: Ledger, deal: Deal) {
   // The clerk writes only in this deal's blanks, and only for someone whose habit is proved.
-  spec before = progress_after(ledger, old @settled)
+  spec before = progress_after(ledger, old @steps())
   claim identical(self, Notes { ..old self, prices: @prices })
   claim every other: Deal, at: Size {
     if @prices.get((other, at)) != old @prices.get((other, at)) {
@@ -201,7 +227,7 @@ pub fn Notes.do_sums(edit self, ledger: Ledger, deal: Deal) {
     }
   }
 
-  progress = progress_after(ledger, @settled)
+  progress = progress_after(ledger, @steps())
   written = @draft(progress, deal).prices
   for at, price in @summed_draft(progress, deal).prices {
     if written[at] is none { @write_price(deal, at, price) }
@@ -209,7 +235,7 @@ pub fn Notes.do_sums(edit self, ledger: Ledger, deal: Deal) {
 }
 
 pub fn Notes.take_hint(edit self, ledger: Ledger, deal: Deal) -> Hint {
-  progress = progress_after(ledger, @settled)
+  progress = progress_after(ledger, @steps())
   hint = hint_for(progress, deal, @draft(progress, deal))
   @write_hint(deal, hint)
   hint
@@ -218,13 +244,13 @@ pub fn Notes.take_hint(edit self, ledger: Ledger, deal: Deal) -> Hint {
 // Settles the deal if the player has it right. It goes at the end even if it's listed already,
 // since it may have been locked at that point.
 pub fn Notes.shake_on(edit self, ledger: Ledger, deal: Deal) -> Verdict {
-  spec before = progress_after(ledger, old @settled)
+  spec before = progress_after(ledger, old @steps())
   claim if result == :accepted and before.settled_story(deal) is none {
-    @settled == old @settled + [deal]
+    @steps() == old @steps() + [Step.deal(deal)]
   }
 
   // When these notes are next read, an accepted deal is settled, and every other is as it was.
-  claim if progress_after(ledger, @settled) returns after {
+  claim if progress_after(ledger, @steps()) returns after {
     every other: Deal {
       (after.settled_story(other) is not none)
         == (before.settled_story(other) is not none or (other == deal and result == :accepted))
@@ -241,12 +267,55 @@ pub fn Notes.shake_on(edit self, ledger: Ledger, deal: Deal) -> Verdict {
   // Whatever the notes hold, nobody is told that other stories fit an open deal.
   claim if result == :unproved { not before.is_open(deal) }
 
-  progress = progress_after(ledger, @settled)
+  progress = progress_after(ledger, @steps())
   verdict = judge(progress, deal, @draft(progress, deal))
   if verdict == :accepted and progress.settled_story(deal) is none {
-    @settled.push(deal)
+    @add_step(:deal(deal))
     @rub_out(deal)
   }
 
   verdict
+}
+
+// Proves this person's penciled habit if it alone fits, and crosses it off if it doesn't fit.
+pub fn Notes.try_proof(edit self, ledger: Ledger, person: Person) -> Finding {
+  spec before = progress_after(ledger, old @steps())
+  spec penciled = (old self).habit_of(before, person)
+  claim result == judge_habit(before, person, penciled)
+
+  // When these notes are next read, that habit is proved, and all else stands as it did.
+  claim if progress_after(ledger, @steps()) returns after {
+    (every deal: Deal { after.settled_story(deal) == before.settled_story(deal) })
+      and every other: Person {
+        after.proved_habit(other)
+          == if other == person and result is :proved(_) {
+            penciled
+          } else {
+            before.proved_habit(other)
+          }
+      }
+  }
+
+  // Only a habit that's ruled out is crossed off or costs a hint.
+  claim match result {
+    :proved(_) => identical(self, Notes { ..old self, later_steps: @later_steps })
+    :ruled_out(habit, _) => @crosses.has((person, habit))
+      and not @habits.has(person)
+      and @prices == old @prices
+      and (@hints == old @hints + 1 or Size.of(old @hints + 1) is none)
+    :not_alone | :nothing_penciled | :proved_already => identical(self, old self)
+  }
+
+  progress = progress_after(ledger, @steps())
+  finding = judge_habit(progress, person, @habit_of(progress, person))
+  match finding {
+    :proved(_) => @add_step(:dossier(person))
+    :ruled_out(habit, _) => {
+      @cross_off(person, habit)
+      @count_hint()
+    }
+    :not_alone | :nothing_penciled | :proved_already => {}
+  }
+
+  finding
 }

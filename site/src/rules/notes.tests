@@ -9,13 +9,14 @@ test "hints and handshakes finish a ledger, whatever its save held" (
   habits: Map<Person, Habit>,
   prices: Map<(Deal, Size), Price>,
   settled: List<Deal>,
+  later_steps: List<Step>,
   crosses: Set<(Person, Habit)>,
 ) {
   set_time_limit(3m)
 
   ledger = set_puzzle(level, number).ledger
-  var notes = Notes { habits, prices, settled, crosses }
-  var progress = progress_after(ledger, settled)
+  var notes = Notes { habits, prices, settled, later_steps, crosses }
+  var progress = progress_after(ledger, notes.steps())
   while Survey.of(progress).next_deal is some(deal) {
     for _ in 0..10 {
       notes.write_hint(deal, hint_for(progress, deal, notes.draft(progress, deal)))
@@ -23,7 +24,7 @@ test "hints and handshakes finish a ledger, whatever its save held" (
 
     before = progress.settled_count()
     expect notes.shake_on(ledger, deal) == :accepted
-    progress = progress_after(ledger, notes.settled)
+    progress = progress_after(ledger, notes.steps())
     expect progress.settled_count() == before + 1
   }
 
@@ -42,4 +43,47 @@ test "crossing off the penciled habit clears the pencil, and penciling it in res
   notes.write_habit(:otto, :fives)
   notes.restore(:otto, :half)
   expect notes.habits.get(:otto) == :fives and notes.crosses.keys() == [(:ada, :fives)]
+}
+
+fn attempt(edit notes: Notes, ledger: Ledger, person: Person, habit: Habit) -> Finding {
+  notes.write_habit(person, habit)
+  notes.try_proof(ledger, person)
+}
+
+test "a habit that doesn't fit is refused by its first slip, crossed off and counted" {
+  ledger = set_puzzle(:apprentice, 4).ledger
+  var notes = Notes {}
+  expect notes.try_proof(ledger, :dov) == :nothing_penciled
+  expect attempt(edit notes, ledger, :dov, :two) == :ruled_out(:two, 12)
+  expect attempt(edit notes, ledger, :dov, :mirror) == :ruled_out(:mirror, 13)
+  expect notes == Notes { hints: 2, crosses: Set.of([(:dov, :two), (:dov, :mirror)]) }
+
+  expect attempt(edit notes, ledger, :dov, :warming) == :proved(3)
+  expect notes.try_proof(ledger, :dov) == :proved_already
+  expect notes.steps() == [:dossier(:dov)] and notes.hints == 2
+}
+
+test "a proof that a save lists too early is passed over, even once it would be allowed" {
+  ledger = set_puzzle(:bookkeeper, 5).ledger
+  var notes = json.decode<Notes>(`{"later_steps":["mira"]}`)
+  expect progress_after(ledger, notes.steps()).proved_count() == 0
+  expect attempt(edit notes, ledger, :ada, :third) is :proved(_)
+  expect progress_after(ledger, notes.steps()).proved_habit(:mira) is none
+  expect attempt(edit notes, ledger, :mira, :warming) is :proved(_)
+  expect progress_after(ledger, notes.steps()).proved_habit(:mira) == :warming
+}
+
+// Ada's proof unlocks deal 0, and nothing else does at the start.
+test "a save keeps the order of its proofs and handshakes" {
+  ledger = set_puzzle(:apprentice, 1).ledger
+  (steps, settled_count, saved) = each(
+    ([Step.dossier(:ada), :deal(0)], 1, `"settled":[],"later_steps":["ada",0]`),
+    ([Step.deal(0), :dossier(:ada)], 0, `"settled":[0],"later_steps":["ada"]`),
+  )
+  var notes = Notes {}
+  for step in steps { notes.add_step(step) }
+  expect json.encode(notes).contains(saved)
+
+  read_back = json.decode<Notes>(json.encode(notes))
+  expect progress_after(ledger, read_back.steps()).settled_count() == settled_count
 }

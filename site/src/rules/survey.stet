@@ -4,6 +4,7 @@ import ./level { LedgerNumber, Level }
 import ./notes { progress_after }
 import ./progress { Progress }
 import ./setter { set_puzzle }
+import ./step { Step }
 
 pub type Standing = locked | open | settled
 
@@ -49,9 +50,9 @@ fn standing(progress: Progress, deal: Deal, story_count: Size) -> Standing {
 
 // Whatever a save holds, there's a next deal until the ledger is finished. The hint at a locked
 // deal relies on this, and so does the button that closes the books.
-pub proof fn next_deal_until_finished(level: Level, number: LedgerNumber, settled: [Deal]) {
+pub proof fn next_deal_until_finished(level: Level, number: LedgerNumber, steps: [Step]) {
   claim if set_puzzle(level, number) returns puzzle
-      and progress_after(puzzle.ledger, settled) returns progress
+      and progress_after(puzzle.ledger, steps) returns progress
       and Survey.of(progress) returns survey {
     (survey.next_deal is none) == progress.is_finished()
   }

@@ -1,10 +1,11 @@
 import ./notes { Notes, progress_after }
 import ./setter { set_puzzle }
+import ./step { Step }
 
 // In this ledger only deal 9 starts open. It's between Otto and Cleo, and reads 51, 38, 50, 39, 45,
 // 44 and a blank. Deal 1 is between Otto and Ada, and reads 50, 30, _, 31, _, 33, _, _.
 fn progress_with(settled: [Deal]) -> Progress {
-  progress_after(set_puzzle(:apprentice, 1).ledger, settled)
+  progress_after(set_puzzle(:apprentice, 1).ledger, settled.map(deal => Step.deal(deal)))
 }
 
 fn verdict_on(progress: Progress, notes: Notes, deal: Deal) -> Verdict {
