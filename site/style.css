@@ -68,6 +68,24 @@ body {
 .ledger { container-type: inline-size; grid-area: ledger; padding: 0.6rem 0.8rem 0.4rem; }
 .habits { container-type: inline-size; grid-area: habits; padding: 0.5rem 0.8rem 0.8rem; }
 
+/* The deal or dossier that's showing, and the row of buttons at its foot. */
+.panel { grid-area: stall; outline: none; }
+
+.buttons {
+  display: flex;
+  flex-wrap: wrap;
+  gap: 0.4rem;
+}
+
+.buttons button { padding-inline: 0.6rem; }
+.buttons .primary { margin-inline-start: auto; font-weight: 700; }
+.buttons button:not(.primary) { border-color: #8a673966; background: #fffaec90; color: var(--ink); }
+
+/* It stays in sight while the page is scrolled to the habits. */
+@media (width > 62rem) and (height > 44rem) {
+  .panel { position: sticky; top: 0.6rem; }
+}
+
 .intro {
   margin: 0 0.3rem 0.1rem;
   font-size: 0.92rem;

@@ -9,6 +9,7 @@ import ./session
 import ./shelf
 import ./views/board { Board }
 import ./views/deal_panel { DealPanel }
+import ./views/dossier { Dossier }
 import ./views/finale { Finale }
 import ./views/habit_cards { HabitCards }
 import ./views/lost_save { LostSave }
@@ -54,12 +55,15 @@ view OpenLedger(edition: Edition) {
       </p>
       <Board game={@game}/>
     </section>
-    <DealPanel
-      game={@game}
-      deal={@game.current}
-      key={(@game.current, @game.resets)}
-      on.finish={@shows_finale = true}
-    />
+    match @game.current {
+      :deal(deal) => <DealPanel
+        game={@game}
+        deal={deal}
+        key={(deal, @game.resets)}
+        on.finish={@shows_finale = true}
+      />
+      :dossier(person) => <Dossier game={@game} person={person} key={(person, @game.resets)}/>
+    }
     <section class="page habits" aria-labelledby="habits-title">
       <header>
         <h2 id="habits-title">"The habits"</h2>

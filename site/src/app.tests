@@ -67,5 +67,5 @@ test "random clicking and typing never breaks the page" {
   tab = open_tab("/")
   settle_first_deal(tab)
   tab.run_random_steps(100)
-  expect tab.count(css(".slip")) == 16
+  expect tab.count(css("#board .slip")) == 16
 }

@@ -9,7 +9,11 @@ pub action keep() {
   if focused_id() is not none { return }
 
   links = Window.find("nav a", "id").map(link => link.0)
-  Window.focus(stand_ins(id).first_where(it => links.has(it)) else "deal")
+  if stand_ins(id).first_where(it => links.has(it)) is some(link) {
+    Window.focus(link)
+  } else {
+    Window.focus_match("#deal, #dossier", 0)
+  }
 }
 
 // This is "" for an element that has no id.

@@ -80,13 +80,13 @@ fn focused(tab: BrowserTab) -> Text? {
   if tab.count(css(":focus:not(:disabled)")) == 1 { tab.name_of(css(":focus")) } else { none }
 }
 
-// A target for each control that Tab reaches, with one slip standing for all sixteen.
+// A target for each control that Tab reaches, with one slip and one nameplate standing for all.
 fn controls(tab: BrowserTab) -> List<Text> {
   var names = List<Text>(), targets = List<Text>()
   tab.focus("Apprentice")
   while focused(tab) is some(name) and not names.has(name) {
     names.push(name)
-    if tab.count(css(".slip:focus, .seal:focus")) == 0 {
+    if tab.count(css(".slip:focus, .nameplate:focus, .seal:focus")) == 0 {
       // A control's tooltip may have the same name.
       is_labeled = tab.attribute(css(":focus"), "aria-label") is not none
       targets.push(if is_labeled { css("[aria-label=\"{name}\"]") } else { name })
@@ -96,7 +96,7 @@ fn controls(tab: BrowserTab) -> List<Text> {
   }
 
   expect targets.size >= 8
-  targets + [css("#slip-0")]
+  targets + [css("#slip-0"), css("#person-ada")]
 }
 
 test "whichever control is pressed, and then pressed again, something still has the focus" {

@@ -46,6 +46,8 @@ pub fn settle_first_deal(tab: BrowserTab) {
   tab.click("Shake on it")
 }
 
+pub fn open_dossier(tab: BrowserTab, name: Str) { tab.click(css("#person-{name}")) }
+
 pub fn advice(tab: BrowserTab) -> Text { tab.texts(css(".advice")).join("") }
 
 // A save that finishes any ledger. A deal that's listed while it's locked is passed over, so this

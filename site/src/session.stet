@@ -9,6 +9,7 @@ import ./rules/hint { Hint }
 import ./rules/level { Edition }
 import ./rules/notes { Notes, progress_after }
 import ./rules/setter { set_puzzle }
+import ./rules/step { Step }
 import ./rules/survey { Standing, Survey }
 import ./rules/verdict { Verdict }
 
@@ -24,7 +25,7 @@ pub helper game(edition: Edition) {
 
   // This goes up whenever the player starts over, so that views can start over too.
   pub var resets = 0
-  var chosen: Deal? = none
+  var chosen: Step? = none
 
   // The setter's solution is dropped here, so the page can judge only by what it shows.
   pub live ledger = set_puzzle(edition.level, edition.number).ledger
@@ -39,7 +40,9 @@ pub helper game(edition: Edition) {
 
   pub live hints = @notes.hints
   pub live is_untouched = @notes == Notes {}
-  pub live current: Deal = @chosen else (@next_deal else 0)
+
+  // The deal or dossier that's showing.
+  pub live current: Step = @chosen else :deal(@next_deal else 0)
 
   // This lasts until the player writes. Writing replaces the unreadable text, unless that fails.
   pub live has_lost_save = @saved.is_unreadable and not @saved.has_failed
@@ -63,14 +66,16 @@ pub helper game(edition: Edition) {
 
   pub fn is_torn(deal: Deal, at: Size) -> Bool { @ledger.scraps[deal].prices[at] is none }
 
-  pub fn choose(deal: Deal) {
-    @chosen = deal
-    Window.focus("deal")
-    Window.scroll_into_view("deal")
+  fn panel_id() -> Text { if @current is :deal(_) { "deal" } else { "dossier" } }
+
+  pub fn choose(step: Step) {
+    @chosen = step
+    Window.focus(panel_id())
+    Window.scroll_into_view(panel_id())
   }
 
   // Once the focus is in a deal, another tab's save can't swap it for a new next one.
-  pub fn stay() { @chosen = @chosen else @next_deal }
+  pub fn stay() { @chosen = @chosen else @next_deal.map(deal => Step.deal(deal)) }
 
   // A player who has begun on a deal stays there, whatever becomes the next one.
   fn change_notes<R: Owned>(make_change: pure fn(edit Notes) -> R) -> R {
@@ -109,6 +114,6 @@ pub helper game(edition: Edition) {
     @saved.set(Notes {})
     @chosen = none
     @resets += 1
-    Window.focus("deal")
+    Window.focus(panel_id())
   }
 }

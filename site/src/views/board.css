@@ -68,12 +68,22 @@
   --portrait-size: 2.9rem;
   display: flex;
   align-items: center;
+  justify-content: start;
   gap: 0.45rem;
+  width: 100%;
+  border-radius: 6px;
   text-align: start;
   line-height: 1.2;
 }
 
-.nameplate b { display: block; font-size: 1.05rem; }
+.nameplate:hover { background: #fffaec90; }
+
+.nameplate b {
+  display: block;
+  font-size: 1.05rem;
+  text-decoration: underline dotted var(--faded);
+  text-underline-offset: 0.15em;
+}
 
 .nameplate small {
   display: inline-block;
@@ -127,7 +137,9 @@ tr:nth-child(odd) td:nth-child(even) .slip::before { scale: -1 -1; }
 .slip.locked .offers { opacity: 0.8; }
 .slip.open { filter: drop-shadow(0 0 5px #eea012) drop-shadow(0 1px 1px #4a2c1060); }
 .slip.settled::before { clip-path: inset(0 round 4px); }
+.nameplate[aria-current],
 .slip[aria-current] { outline: 2.5px solid var(--ink); outline-offset: 1px; }
+.nameplate:focus-visible,
 .slip:focus-visible { outline: 2.5px dashed var(--pen); outline-offset: 1px; }
 
 /* The offers zigzag between the seller's line and the buyer's, in the order that they were made. */

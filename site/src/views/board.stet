@@ -1,7 +1,7 @@
 // The ledger itself, with a row for each buyer, a column for each seller and a slip for each deal.
 import icons { Icon }
 import ../session { game }
-import ../rules/cast { Deal, Person, buyers, deal_between, person_in, sellers }
+import ../rules/cast { Deal, Person, buyers, deal_between, sellers }
 import ../rules/haggle { side_at }
 import ../rules/survey { Standing }
 import ./figure { Portrait }
@@ -29,7 +29,15 @@ pub view Board(game: game) {
         <tr>
           <th scope="row"><Nameplate game={game} person={buyer}/></th>
           for seller in sellers {
-            <td><Slip game={game} deal={deal_between(seller, buyer)}/></td>
+            deal = deal_between(seller, buyer)
+            <td>
+              <Slip
+                game={game}
+                deal={deal}
+                id="slip-{deal}"
+                aria-label="{buyer.title} and {seller.title}, {game.standing(deal).name}"
+              />
+            </td>
           }
         </tr>
       }
@@ -39,10 +47,21 @@ pub view Board(game: game) {
 
 view Nameplate(game: game, person: Person) {
   is_proved = game.progress.proved_habit(person) is not none
+  habit_in_words = match game.habit_of(person) {
+    some(habit) => "{habit.title}, {if is_proved { "proved" } else { "penciled in" }}"
+    none => "habit unknown"
+  }
 
-  <div class="nameplate" class.proved={is_proved} id="person-{person.name}">
+  <button
+    class="plain nameplate"
+    class.proved={is_proved}
+    id="person-{person.name}"
+    aria-label="{person.title}’s dossier, {habit_in_words}"
+    aria-current={if game.current == :dossier(person) { "true" }}
+    on.click={game.choose(:dossier(person))}
+  >
     <Portrait person={person} mood={if is_proved { :glad } else { :calm }}/>
-    <div>
+    <span>
       <b>{person.title}</b>
       <small>
         match game.habit_of(person) {
@@ -50,20 +69,19 @@ view Nameplate(game: game, person: Person) {
           none => "unknown"
         }
       </small>
-    </div>
-  </div>
+    </span>
+  </button>
 }
 
-view Slip(game: game, deal: Deal) {
+// What's left of one deal, as a button that leads to it.
+pub view Slip(game: game, deal: Deal, ...button) {
   standing = game.standing(deal)
-  (buyer, seller) = (person_in(deal, :buyer), person_in(deal, :seller))
 
   <button
     class="plain slip {standing.name}"
-    id="slip-{deal}"
-    aria-label="{buyer.title} and {seller.title}, {standing.name}"
-    aria-current={if deal == game.current { "true" }}
-    on.click={game.choose(deal)}
+    aria-current={if game.current == :deal(deal) { "true" }}
+    on.click={game.choose(:deal(deal))}
+    ...
   >
     <span class="offers">
       for at, price in game.draft(deal).prices key at {

@@ -129,7 +129,7 @@ view Tools(game: game, deal: Deal, on.use: Text?) {
 
 view Onward(game: game, on.finish) {
   if game.next_deal is some(next) {
-    <button type="button" class="primary" id="onward" on.click={game.choose(next)}>
+    <button type="button" class="primary" id="onward" on.click={game.choose(:deal(next))}>
       "Next deal"<Icon name={icons.arrow_right}/>
     </button>
   } else {

@@ -15,7 +15,10 @@ pub view LostSave(game: game) {
       aria-label="Dismiss"
       on.click={
         @is_dismissed = true
-        Window.focus("slip-{game.current}")
+        match game.current {
+          :deal(deal) => Window.focus("slip-{deal}")
+          :dossier(person) => Window.focus("person-{person.name}")
+        }
       }
     >
       <Icon name={icons.x}/>

@@ -1,4 +1,4 @@
-// What the page says about a deal as a whole.
+// What the page says about a deal as a whole, or a dossier.
 import ../rules/cast { Deal, Person, person_in }
 import ../rules/hint { Hint }
 import ../rules/progress { Progress }
@@ -66,4 +66,9 @@ pub fn describe_hint(deal: Deal, hint: Hint, next: Deal?) -> Text {
       "This deal can’t be proved yet. Try {person_in(open, :buyer).title} at {person_in(open, :seller).title}’s stall."
     }
   }
+}
+
+// For example, "2 of the 8 habits fit all four slips."
+pub fn describe_fit(fitting: Size, listed: Size) -> Text {
+  "{fitting} of the {listed} habits {if fitting == 1 { "fits" } else { "fit" }} all four slips."
 }

@@ -1,0 +1,68 @@
+.dossier { display: grid; gap: 0.5rem; padding: 0.7rem 0.8rem 0.8rem; }
+
+header {
+  --portrait-size: 3.2rem;
+  display: flex;
+  align-items: center;
+  gap: 0.7rem;
+  padding-bottom: 0.5rem;
+  border-bottom: 3px double #b5524066;
+}
+
+h2 { margin: 0; font-size: 1.45rem; font-style: italic; }
+.seller h2 { color: var(--seller-ink); }
+.buyer h2 { color: var(--buyer-ink); }
+header p { margin: 0; font-size: 0.92rem; font-style: italic; color: var(--faded); }
+h3 { margin: 0.2rem 0 0; font-size: 1.05rem; letter-spacing: 0; }
+
+ul {
+  display: grid;
+  grid-template-columns: repeat(2, minmax(0, 1fr));
+  margin: 0;
+  padding: 0;
+  list-style: none;
+}
+
+li { margin: 0; }
+
+.exhibits { gap: 0.4rem 0.7rem; }
+.exhibits p { margin: 0 0 0.15rem; font-size: 0.92rem; white-space: nowrap; }
+
+.exhibits small {
+  padding: 0.08rem 0.4rem;
+  border-radius: 1rem;
+  background: var(--wax);
+  color: #fff6e6;
+  font-size: 0.72rem;
+}
+
+.suspects { gap: 0.3rem 0.7rem; }
+
+.suspects li {
+  display: flex;
+  min-height: 2.25rem;
+  border: 1px solid var(--rule);
+  border-radius: var(--radius);
+  background: var(--slip);
+}
+
+.habit {
+  display: flex;
+  flex: 1;
+  align-items: center;
+  gap: 0.4rem;
+  padding: 0.2rem 0.5rem;
+  line-height: 1.15;
+  text-align: start;
+}
+
+.habit :global(svg) { flex: none; }
+.habit i { margin-inline-start: auto; font-size: 0.75rem; }
+.suspects .proved { background: var(--wax); color: #fff6e6; }
+
+@media (width <= 28rem) {
+  .dossier { padding-inline: 0.5rem; }
+  .exhibits,
+  .suspects { column-gap: 0.4rem; }
+  .habit { gap: 0.25rem; padding-inline: 0.3rem; font-size: 0.92rem; }
+}
