@@ -68,8 +68,17 @@ body {
 .ledger { container-type: inline-size; grid-area: ledger; padding: 0.6rem 0.8rem 0.4rem; }
 .habits { container-type: inline-size; grid-area: habits; padding: 0.5rem 0.8rem 0.8rem; }
 
-/* The deal or dossier that's showing, and the row of buttons at its foot. */
+/* The deal or dossier that's showing, with the advice and the buttons at its foot. */
 .panel { grid-area: stall; outline: none; }
+
+.advice {
+  min-height: 3.75em;
+  margin: 0;
+  font-size: 0.95rem;
+  line-height: 1.25;
+}
+
+.reply { color: var(--pen); }
 
 .buttons {
   display: flex;

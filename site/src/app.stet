@@ -62,7 +62,12 @@ view OpenLedger(edition: Edition) {
         key={(deal, @game.resets)}
         on.finish={@shows_finale = true}
       />
-      :dossier(person) => <Dossier game={@game} person={person} key={(person, @game.resets)}/>
+      :dossier(person) => <Dossier
+        game={@game}
+        person={person}
+        key={(person, @game.resets)}
+        on.finish={@shows_finale = true}
+      />
     }
     <section class="page habits" aria-labelledby="habits-title">
       <header>

@@ -5,7 +5,9 @@
 //
 //     Mira: half the gap   Otto: round fives   Suki: mirror   Tariq: half the gap
 //     Ada: warming up      Bram: warming up    Cleo: mirror   Dov: four coins
+import json
 import test_tabs { BrowserTab, css }
+import ./rules/notes { Notes }
 
 // A slip in the ledger, such as "51 38 50 39 45 44 _".
 pub fn slip(tab: BrowserTab, deal: Int) -> Text {
@@ -47,6 +49,19 @@ pub fn settle_first_deal(tab: BrowserTab) {
 }
 
 pub fn open_dossier(tab: BrowserTab, name: Str) { tab.click(css("#person-{name}")) }
+
+// Pencils in this habit in the open dossier, where it isn't penciled yet, and presses Prove it.
+pub fn try_to_prove(tab: BrowserTab, habit: Str) {
+  tab.click(css(".suspects .habit", text: habit))
+  tab.click("Prove it")
+}
+
+pub fn score(tab: BrowserTab) -> Text { tab.texts(css(".score span")).join(", ") }
+
+// The count of hints in this ledger's save. The page itself shows it only in the finale.
+pub fn hints_taken(tab: BrowserTab, ledger: Str) -> Size {
+  json.decode<Notes>(tab.stored(:local, "ledger-{ledger}") else `{}`).hints
+}
 
 pub fn advice(tab: BrowserTab) -> Text { tab.texts(css(".advice")).join("") }
 

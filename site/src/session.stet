@@ -4,6 +4,7 @@ import storage
 import ./focus
 import ./rules/cast { Deal, Person }
 import ./rules/draft { Draft }
+import ./rules/finding { Finding }
 import ./rules/habit { Habit, Price }
 import ./rules/hint { Hint }
 import ./rules/level { Edition }
@@ -91,6 +92,10 @@ pub helper game(edition: Edition) {
     change_notes(it => it.write_habit(person, habit))
   }
 
+  pub fn cross_off(person: Person, habit: Habit) { change_notes(it => it.cross_off(person, habit)) }
+
+  pub fn restore(person: Person, habit: Habit) { change_notes(it => it.restore(person, habit)) }
+
   pub fn rub_out(deal: Deal) { change_notes(it => it.rub_out(deal)) }
 
   pub fn summed_draft(deal: Deal) -> Draft { @notes.summed_draft(@progress, deal) }
@@ -108,6 +113,11 @@ pub helper game(edition: Edition) {
   pub fn shake_on(deal: Deal) -> Verdict {
     played = @ledger
     change_notes(it => it.shake_on(played, deal))
+  }
+
+  pub fn try_proof(person: Person) -> Finding {
+    played = @ledger
+    change_notes(it => it.try_proof(played, person))
   }
 
   pub fn start_over() {

@@ -127,7 +127,7 @@ view Tools(game: game, deal: Deal, on.use: Text?) {
   </button>
 }
 
-view Onward(game: game, on.finish) {
+pub view Onward(game: game, on.finish) {
   if game.next_deal is some(next) {
     <button type="button" class="primary" id="onward" on.click={game.choose(:deal(next))}>
       "Next deal"<Icon name={icons.arrow_right}/>

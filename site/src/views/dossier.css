@@ -50,6 +50,7 @@ li { margin: 0; }
   display: flex;
   flex: 1;
   align-items: center;
+  justify-content: start;
   gap: 0.4rem;
   padding: 0.2rem 0.5rem;
   line-height: 1.15;
@@ -57,7 +58,30 @@ li { margin: 0; }
 }
 
 .habit :global(svg) { flex: none; }
-.habit i { margin-inline-start: auto; font-size: 0.75rem; }
+
+.cross {
+  display: grid;
+  flex: none;
+  place-items: center;
+  width: 2.1rem;
+  border-inline-start: 1px solid var(--rule);
+  color: var(--wax);
+}
+
+.suspects button:hover { background: #8a67391f; }
+.suspects button:focus-visible { outline: 2.5px dashed var(--pen); outline-offset: 1px; }
+
+.suspects .penciled {
+  border: 1px solid var(--pen);
+  background: #fff;
+  box-shadow: 0 0 0 1.5px var(--pen);
+}
+
+.penciled .habit { color: var(--pen); font-style: italic; }
+.suspects :is(.crossed, .cleared) { background: #e3d0a8; color: var(--faded); }
+:is(.crossed, .cleared) b { font-weight: 400; }
+.crossed b { text-decoration: line-through var(--wax) 2px; }
+.crossed .cross { color: inherit; }
 .suspects .proved { background: var(--wax); color: #fff6e6; }
 
 @media (width <= 28rem) {

@@ -1,14 +1,37 @@
-// One person's four slips, to be read together.
+// One person's four slips, to be read together, where their habit can be proved without a deal.
+import icons { Icon }
 import ../rules/cast { Deal, Person, deals_of, person_in }
+import ../rules/habit { Habit }
 import ../session { game }
-import ../words/advice { describe_fit }
+import ../words/advice { advice_on_dossier, describe_finding, describe_fit }
 import ./board { Slip }
+import ./deal_panel { Onward }
 import ./figure { Portrait }
 import ./habit_cards { HabitIcon }
 
-pub view Dossier(game: game, person: Person) {
+// The answer to Prove it, and how things stood when it was given.
+data Reply { text: Text, habit: Habit?, proved: Habit?, crossed: List<Habit>, fitting_count: Size }
+
+pub view Dossier(game: game, person: Person, on.finish) {
+  // This lasts until the player changes something, or another tab puts it out of date.
+  var reply: Reply? = none
   live proved = game.progress.proved_habit(person)
   live fitting_count = game.progress.fitting_habits(person).size
+
+  fn reply_of(text: Str) -> Reply {
+    Reply {
+      text,
+      habit: game.habit_of(person),
+      proved: @proved,
+      crossed: game.ledger.habits.filter(habit => game.is_crossed(person, habit)),
+      fitting_count: @fitting_count,
+    }
+  }
+
+  fn try_proof() {
+    @reply = describe_finding(person, game.try_proof(person)).map(text => reply_of(text))
+    if @proved is not none { Window.focus("onward") }
+  }
 
   <section
     class="page panel dossier {person.side.name}"
@@ -38,15 +61,67 @@ pub view Dossier(game: game, person: Person) {
     <h3 id="fit">{describe_fit(@fitting_count, game.ledger.habits.size)}</h3>
     <ul class="suspects">
       for habit in game.ledger.habits {
-        <li class.proved={@proved == habit}>
-          <span class="habit">
-            <HabitIcon habit={habit}/><b>{habit.title}</b>
-            if @proved == habit { <i>"proved"</i> }
-          </span>
-        </li>
+        if @proved is none {
+          <Suspect game={game} person={person} habit={habit} on.edit={@reply = none}/>
+        } else {
+          <li class={if @proved == habit { "proved" } else { "cleared" }}>
+            <span class="habit">
+              <HabitIcon habit={habit}/><b>{habit.title}</b>
+              if @proved == habit { <span class="sr-only">", proved"</span> }
+            </span>
+          </li>
+        }
       }
     </ul>
+    <p class="advice" role="status">
+      if @reply is some(reply) and reply == reply_of(reply.text) {
+        <span class="reply">{reply.text}</span>
+      } else {
+        {advice_on_dossier(person, @proved, @fitting_count)}
+      }
+    </p>
+    <div class="buttons">
+      if @proved is none {
+        <button type="button" class="primary" on.click={try_proof()}>
+          <Icon name={icons.stamp}/>"Prove it"
+        </button>
+      } else {
+        <Onward game={game} on.finish={on.finish()}/>
+      }
+    </div>
   </section>
+}
+
+// A habit to pencil in or cross off. A second press of either button undoes the first.
+view Suspect(game: game, person: Person, habit: Habit, on.edit) {
+  is_penciled = game.habit_of(person) == habit
+  is_crossed = game.is_crossed(person, habit)
+
+  <li class.penciled={is_penciled} class.crossed={is_crossed}>
+    <button
+      type="button"
+      class="plain habit"
+      aria-label="Pencil in {habit.title}{if is_crossed { ", crossed off" } else { "" }}"
+      aria-pressed={is_penciled}
+      on.click={
+        game.write_habit(person, if is_penciled { none } else { habit })
+        on.edit()
+      }
+    >
+      <HabitIcon habit={habit}/><b>{habit.title}</b>
+    </button>
+    <button
+      type="button"
+      class="plain cross"
+      aria-label="{if is_crossed { "Restore" } else { "Cross off" }} {habit.title}"
+      on.click={
+        if is_crossed { game.restore(person, habit) } else { game.cross_off(person, habit) }
+        on.edit()
+      }
+    >
+      <Icon name={if is_crossed { icons.undo_2 } else { icons.x }}/>
+    </button>
+  </li>
 }
 
 // One of the slips, under the name of the other person in it.

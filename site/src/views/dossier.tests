@@ -1,9 +1,16 @@
 import test_tabs { BrowserTab, css, open_tab, wait }
-import ../playing { open_dossier, pick }
+import ../playing {
+  advice, crossed_in_menu, deals_that_are, fill, hints_taken, open_dossier, pick, score, slip,
+  try_to_prove,
+}
 
 with test_tabs
 
 fn fit(tab: BrowserTab) -> Text { tab.texts(css("#fit")).join("") }
+
+fn crossed(tab: BrowserTab) -> List<Text> { tab.texts(css(".suspects .crossed b")) }
+
+fn penciled(tab: BrowserTab) -> List<Text> { tab.texts(css(".suspects [aria-pressed=true]")) }
 
 test "a nameplate opens a dossier, with four slips, the level's habits and how many fit" {
   tab = open_tab("/")
@@ -49,7 +56,8 @@ test "a proved person's dossier shows their habit, and can't be edited" {
   tab.store(:local, "ledger-apprentice-1", `{"settled":[9],"crosses":[["otto","fives"]]}`)
   open_dossier(tab, "otto")
   expect tab.texts(css(".suspects .proved b")) == ["Round fives"]
-  expect tab.count(css(".suspects button, .crossed")) == 0
+  expect tab.count(css(".suspects button, .crossed")) == 0 and not tab.is_visible("Prove it")
+  expect advice(tab) == "Otto’s habit is proved: “Round fives”. Moves on to the next multiple of 5."
 }
 
 test "a dossier fits any width, and a phone brings all of it into view" {
@@ -68,4 +76,113 @@ test "a dossier fits any width, and a phone brings all of it into view" {
       expect not tab.overflows_horizontally(css(part))
     }
   }
+}
+
+test "a proof settles no deal, unlocks one, and lasts through a reload" {
+  tab = open_tab("/")
+  open_dossier(tab, "ada")
+  try_to_prove(tab, "Warming up")
+  expect advice(tab) == "That proves Ada’s habit, and unlocks 1 deal."
+  expect score(tab) == "1/8 habits, 0/16 deals" and deals_that_are(tab, "open") == [0, 9]
+  expect tab.is_focused("Next deal")
+
+  tab.click("Ada and Mira, open")
+  pick(tab, "Mira", "Half the gap")
+  for at, price in [64, 34, 49, 35, 42, 37, 39, 40] {
+    if tab.count(css("#offer-{at}")) == 1 { tab.type(css("#offer-{at}"), "{price}") }
+  }
+
+  tab.click("Shake on it")
+  tab.reload()
+  expect slip(tab, 0) == "64 34 49 35 42 37 39 40"
+  expect score(tab) == "2/8 habits, 1/16 deals" and hints_taken(tab, "apprentice-1") == 0
+}
+
+test "a habit that doesn't fit is refused by name of its slip, crossed off and counted as a hint" {
+  tab = open_tab("/?level=apprentice&number=4")
+  open_dossier(tab, "dov")
+  try_to_prove(tab, "Two coins")
+  expect advice(tab).starts_with("Dov’s slip with Mira rules out “Two coins”.")
+  try_to_prove(tab, "Mirror")
+  expect advice(tab).starts_with("Dov’s slip with Otto rules out “Mirror”.")
+  expect crossed(tab) == ["Two coins", "Mirror"] and penciled(tab) == []
+  expect tab.is_focused("Prove it")
+
+  tab.click("Prove it")
+  expect advice(tab) == "Pencil in a habit for Dov first." and hints_taken(tab, "apprentice-4") == 2
+
+  open_before = deals_that_are(tab, "open")
+  try_to_prove(tab, "Warming up")
+  expect advice(tab) == "That proves Dov’s habit, and unlocks 3 deals."
+  expect deals_that_are(tab, "open").filter(deal => not open_before.has(deal)) == [13, 14, 15]
+  expect deals_that_are(tab, "locked").has(12)
+}
+
+test "a lucky guess gets the same answer as a wrong one that fits, whatever else is noted" {
+  tab = open_tab("/?level=bookkeeper&number=5")
+  not_alone = "That habit fits, but it isn’t the only one. It stays penciled in."
+  open_dossier(tab, "mira")
+  for habit in ["Warming up", "One better"] {
+    try_to_prove(tab, habit)
+    expect advice(tab) == not_alone and penciled(tab) == [habit]
+  }
+
+  tab.click("Cross off One better")
+  open_dossier(tab, "ada")
+  tab.click("Pencil in A third")
+  open_dossier(tab, "mira")
+  for habit in ["Warming up", "One better"] {
+    try_to_prove(tab, habit)
+    expect advice(tab) == not_alone and fit(tab).starts_with("2 of")
+  }
+
+  expect score(tab) == "0/8 habits, 0/16 deals" and hints_taken(tab, "bookkeeper-5") == 0
+
+  open_dossier(tab, "ada")
+  tab.click("Prove it")
+  open_dossier(tab, "mira")
+  expect fit(tab).starts_with("1 of") and score(tab) == "1/8 habits, 0/16 deals"
+  tab.click("Prove it")
+  expect advice(tab).starts_with("Mira’s slip with Ada rules out “One better”.")
+  try_to_prove(tab, "Warming up")
+  expect tab.texts(css(".nameplate.proved small")) == ["Warming up", "A third"]
+}
+
+test "crosses aren't judged, outlast a reload and Rub out, and go with Start over" {
+  tab = open_tab("/")
+  open_dossier(tab, "otto")
+  before = (advice(tab), fit(tab))
+  for habit in ["Half the gap", "Round fives"] { tab.click("Cross off {habit}") }
+  expect (advice(tab), fit(tab)) == before
+  tab.click("Ada and Otto, locked")
+  expect advice(tab).starts_with("Locked: 2 different stories")
+
+  tab.reload()
+  fill(tab, [41])
+  tab.click("Rub out")
+  expect crossed_in_menu(tab, "Otto") == ["Half the gap", "Round fives"]
+  pick(tab, "Otto", "Round fives")
+  expect crossed_in_menu(tab, "Otto") == ["Half the gap"]
+
+  tab.click("Start over")
+  tab.click("Rub it all out")
+  expect crossed_in_menu(tab, "Otto") == []
+}
+
+test "the keyboard pencils, crosses and restores in place, and each button says how things stand" {
+  tab = open_tab("/")
+  tab.press_in(css("#person-otto"), "enter")
+  tab.press_in("Pencil in Mirror", "enter")
+  expect penciled(tab) == ["Mirror"] and tab.texts(css("#person-otto small")) == ["Mirror?"]
+  tab.press("tab")
+  tab.press("enter")
+  expect tab.is_focused("Restore Mirror") and crossed(tab) == ["Mirror"] and penciled(tab) == []
+  tab.press("enter")
+  expect tab.is_focused("Cross off Mirror") and crossed(tab) == [] and tab.is_disabled("Start over")
+
+  tab.press("enter")
+  tab.press_in("Pencil in Mirror, crossed off", "enter")
+  expect tab.is_focused("Pencil in Mirror") and crossed(tab) == [] and penciled(tab) == ["Mirror"]
+  tab.press("enter")
+  expect penciled(tab) == []
 }

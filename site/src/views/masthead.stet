@@ -13,7 +13,7 @@ pub view Masthead(game: game, edition: Edition) {
   action ask_to_start_over() {
     skip if running
 
-    detail = "Every price and habit that you’ve written in this ledger will be rubbed out."
+    detail = "Every price, habit, cross and proof in this ledger will be rubbed out."
     if await dialog.confirm(
       "Start this ledger over?",
       detail: detail,

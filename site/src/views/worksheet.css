@@ -101,15 +101,7 @@ input.price:focus { border: 1.5px solid var(--pen); outline: 2px solid #1f4fa355
 .gap small { font-size: 0.66rem; font-weight: 400; color: var(--faded); }
 .gap.closed { font-size: 0.78rem; color: var(--wax); }
 
-.advice {
-  min-height: 3.75em;
-  margin: 0;
-  font-size: 0.95rem;
-  line-height: 1.25;
-}
-
 .fault { color: var(--wax); }
-.reply { color: var(--pen); }
 
 @media (width <= 76rem) {
   .ladder { --spine: 2.3rem; grid-template-rows: repeat(9, 1.75rem); }

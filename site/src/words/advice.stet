@@ -1,5 +1,7 @@
 // What the page says about a deal as a whole, or a dossier.
 import ../rules/cast { Deal, Person, person_in }
+import ../rules/finding { Finding }
+import ../rules/habit { Habit }
 import ../rules/hint { Hint }
 import ../rules/progress { Progress }
 import ../rules/verdict { Verdict }
@@ -71,4 +73,30 @@ pub fn describe_hint(deal: Deal, hint: Hint, next: Deal?) -> Text {
 // For example, "2 of the 8 habits fit all four slips."
 pub fn describe_fit(fitting: Size, listed: Size) -> Text {
   "{fitting} of the {listed} habits {if fitting == 1 { "fits" } else { "fit" }} all four slips."
+}
+
+// What to do in this dossier, for a player who has just turned to it.
+pub fn advice_on_dossier(person: Person, proved: Habit?, fitting: Size) -> Text {
+  if proved is some(habit) {
+    return "{person.title}’s habit is proved: “{habit.title}”. {habit.rule}"
+  }
+
+  if fitting == 1 {
+    "Cross off the habits that a slip rules out, pencil in the one that’s left, and prove it."
+  } else {
+    "You can cross habits off, but {person.title}’s can’t be proved until you know more about the others in these deals."
+  }
+}
+
+// The answer to Prove it.
+pub fn describe_finding(person: Person, finding: Finding) -> Text? {
+  match finding {
+    :proved(0) => "That proves {person.title}’s habit, but unlocks no deals."
+    :proved(unlocked) =>
+      "That proves {person.title}’s habit, and unlocks {unlocked.with_noun("deal", "deals")}."
+    :not_alone => "That habit fits, but it isn’t the only one. It stays penciled in."
+    :ruled_out(habit, deal) => "{person.title}’s slip with {person_in(deal, person.side.other()).title} rules out “{habit.title}”. It’s crossed off, and that counts as a hint."
+    :nothing_penciled => "Pencil in a habit for {person.title} first."
+    :proved_already => none
+  }
 }
