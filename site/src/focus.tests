@@ -1,5 +1,5 @@
 import test_tabs { BrowserTab, css, open_tab }
-import ./playing { fill, finished_save }
+import ./playing { fill, finished_save, open_dossier }
 
 with test_tabs
 
@@ -185,4 +185,36 @@ test "neither loading the page nor another tab's save takes the focus" {
   tab.press_in("Next ledger", "enter")
   tab.reload()
   expect number(tab) == "No. 2" and focused(tab) is none
+}
+
+const dossier_controls: List<Text> = ["Pencil in Warming up", "Cross off Mirror", "Prove it"]
+
+test "whichever of a dossier's controls is pressed twice, something still has the focus" {
+  tab = open_tab("/")
+  tab.store(
+    :local,
+    save,
+    each(`{}`, `{"habits":[["ada","two"]]}`, `{"habits":[["ada","warming"]]}`),
+  )
+  open_dossier(tab, "ada")
+  tab.focus(each(dossier_controls + [css("#exhibit-0")]))
+  for _ in 0..2 {
+    tab.press("enter")
+    expect focused(tab) is not none
+  }
+}
+
+test "if another tab's save takes a dossier's control away, the focus goes to the dossier" {
+  tab = open_tab("/")
+  open_dossier(tab, "ada")
+  control = each(dossier_controls)
+  tab.focus(control)
+  tab.store(:local, save, `{"settled":[9]}`)
+  expect tab.is_focused(control)
+  tab.store(:local, save, `{"later_steps":["ada"]}`)
+  expect tab.is_focused(css("#dossier"))
+
+  tab.focus("Next deal")
+  tab.store(:local, save, `{}`)
+  expect tab.is_focused(css("#dossier"))
 }

@@ -67,7 +67,9 @@ pub helper game(edition: Edition) {
 
   pub fn is_torn(deal: Deal, at: Size) -> Bool { @ledger.scraps[deal].prices[at] is none }
 
-  fn panel_id() -> Text { if @current is :deal(_) { "deal" } else { "dossier" } }
+  fn panel_id() -> Text {
+    if @current is :deal(_) { "deal" } else { "dossier" }
+  }
 
   pub fn choose(step: Step) {
     @chosen = step
@@ -76,7 +78,9 @@ pub helper game(edition: Edition) {
   }
 
   // Once the focus is in a deal, another tab's save can't swap it for a new next one.
-  pub fn stay() { @chosen = @chosen else @next_deal.map(deal => Step.deal(deal)) }
+  pub fn stay() {
+    @chosen = @chosen else @next_deal.map(deal => Step.deal(deal))
+  }
 
   // A player who has begun on a deal stays there, whatever becomes the next one.
   fn change_notes<R: Owned>(make_change: pure fn(edit Notes) -> R) -> R {

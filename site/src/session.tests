@@ -1,6 +1,8 @@
 import json
 import test_tabs { BrowserTab, css, open_tab }
-import ./playing { advice, deals_that_are, fill, pick, settle_first_deal, slip }
+import ./playing {
+  advice, deals_that_are, fill, open_dossier, pick, score, settle_first_deal, slip, try_to_prove,
+}
 import ./rules/notes { Notes }
 
 with test_tabs
@@ -146,6 +148,69 @@ test "a hint keeps a habit that was put right while this tab was frozen" {
   tab.click("Hint")
   expect tab.texts(css("#person-ada small")) == ["Warming up?"]
   expect advice(tab) == "Otto’s second offer was 45."
+}
+
+test "two tabs add to each other's proofs, crosses and handshakes" {
+  (one, other) = (open_tab("/"), open_tab("/"))
+  open_dossier(one, "mira")
+  open_dossier(other, "mira")
+  one.click("Cross off Two coins")
+  other.click("Cross off Mirror")
+  open_dossier(other, "ada")
+  try_to_prove(other, "Warming up")
+  other.click("Cleo and Otto, open")
+  settle_first_deal(other)
+  expect one.texts(css(".crossed b")) == ["Two coins", "Mirror"]
+  try_to_prove(one, "Half the gap")
+  expect score(one) == "4/8 habits, 1/16 deals" and score(other) == score(one)
+}
+
+test "a move in a dossier ends the same way whether or not the tab heard of the latest save" {
+  set_time_limit(120s)
+
+  move = each("Prove it", "Cross off Warming up", "Restore Mirror", "Pencil in Two coins")
+  latest = each(
+    `{}`,
+    `{"settled":[9],"habits":[["ada","warming"]],"crosses":[["ada","mirror"],["otto","two"]]}`,
+    `{"habits":[["ada","four"]],"crosses":[["ada","half"]],"hints":3}`,
+    `{"later_steps":["dov"],"crosses":[["ada","warming"]]}`,
+  )
+
+  (behind, current) = (open_tab("/"), open_tab("/", browser: "another"))
+  behind.store(:local, save, `{"habits":[["ada","warming"]],"crosses":[["ada","mirror"]]}`)
+  current.store(:local, save, latest)
+  open_dossier(behind, "ada")
+  open_dossier(current, "ada")
+  behind.store(:local, save, latest, is_heard: false)
+
+  // A habit that's already crossed off, or restored, stays that way.
+  behind.click(move)
+  if current.is_visible(move) { current.click(move) }
+  expect saved_notes(behind) == saved_notes(current) and behind.screen() == current.screen()
+}
+
+test "a proof that another tab has already made isn't made or announced twice" {
+  tab = open_tab("/")
+  open_dossier(tab, "ada")
+  tab.click("Pencil in Mirror")
+  tab.store(:local, save, `{"habits":[["ada","mirror"]],"settled":[9,1]}`, is_heard: false)
+  tab.click("Prove it")
+  expect advice(tab).starts_with("Ada’s habit is proved: “Warming up”.")
+  expect saved_notes(tab).steps().size == 2 and saved_notes(tab).hints == 0
+  expect tab.is_focused("Next deal")
+}
+
+test "a dossier's answer goes once another tab has put it out of date" {
+  tab = open_tab("/?level=bookkeeper&number=5")
+  open_dossier(tab, "mira")
+  try_to_prove(tab, "Warming up")
+  expect advice(tab).starts_with("That habit fits, but")
+  other = open_tab("/")
+  open_dossier(other, "ada")
+  other.click("Pencil in A third")
+  expect advice(tab).starts_with("That habit fits, but")
+  other.click("Prove it")
+  expect advice(tab).starts_with("Cross off the habits") and tab.is_focused("Prove it")
 }
 
 test "work that couldn't be saved isn't lost by a click on the next ledger" {

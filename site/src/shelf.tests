@@ -1,5 +1,8 @@
 import test_tabs { BrowserTab, css, open_tab }
-import ./playing { advice, deals_that_are, fill, pick, settle_first_deal, slip }
+import ./playing {
+  advice, deals_that_are, fill, hints_taken, open_dossier, pick, score, settle_first_deal, slip,
+  try_to_prove,
+}
 
 with test_tabs
 
@@ -158,4 +161,47 @@ test "a deal that a save lists too early can still be settled once it's unlocked
   expect deals_that_are(tab, "settled") == [1, 9]
   tab.reload()
   expect deals_that_are(tab, "settled") == [1, 9]
+}
+
+test "a proof that a save lists too early is passed over, and can be made once it's allowed" {
+  tab = open_tab("/?level=bookkeeper&number=5")
+  tab.store(:local, "ledger-bookkeeper-5", `{"later_steps":["mira"]}`)
+  tab.reload()
+  expect score(tab) == "0/8 habits, 0/16 deals"
+  open_dossier(tab, "ada")
+  try_to_prove(tab, "A third")
+  expect score(tab) == "1/8 habits, 0/16 deals"
+  open_dossier(tab, "mira")
+  try_to_prove(tab, "Warming up")
+  tab.reload()
+  expect score(tab) == "2/8 habits, 0/16 deals"
+}
+
+test "a save from before there were dossiers keeps all of its work, and takes a proof" {
+  tab = open_tab("/")
+  tab.store(:local, "ledger-apprentice-1", `{"settled":[9],"prices":[[[1,2],45]],"hints":2}`)
+  tab.reload()
+  expect score(tab) == "2/8 habits, 1/16 deals" and slip(tab, 1) == "50 30 45 31 _ 33 _ _"
+  expect tab.count(css(".alert")) == 0
+
+  open_dossier(tab, "ada")
+  try_to_prove(tab, "Warming up")
+  tab.reload()
+  expect score(tab) == "3/8 habits, 1/16 deals" and slip(tab, 1) == "50 30 45 31 _ 33 _ _"
+  expect hints_taken(tab, "apprentice-1") == 2
+}
+
+test "a proof outlasts Rub out, and goes with Start over" {
+  tab = open_tab("/")
+  open_dossier(tab, "ada")
+  try_to_prove(tab, "Warming up")
+  tab.click("Ada and Otto, locked")
+  tab.type("Otto’s second offer", "45")
+  tab.click("Rub out")
+  expect score(tab) == "1/8 habits, 0/16 deals"
+
+  open_dossier(tab, "ada")
+  tab.click("Start over")
+  tab.click("Rub it all out")
+  expect score(tab) == "0/8 habits, 0/16 deals" and tab.is_focused("Cleo at Otto’s stall")
 }
