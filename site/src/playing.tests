@@ -63,7 +63,10 @@ pub fn hints_taken(tab: BrowserTab, ledger: Str) -> Size {
   json.decode<Notes>(tab.stored(:local, "ledger-{ledger}") else `{}`).hints
 }
 
-pub fn advice(tab: BrowserTab) -> Text { tab.texts(css(".advice")).join("") }
+pub fn advice(tab: BrowserTab) -> Text { tab.texts(css(".advice > span")).join("") }
+
+// The buttons that follow the advice.
+pub fn leads(tab: BrowserTab) -> List<Text> { tab.texts(css(".advice button")) }
 
 // A save that finishes any ledger. A deal that's listed while it's locked is passed over, so this
 // goes round them all once for each person whose habit there is to prove.

@@ -152,6 +152,13 @@ pub spec fn Progress.slip_allows(self, deal: Deal, side: Side, habit: Habit) -> 
   any story: Story { @could_be(deal, story) and story.habit(side) == habit }
 }
 
+// Whether this slip, read by itself, allows this side more than one habit.
+pub spec fn Progress.leaves_in_doubt(self, deal: Deal, side: Side) -> Bool {
+  any one: Habit, other: Habit {
+    one != other and @slip_allows(deal, side, one) and @slip_allows(deal, side, other)
+  }
+}
+
 // Whether each of this person's four slips has a story with this habit.
 pub spec fn Progress.fits(self, person: Person, habit: Habit) -> Bool {
   every deal: Deal {
@@ -176,6 +183,16 @@ pub fn Progress.habits_in(self, deal: Deal, side: Side) -> List<Habit> {
 
   stories = @possible_stories(deal)
   @ledger.habits.filter(habit => stories.any(story => story.habit(side) == habit))
+}
+
+// The people whose habit differs among this deal's stories, with the buyer first.
+pub fn Progress.in_doubt(self, deal: Deal) -> List<Person> {
+  claim every person: Person {
+    result.has(person)
+      == (person_in(deal, person.side) == person and @leaves_in_doubt(deal, person.side))
+  }
+
+  @unproved_in(deal).filter(person => @habits_in(deal, person.side).size > 1)
 }
 
 pub fn Progress.fitting_habits(self, person: Person) -> List<Habit> {

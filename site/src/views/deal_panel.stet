@@ -3,7 +3,7 @@ import icons { Icon }
 import ../rules/cast { Deal, person_in }
 import ../rules/draft { Draft }
 import ../session { game }
-import ../words/advice { advice_on, congratulation, describe_hint, refusal }
+import ../words/advice { Advice, advice_on, congratulation, describe_hint, refusal }
 import ./counter { Counter }
 import ./habit_picker { HabitPicker }
 import ./playback { playback }
@@ -11,13 +11,13 @@ import ./scene { Scene }
 import ./worksheet { Worksheet }
 
 // The answer to something that the player asked for, and how things stood when it was given.
-data Reply { text: Text, draft: Draft, open_deals: List<Deal> }
+data Reply { advice: Advice, draft: Draft, open_deals: List<Deal>, story_count: Size }
 
 pub view DealPanel(game: game, deal: Deal, on.finish) {
   // This lasts until the player changes something, or another tab puts it out of date.
   var reply: Reply? = none
-  live reply_text: Text? = if @reply is some(reply) and reply == reply_of(reply.text) {
-    reply.text
+  live answer: Advice? = if @reply is some(reply) and reply == reply_of(reply.advice) {
+    reply.advice
   } else {
     none
   }
@@ -25,11 +25,16 @@ pub view DealPanel(game: game, deal: Deal, on.finish) {
   live advice = advice_on(game.progress, deal, game.story_counts[deal])
   live show = playback(game, deal)
 
-  fn reply_of(text: Str) -> Reply {
-    Reply { text, draft: game.draft(deal), open_deals: game.open_deals }
+  fn reply_of(words: Advice) -> Reply {
+    Reply {
+      advice: words,
+      draft: game.draft(deal),
+      open_deals: game.open_deals,
+      story_count: game.story_counts[deal],
+    }
   }
 
-  fn say(text: Text?) { @reply = text.map(it => reply_of(it)) }
+  fn say(words: Advice?) { @reply = words.map(it => reply_of(it)) }
 
   fn shake() {
     (unproved, open_before) = (game.progress.unproved_in(deal), game.open_deals)
@@ -41,7 +46,7 @@ pub view DealPanel(game: game, deal: Deal, on.finish) {
       :unproved => {}
       :accepted => if game.progress.settled_story(deal) is some(story) {
         unlocked = game.open_deals.count(other => not open_before.has(other))
-        say(congratulation(story.price(), unproved, unlocked))
+        say(Advice { text: congratulation(story.price(), unproved, unlocked) })
         @show.play()
         Window.focus("onward")
         Window.scroll_into_view("deal")
@@ -69,7 +74,7 @@ pub view DealPanel(game: game, deal: Deal, on.finish) {
         game={game}
         deal={deal}
         reached={@show.reached}
-        reply={@reply_text}
+        reply={@answer}
         advice={@advice}
         on.edit={@reply = none}
       />
@@ -91,7 +96,7 @@ pub view DealPanel(game: game, deal: Deal, on.finish) {
 }
 
 // Each of these sends what it has to say, if anything.
-view Tools(game: game, deal: Deal, on.use: Text?) {
+view Tools(game: game, deal: Deal, on.use: Advice?) {
   draft = game.draft(deal)
 
   <button

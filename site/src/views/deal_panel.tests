@@ -1,5 +1,7 @@
 import test_tabs { css, open_tab }
-import ../playing { advice, deals_that_are, fill, finished_save, pick, settle_first_deal, slip }
+import ../playing {
+  advice, deals_that_are, fill, finished_save, leads, pick, settle_first_deal, slip,
+}
 
 with test_tabs
 
@@ -85,12 +87,14 @@ test "a right guess at a locked deal has to wait, and is accepted once the deal 
   tab = open_tab("/")
   tab.click("Ada and Otto, locked")
   expect advice(tab)
-    == "Locked: 2 different stories fit these prices. Prove Ada’s or Otto’s habit in another deal to narrow them down."
+    == "Locked: 2 different stories fit these prices. Prove Otto’s habit to narrow them down."
   pick(tab, "Otto", "Round fives")
   pick(tab, "Ada", "Warming up")
   fill(tab, [45, 40, 35, 36])
   tab.click("Shake on it")
-  expect advice(tab).starts_with("That story fits, but it isn’t the only one.")
+  expect advice(tab)
+    == "That story fits, but it isn’t the only one. Your notes will keep while you prove Otto’s habit."
+  expect leads(tab) == ["Open Otto’s dossier"]
   expect deals_that_are(tab, "settled") == []
 
   tab.click("Cleo and Otto, open")
@@ -111,6 +115,23 @@ test "a locked deal says how many stories are left, as habits are proved" {
   tab.reload()
   tab.click("Dov and Mira, locked")
   expect advice(tab).starts_with("Locked: 4 different stories fit these prices. Prove Mira’s habit")
+}
+
+test "a locked deal names only those whose habit differs among its stories, and leads to them" {
+  (deal, people) =
+    each(("Ada and Otto", "Otto"), ("Ada and Mira", "Ada"), ("Dov and Mira", "Dov Mira"))
+  names = people.words().list().map(name => "{name}’s")
+  tab = open_tab("/")
+  for name in names {
+    tab.click("{deal}, locked")
+    expect advice(tab).ends_with("prices. Prove {names.join(" or ")} habit to narrow them down.")
+    expect leads(tab) == names.map(it => "Open {it} dossier")
+    tab.press_in("Open {name} dossier", "enter")
+    expect tab.is_focused(css("#dossier")) and tab.name_of(css("#dossier")) == "{name} dossier"
+  }
+
+  tab.click("Cleo and Otto, open")
+  expect leads(tab) == []
 }
 
 test "rubbing out clears this deal's prices and no other's" {

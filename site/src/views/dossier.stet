@@ -77,7 +77,7 @@ pub view Dossier(game: game, person: Person, on.finish) {
       if @reply is some(reply) and reply == reply_of(reply.text) {
         <span class="reply">{reply.text}</span>
       } else {
-        {advice_on_dossier(person, @proved, @fitting_count)}
+        <span>{advice_on_dossier(person, @proved, @fitting_count)}</span>
       }
     </p>
     <div class="buttons">

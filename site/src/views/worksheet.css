@@ -102,6 +102,7 @@ input.price:focus { border: 1.5px solid var(--pen); outline: 2px solid #1f4fa355
 .gap.closed { font-size: 0.78rem; color: var(--wax); }
 
 .fault { color: var(--wax); }
+.link { margin-inline-end: 0.5rem; font: inherit; text-decoration: underline; }
 
 @media (width <= 76rem) {
   .ladder { --spine: 2.3rem; grid-template-rows: repeat(9, 1.75rem); }

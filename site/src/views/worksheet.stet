@@ -1,15 +1,16 @@
 // One deal's offers, from top to bottom, with a field for each one that's torn away.
 import icons { Icon }
-import ../rules/cast { Deal }
+import ../rules/cast { Deal, Person }
 import ../rules/draft { Draft }
 import ../rules/habit { Price }
 import ../rules/haggle { side_at }
 import ../session { game }
+import ../words/advice { Advice }
 import ../words/working { describe_fault, offer_name, working }
 
 // Beneath the offers is the `reply` to what the player last asked for, or else the first fault, or
 // else `advice`. While the deal is playing out, `reached` is the offer that's being spoken.
-pub view Worksheet(game: game, deal: Deal, reached: Size?, reply: Text?, advice: Str, on.edit) {
+pub view Worksheet(game: game, deal: Deal, reached: Size?, reply: Advice?, advice: Advice, on.edit) {
   var focused: Size? = none
 
   // This is what has been typed in the focused field, which may not be a price yet.
@@ -66,14 +67,25 @@ pub view Worksheet(game: game, deal: Deal, reached: Size?, reply: Text?, advice:
     }
   </ol>
   <p class="advice" role="status">
-    if reply is some(text) {
-      <span class="reply">{text}</span>
+    if reply is some(answer) {
+      <span class="reply">{answer.text}</span>
+      <Leads game={game} people={answer.leads}/>
     } else if @checked.first_fault() is some((at, fault)) {
       <span class="fault">{describe_fault(deal, at, fault)}</span>
     } else {
-      {advice}
+      <span>{advice.text}</span>
+      <Leads game={game} people={advice.leads}/>
     }
   </p>
+}
+
+view Leads(game: game, people: [Person]) {
+  for person in people {
+    " "
+    <button type="button" class="link" on.click={game.choose(:dossier(person))}>
+      "Open {person.title}’s dossier"
+    </button>
+  }
 }
 
 // Someone who has typed the 4 of 40 hasn't made a mistake yet.

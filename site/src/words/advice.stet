@@ -7,15 +7,23 @@ import ../rules/progress { Progress }
 import ../rules/verdict { Verdict }
 import ./working { describe_fault, offer_name }
 
+// Some words, and the people whose dossiers they lead to.
+pub data Advice { text: Text, leads: List<Person> = [] }
+
 // What to do with this deal, for a player who has just turned to it.
-pub fn advice_on(progress: Progress, deal: Deal, story_count: Size) -> Text {
-  if progress.settled_story(deal) is some(story) { return "Sold for {story.price()} coins." }
-  unproved = progress.unproved_in(deal)
-  if story_count != 1 {
-    return "Locked: {story_count} different stories fit these prices. Prove {whose(unproved, "or")} habit in another deal to narrow them down."
+pub fn advice_on(progress: Progress, deal: Deal, story_count: Size) -> Advice {
+  if progress.settled_story(deal) is some(story) {
+    return Advice { text: "Sold for {story.price()} coins." }
   }
 
-  match unproved {
+  if story_count == 1 { return Advice { text: advice_on_open(progress, deal) } }
+  leads = progress.in_doubt(deal)
+  text = "Locked: {story_count} different stories fit these prices. Prove {whose(leads, "or")} habit to narrow them down."
+  Advice { text, leads }
+}
+
+fn advice_on_open(progress: Progress, deal: Deal) -> Text {
+  match progress.unproved_in(deal) {
     [_, _] => "Only one story fits these prices. Choose a habit for each of them, fill in what’s torn away, and shake on it."
     [person] => "Now that you know one side’s habit, only one story fits. Which habit gives {person.title}’s offers?"
     else => if progress.ledger.scraps[deal].prices[..2].has(none) {
@@ -32,14 +40,17 @@ fn whose(people: [Person], conjunction: Str) -> Text {
 }
 
 // Why a deal wasn't accepted.
-pub fn refusal(progress: Progress, deal: Deal, verdict: Verdict) -> Text? {
-  match verdict {
-    :accepted => none
+pub fn refusal(progress: Progress, deal: Deal, verdict: Verdict) -> Advice? {
+  leads: List<Person> = if verdict == :unproved { progress.in_doubt(deal) } else { [] }
+  text = match verdict {
+    :accepted => return none
     :faulty(at, fault) => describe_fault(deal, at, fault)
     :blank(at) => "{offer_name(deal, at)} is still missing."
     :no_habit(side) => "The prices are all in. Now choose {person_in(deal, side).title}’s habit."
-    :unproved => "That story fits, but it isn’t the only one. Your notes will keep while you prove {whose(progress.unproved_in(deal), "or")} habit in another deal."
+    :unproved => "That story fits, but it isn’t the only one. Your notes will keep while you prove {whose(leads, "or")} habit."
   }
+
+  Advice { text, leads }
 }
 
 // What settling a deal has just achieved.
@@ -57,8 +68,8 @@ pub fn congratulation(price: Int, proved: [Person], unlocked: Size) -> Text {
 }
 
 // `next` is an open deal, to send the player to if this one is locked.
-pub fn describe_hint(deal: Deal, hint: Hint, next: Deal?) -> Text {
-  match hint {
+pub fn describe_hint(deal: Deal, hint: Hint, next: Deal?) -> Advice {
+  text = match hint {
     :not_habit(side, habit) => "{person_in(deal, side).title}’s habit isn’t “{habit.title}”."
     :price(at, price) => "{offer_name(deal, at)} was {price}."
     :habit(side, habit) => "{person_in(deal, side).title}’s habit is “{habit.title}”."
@@ -68,6 +79,8 @@ pub fn describe_hint(deal: Deal, hint: Hint, next: Deal?) -> Text {
       "This deal can’t be proved yet. Try {person_in(open, :buyer).title} at {person_in(open, :seller).title}’s stall."
     }
   }
+
+  Advice { text }
 }
 
 // For example, "2 of the 8 habits fit all four slips."
