@@ -37,13 +37,13 @@ pub helper game(edition: Edition) {
   live survey = Survey.of(@progress)
   pub live story_counts = @survey.story_counts
   pub live open_deals = @survey.open_deals
-  pub live next_deal = @survey.next_deal
+  pub live next_step = @survey.next_step
 
   pub live hints = @notes.hints
   pub live is_untouched = @notes == Notes {}
 
   // The deal or dossier that's showing.
-  pub live current: Step = @chosen else :deal(@next_deal else 0)
+  pub live current: Step = @chosen else (@next_step else :deal(0))
 
   // This lasts until the player writes. Writing replaces the unreadable text, unless that fails.
   pub live has_lost_save = @saved.is_unreadable and not @saved.has_failed
@@ -77,10 +77,8 @@ pub helper game(edition: Edition) {
     Window.scroll_into_view(panel_id())
   }
 
-  // Once the focus is in a deal, another tab's save can't swap it for a new next one.
-  pub fn stay() {
-    @chosen = @chosen else @next_deal.map(deal => Step.deal(deal))
-  }
+  // Once the focus is in a deal or a dossier, another tab's save can't swap it for a new next one.
+  pub fn stay() { @chosen = @chosen else @next_step }
 
   // A player who has begun on a deal stays there, whatever becomes the next one.
   fn change_notes<R: Owned>(make_change: pure fn(edit Notes) -> R) -> R {

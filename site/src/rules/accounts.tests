@@ -9,6 +9,10 @@ test "the accounts of any finished ledger add up every concession, with the leas
   puzzle = set_puzzle(level, number)
   var progress = Progress(puzzle.ledger)
   while not progress.is_finished() {
+    if level == :magistrate {
+      for person in Person.all { progress.prove_habit(person) }
+    }
+
     for deal in all_deals {
       if progress.settled_story(deal) is none { progress.settle(deal) }
     }

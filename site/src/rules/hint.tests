@@ -1,7 +1,8 @@
 import ./cast { all_deals, person_in }
 import ./level { LedgerNumber, Level }
-import ./notes { Notes }
+import ./notes { Notes, progress_after }
 import ./setter { set_puzzle }
+import ./survey { Survey }
 import ./verdict { judge }
 
 test "hints lead from any mess to a deal that's accepted" (
@@ -11,11 +12,17 @@ test "hints lead from any mess to a deal that's accepted" (
   buyer: Habit?,
   scribbles: [Price?; 8],
 ) {
-  progress = Progress(set_puzzle(level, number).ledger)
+  // A magistrate has no open deal until someone is proved.
+  ledger = set_puzzle(level, number).ledger
+  var notes = Notes {}
+  while Survey.of(progress_after(ledger, notes.steps())).next_step is some(:dossier(person)) {
+    notes.later_steps.push(:dossier(person))
+  }
+
+  progress = progress_after(ledger, notes.steps())
   deal = all_deals.first_where(it => progress.possible_stories(it).size == 1)
     else panic("no deal is open")
 
-  var notes = Notes {}
   notes.write_habit(person_in(deal, :seller), seller)
   notes.write_habit(person_in(deal, :buyer), buyer)
   for at, price in scribbles { notes.write_price(deal, at, price) }

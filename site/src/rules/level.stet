@@ -6,6 +6,7 @@ pub table Level | title: Str   | habit_count: Size | backward_deals: Size {
   apprentice    | "Apprentice" | 6                 | 0
   bookkeeper    | "Bookkeeper" | 8                 | 5
   auditor       | "Auditor"    | 10                | 9
+  magistrate    | "Magistrate" | 8                 | 0
 }
 
 pub const last_number = 999

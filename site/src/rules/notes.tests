@@ -3,7 +3,7 @@ import ./level { LedgerNumber, Level }
 import ./setter { set_puzzle }
 import ./survey { Survey }
 
-test "hints and handshakes finish a ledger, whatever its save held" (
+test "hints, handshakes and proofs finish a ledger, whatever its save held" (
   level: Level,
   number: LedgerNumber,
   habits: Map<Person, Habit>,
@@ -14,18 +14,28 @@ test "hints and handshakes finish a ledger, whatever its save held" (
 ) {
   set_time_limit(3m)
 
-  ledger = set_puzzle(level, number).ledger
+  puzzle = set_puzzle(level, number)
+  ledger = puzzle.ledger
   var notes = Notes { habits, prices, settled, later_steps, crosses }
   var progress = progress_after(ledger, notes.steps())
-  while Survey.of(progress).next_deal is some(deal) {
-    for _ in 0..10 {
-      notes.write_hint(deal, hint_for(progress, deal, notes.draft(progress, deal)))
+  while Survey.of(progress).next_step is some(step) {
+    before = progress.settled_count()
+    match step {
+      :deal(deal) => {
+        for _ in 0..10 {
+          notes.write_hint(deal, hint_for(progress, deal, notes.draft(progress, deal)))
+        }
+
+        expect notes.shake_on(ledger, deal) == :accepted
+      }
+      :dossier(person) => {
+        expect level == :magistrate
+        expect attempt(edit notes, ledger, person, puzzle.solution.habit_of(person)) is :proved(_)
+      }
     }
 
-    before = progress.settled_count()
-    expect notes.shake_on(ledger, deal) == :accepted
     progress = progress_after(ledger, notes.steps())
-    expect progress.settled_count() == before + 1
+    expect progress.settled_count() == before + if step is :deal(_) { 1 } else { 0 }
   }
 
   expect progress.settled_count() == deal_count

@@ -117,7 +117,7 @@ pub spec fn Progress.is_open(self, deal: Deal) -> Bool {
 }
 
 // Whether the player has nothing left that they could settle.
-pub spec fn Progress.is_at_an_end(self) -> Bool {
+pub spec fn Progress.has_no_open_deal(self) -> Bool {
   every deal: Deal { not @is_open(deal) }
 }
 
@@ -176,6 +176,11 @@ pub spec fn Progress.can_prove(self, person: Person) -> Bool {
   @proved_habit(person) is none and any habit: Habit { @alone_fits(person, habit) }
 }
 
+// Whether the player has nobody left whom they could prove.
+pub spec fn Progress.has_nobody_to_prove(self) -> Bool {
+  every person: Person { not @can_prove(person) }
+}
+
 // The habits that this side has, among all of this deal's stories.
 pub fn Progress.habits_in(self, deal: Deal, side: Side) -> List<Habit> {
   claim every habit: Habit { result.has(habit) == @slip_allows(deal, side, habit) }
@@ -209,6 +214,12 @@ pub fn Progress.fitting_habits(self, person: Person) -> List<Habit> {
   @ledger.habits.filter(habit => allowed.all(habits => habits.has(habit)))
 }
 
+pub fn Progress.is_provable(self, person: Person) -> Bool {
+  claim result == @can_prove(person)
+
+  @proved_habit(person) is none and @fitting_habits(person).size == 1
+}
+
 // Returns false, and changes nothing, unless just one habit fits the person.
 pub fn Progress.prove_habit(edit self, person: Person) -> ignorable Bool {
   claim result == any habit: Habit { (old self).alone_fits(person, habit) }
@@ -231,31 +242,42 @@ pub fn Progress.prove_habit(edit self, person: Person) -> ignorable Bool {
   true
 }
 
+// Whether the player has no move left, by handshakes alone or with the dossiers too.
+pub spec fn Progress.is_at_an_end(self, uses_dossiers: Bool) -> Bool {
+  @has_no_open_deal() and (not uses_dossiers or @has_nobody_to_prove())
+}
+
 // Settles every deal that a perfect player could, and returns whether that's all of them.
-pub fn is_solvable(ledger: Ledger) -> Bool {
+pub fn is_solvable(ledger: Ledger, uses_dossiers: Bool = false) -> Bool {
   claim every one: Solution, other: Solution, deal: Deal {
     if result and ledger.allows(one) and ledger.allows(other) {
       one.story(deal) == other.story(deal)
     }
   }
 
-  // A player who settles the deals in any other order can't get stuck either.
+  // A player who takes their steps in any other order can't get stuck either.
   claim every solution: Solution, player: Progress {
     if result and ledger.allows(solution) and identical(player.ledger, ledger) {
-      player.is_finished() or not player.is_at_an_end()
+      player.is_finished() or not player.is_at_an_end(uses_dossiers)
     }
   }
 
   var progress = Progress(ledger)
   loop {
-    invariant identical(progress.ledger, ledger) and progress.is_unavoidable()
+    invariant identical(progress.ledger, ledger) and progress.is_unavoidable(uses_dossiers)
 
-    before = progress.settled_count()
+    before = (progress.settled_count(), progress.proved_count())
     for deal in 0..deal_count {
-      proof open_deal_is_unavoidable(progress, deal)
+      proof open_deal_is_unavoidable(progress, deal, uses_dossiers)
       if progress.settled_story(deal) is none { progress.settle(deal) }
     }
 
-    if progress.settled_count() == before { return progress.is_finished() }
+    for person in Person.all {
+      if uses_dossiers and progress.proved_habit(person) is none { progress.prove_habit(person) }
+    }
+
+    if (progress.settled_count(), progress.proved_count()) == before {
+      return progress.is_finished()
+    }
   }
 }

@@ -58,3 +58,9 @@ test "someone whom no habit fits can't be proved" {
   var progress = Progress(plain_ledger(Scrap { prices: [32, 20, 31, none, none, none] }))
   expect progress.fitting_habits(:mira).is_empty() and not progress.prove_habit(:mira)
 }
+
+// Swapping the two habits throughout fits just as well.
+test "the dossiers don't make a ledger with two solutions solvable" {
+  blank = Scrap { prices: [32, 20, none, none, none, none] }
+  expect not is_solvable(plain_ledger(blank), uses_dossiers: true)
+}

@@ -6,9 +6,10 @@ import ./cast {
 import ./habit { Habit, Side }
 import ./ledger { Ledger, Opening, Solution }
 import ./level { LedgerNumber, Level }
+import ./magistrate { suits_magistrate }
 import ./progress { Progress, is_solvable }
 import ./scrap { Scrap }
-import ./tearing { Role, tear_deal }
+import ./tearing { Role, TornDeal, tear_deal, tear_vaguely }
 
 pub data Puzzle { ledger: Ledger, solution: Solution }
 
@@ -37,10 +38,12 @@ pub fn set_puzzle(level: Level, number: LedgerNumber) -> Puzzle {
     if result.ledger.allows(other) { other.story(deal) == result.solution.story(deal) }
   }
 
-  // Whatever a player has settled so far, and in whatever order, there's a deal to settle next.
+  // Whatever a player has settled and proved so far, and in whatever order, there's a deal to
+  // settle next. Only a magistrate may have someone to prove instead.
   claim every player: Progress {
     if identical(player.ledger, result.ledger) and not player.is_finished() {
-      any deal: Deal { player.is_open(deal) }
+      (any deal: Deal { player.is_open(deal) })
+        or (level == :magistrate and any person: Person { player.can_prove(person) })
     }
   }
 
@@ -50,7 +53,11 @@ pub fn set_puzzle(level: Level, number: LedgerNumber) -> Puzzle {
   var rng = random.stream(number, Int(level))
   loop {
     puzzle = propose(edit rng, level) else continue
-    if puzzle.ledger.allows(puzzle.solution) and is_solvable(puzzle.ledger) { return puzzle }
+    if level == :magistrate and not suits_magistrate(puzzle.ledger) { continue }
+    if puzzle.ledger.allows(puzzle.solution)
+        and is_solvable(puzzle.ledger, uses_dossiers: level == :magistrate) {
+      return puzzle
+    }
   }
 }
 
@@ -64,7 +71,23 @@ fn propose(edit rng: Rng, level: Level) -> Puzzle? {
     openings: [Opening { ask: 1, bid: 1 }; deal_count],
   }
 
+  torn_deals = if level == :magistrate {
+    tear_with_decoys(edit rng, level, solution)
+  } else {
+    tear_along_a_trail(edit rng, level, solution)
+  }
+
   var scraps = [Scrap { prices: [none, none] }; deal_count]
+  for deal, torn in try torn_deals {
+    solution.openings[deal] = Opening { ask: torn.story.ask, bid: torn.story.bid }
+    scraps[deal] = torn.scrap
+  }
+
+  Puzzle { ledger: Ledger(level.habits(), scraps), solution }
+}
+
+fn tear_along_a_trail(edit rng: Rng, level: Level, solution: Solution) -> Map<Deal, TornDeal>? {
+  var torn_deals = Map<Deal, TornDeal>()
   for deal, role in plan_roles(edit rng, level) {
     seller = solution.habit_of(person_in(deal, :seller))
     buyer = solution.habit_of(person_in(deal, :buyer))
@@ -73,12 +96,41 @@ fn propose(edit rng: Rng, level: Level) -> Puzzle? {
       torn = tear_deal(edit rng, level, :spare(draw_side(edit rng)), seller, buyer)
     }
 
-    chosen = try torn
-    solution.openings[deal] = Opening { ask: chosen.story.ask, bid: chosen.story.bid }
-    scraps[deal] = chosen.scrap
+    torn_deals[deal] = try torn
   }
 
-  Puzzle { ledger: Ledger(level.habits(), scraps), solution }
+  torn_deals
+}
+
+// Every slip allows each of its people a decoy, which is a wrong habit. Two latecomers keep one
+// decoy through all four of their slips, so that they can't be proved at the start. Leaving that to
+// chance would take several times as long.
+fn tear_with_decoys(edit rng: Rng, level: Level, solution: Solution) -> Map<Deal, TornDeal>? {
+  latecomers = rng.sample(Person.all, 2)
+  var decoys =
+    Person.all.map(person => level.habits().filter(it => it != solution.habit_of(person)))
+  var torn_deals = Map<Deal, TornDeal>()
+  for deal in all_deals {
+    (seller, buyer) = (person_in(deal, :seller), person_in(deal, :buyer))
+    torn = try tear_vaguely(
+      edit rng,
+      level,
+      solution.habit_of(seller),
+      solution.habit_of(buyer),
+      decoys[Int(seller)],
+      decoys[Int(buyer)],
+    )
+
+    for person in latecomers {
+      if person != seller and person != buyer { continue }
+      stories = torn.scrap.stories(level.habits(), level.habits())
+      decoys[Int(person)].retain(decoy => stories.any(story => story.habit(person.side) == decoy))
+    }
+
+    torn_deals[deal] = torn
+  }
+
+  torn_deals
 }
 
 // No more than two people share a habit, which keeps the market varied.

@@ -18,9 +18,9 @@ test "every ledger can be set, suits its level, fits its slips, and leaves somet
   for level in Level.all {
     for number in 1..=999 {
       puzzle = set_puzzle(level, number)
-      expect puzzle.ledger.habits.size == [6, 8, 10][Int(level)]
+      expect puzzle.ledger.habits.size == [6, 8, 10, 8][Int(level)]
       expect puzzle.ledger.scraps.any(scrap => scrap.prices[..2].has(none))
-        == (level != :apprentice)
+        == (level is :bookkeeper | :auditor)
       for deal, scrap in puzzle.ledger.scraps {
         expect 4 <= scrap.prices.size <= most_offers
         expect scrap.prices.has(none)
@@ -33,8 +33,10 @@ test "every ledger can be set, suits its level, fits its slips, and leaves somet
   }
 }
 
-test "a player can't get stuck, whichever open deal they choose" (
-  level: Level,
+type HandshakeLevel = Level where it != :magistrate
+
+test "handshakes alone finish the first three levels, whichever open deal is chosen" (
+  level: HandshakeLevel,
   number: LedgerNumber,
   seed: u32,
 ) {
@@ -51,10 +53,10 @@ test "a player can't get stuck, whichever open deal they choose" (
   }
 }
 
-test "most deals start locked, and there's always one that doesn't" {
+test "at the first three levels, most deals start locked, and there's always one that doesn't" {
   set_time_limit(10m)
 
-  level = each(Level.all)
+  level = each(Level.apprentice, :bookkeeper, :auditor)
   for number in 1..=999 {
     expect 1 <= open_deals(Progress(set_puzzle(level, number).ledger)).size <= 5
   }
@@ -95,6 +97,7 @@ test "no ledger of any level has changed since it was published" {
     (Level.apprentice, "a069d8853b4aa5ed"),
     (Level.bookkeeper, "5599f43f923bc819"),
     (Level.auditor, "1e7ca8e5ed12ef1c"),
+    (Level.magistrate, "0d6ec7bab5fab6a6"),
   )
   expect fingerprint(level) == published
 }

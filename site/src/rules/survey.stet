@@ -1,5 +1,5 @@
-// Which deals are locked, open or settled, and which one to try next.
-import ./cast { Deal, all_deals, deal_count }
+// Which deals are locked, open or settled, and what to try next.
+import ./cast { Deal, Person, all_deals, deal_count }
 import ./level { LedgerNumber, Level }
 import ./notes { progress_after }
 import ./progress { Progress }
@@ -13,7 +13,7 @@ pub data Survey {
   story_counts: List<Size>,
   standings: List<Standing>,
   open_deals: List<Deal>,
-  next_deal: Deal?,
+  next_step: Step?,
 }
 
 pub fn Survey.of(progress: Progress) -> Survey {
@@ -28,10 +28,11 @@ pub fn Survey.of(progress: Progress) -> Survey {
       and result.open_deals.has(deal) == progress.is_open(deal)
   }
 
-  claim if result.next_deal is some(next) {
-    progress.is_open(next)
-  } else {
-    progress.is_at_an_end()
+  // A dossier is next only when no deal is open.
+  claim match result.next_step {
+    some(:deal(deal)) => progress.is_open(deal)
+    some(:dossier(person)) => progress.has_no_open_deal() and progress.can_prove(person)
+    none => progress.has_no_open_deal() and progress.has_nobody_to_prove()
   }
 
   story_counts: List<Size> = all_deals.map(deal => progress.possible_stories(deal).size)
@@ -40,7 +41,22 @@ pub fn Survey.of(progress: Progress) -> Survey {
 
   // A deal that would prove a habit comes before one that's only arithmetic.
   next_deal = open_deals.min_by(deal => progress.unproved_in(deal).is_empty())
-  Survey { story_counts, standings, open_deals, next_deal }
+  next_step: Step? = match next_deal {
+    some(deal) => Step.deal(deal)
+    none => first_to_prove(progress).map(person => Step.dossier(person))
+  }
+
+  Survey { story_counts, standings, open_deals, next_step }
+}
+
+fn first_to_prove(progress: Progress) -> Person? {
+  claim if result is some(person) {
+    progress.can_prove(person)
+  } else {
+    progress.has_nobody_to_prove()
+  }
+
+  Person.all.first_where(person => progress.is_provable(person))
 }
 
 fn standing(progress: Progress, deal: Deal, story_count: Size) -> Standing {
@@ -48,12 +64,12 @@ fn standing(progress: Progress, deal: Deal, story_count: Size) -> Standing {
   if story_count == 1 { :open } else { :locked }
 }
 
-// Whatever a save holds, there's a next deal until the ledger is finished. The hint at a locked
+// Whatever a save holds, there's a next step until the ledger is finished. The hint at a locked
 // deal relies on this, and so does the button that closes the books.
-pub proof fn next_deal_until_finished(level: Level, number: LedgerNumber, steps: [Step]) {
+pub proof fn next_step_until_finished(level: Level, number: LedgerNumber, steps: [Step]) {
   claim if set_puzzle(level, number) returns puzzle
       and progress_after(puzzle.ledger, steps) returns progress
       and Survey.of(progress) returns survey {
-    (survey.next_deal is none) == progress.is_finished()
+    (survey.next_step is none) == progress.is_finished()
   }
 }

@@ -9,6 +9,7 @@ import ./scrap { Scrap }
 pub const most_offers = 8
 
 const tries_for_a_deal = 40
+const tries_for_a_vague_deal = 10
 
 pub type Role =
   // It can be solved with nothing known, and proves both habits.
@@ -62,7 +63,10 @@ fn tear(edit rng: Rng, level: Level, role: Role, offers: [Price]) -> Scrap {
   // At least one counteroffer is always lost, so that there's something to restore.
   counteroffers.truncate(min(counteroffers_kept(level, role), offers.size - 3))
   openings: List<Int> = if role == :backward { [rng.below(2)] } else { [0, 1] }
-  kept = openings + counteroffers
+  keeping(offers, openings + counteroffers)
+}
+
+fn keeping(offers: [Price], kept: [Int]) -> Scrap {
   Scrap { prices: List.filled_by(offers.size, at => if kept.has(at) { offers[at] } else { none }) }
 }
 
@@ -104,4 +108,44 @@ fn TornDeal.story_count(self, level: Level, known: [Side]) -> Size {
   sellers: List<Habit> = if known.has(:seller) { [@story.seller] } else { level.habits() }
   buyers: List<Habit> = if known.has(:buyer) { [@story.buyer] } else { level.habits() }
   @scrap.stories(sellers, buyers).size
+}
+
+// A deal that keeps both openings, and still has a story in which the seller has one of these wrong
+// habits, and one in which the buyer has one of those. Returns none if chance doesn't find one.
+pub fn tear_vaguely(
+  edit rng: Rng,
+  level: Level,
+  seller: Habit,
+  buyer: Habit,
+  seller_decoys: [Habit],
+  buyer_decoys: [Habit],
+) -> TornDeal? {
+  for _ in 0..tries_for_a_vague_deal {
+    story = draw_story(edit rng, seller, buyer)
+    offers = story.offers()
+    rivals = keeping(offers, [0, 1]).stories(level.habits(), level.habits())
+    for kept in ways_to_keep(edit rng, offers.size) {
+      scrap = keeping(offers, kept)
+      if rivals.any(rival => seller_decoys.has(rival.seller) and scrap.fits(rival))
+          and rivals.any(rival => buyer_decoys.has(rival.buyer) and scrap.fits(rival)) {
+        return TornDeal { story, scrap }
+      }
+    }
+  }
+
+  none
+}
+
+// Each way to keep the openings and two counteroffers, and then each way to keep them and one. All
+// of them lose something.
+fn ways_to_keep(edit rng: Rng, offer_count: Size) -> List<List<Int>> {
+  var ways = List<List<Int>>()
+  for later in 2..offer_count {
+    ways.push([0, 1, later])
+    for earlier in 2..later { ways.push([0, 1, earlier, later]) }
+  }
+
+  ways.retain(kept => kept.size < offer_count)
+  rng.shuffle(edit ways)
+  ways.sorted_by(kept => -kept.size)
 }

@@ -114,7 +114,7 @@ view Tools(game: game, deal: Deal, on.use: Advice?) {
   </button>
   <button
     type="button"
-    on.click={on.use(describe_hint(deal, game.take_hint(deal), game.next_deal))}
+    on.click={on.use(describe_hint(deal, game.take_hint(deal), game.next_step))}
   >
     <Icon name={icons.lightbulb}/>"Hint"
   </button>
@@ -133,8 +133,8 @@ view Tools(game: game, deal: Deal, on.use: Advice?) {
 }
 
 pub view Onward(game: game, on.finish) {
-  if game.next_deal is some(next) {
-    <button type="button" class="primary" id="onward" on.click={game.choose(:deal(next))}>
+  if game.next_step is some(next) {
+    <button type="button" class="primary" id="onward" on.click={game.choose(next)}>
       "Next deal"<Icon name={icons.arrow_right}/>
     </button>
   } else {

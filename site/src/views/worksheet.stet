@@ -10,7 +10,14 @@ import ../words/working { describe_fault, offer_name, working }
 
 // Beneath the offers is the `reply` to what the player last asked for, or else the first fault, or
 // else `advice`. While the deal is playing out, `reached` is the offer that's being spoken.
-pub view Worksheet(game: game, deal: Deal, reached: Size?, reply: Advice?, advice: Advice, on.edit) {
+pub view Worksheet(
+  game: game,
+  deal: Deal,
+  reached: Size?,
+  reply: Advice?,
+  advice: Advice,
+  on.edit,
+) {
   var focused: Size? = none
 
   // This is what has been typed in the focused field, which may not be a price yet.

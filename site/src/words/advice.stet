@@ -4,6 +4,7 @@ import ../rules/finding { Finding }
 import ../rules/habit { Habit }
 import ../rules/hint { Hint }
 import ../rules/progress { Progress }
+import ../rules/step { Step }
 import ../rules/verdict { Verdict }
 import ./working { describe_fault, offer_name }
 
@@ -67,20 +68,29 @@ pub fn congratulation(price: Int, proved: [Person], unlocked: Size) -> Text {
   words
 }
 
-// `next` is an open deal, to send the player to if this one is locked.
-pub fn describe_hint(deal: Deal, hint: Hint, next: Deal?) -> Advice {
+// `next` is where to send the player if this deal is locked.
+pub fn describe_hint(deal: Deal, hint: Hint, next: Step?) -> Advice {
   text = match hint {
     :not_habit(side, habit) => "{person_in(deal, side).title}’s habit isn’t “{habit.title}”."
     :price(at, price) => "{offer_name(deal, at)} was {price}."
     :habit(side, habit) => "{person_in(deal, side).title}’s habit is “{habit.title}”."
     :nothing_wrong => "It’s all correct. Shake on it!"
-    :locked => {
-      open = next else panic("a ledger that isn't finished always has an open deal")
-      "This deal can’t be proved yet. Try {person_in(open, :buyer).title} at {person_in(open, :seller).title}’s stall."
-    }
+    :locked => return redirection(next else panic("an unfinished ledger always has a next step"))
   }
 
   Advice { text }
+}
+
+fn redirection(next: Step) -> Advice {
+  match next {
+    :deal(open) => Advice {
+      text: "This deal can’t be proved yet. Try {person_in(open, :buyer).title} at {person_in(open, :seller).title}’s stall.",
+    }
+    :dossier(person) => Advice {
+      text: "No deal can be proved yet, but only one habit fits all four of {person.title}’s slips.",
+      leads: [person],
+    }
+  }
 }
 
 // For example, "2 of the 8 habits fit all four slips."

@@ -14,9 +14,11 @@ spec fn Progress.covers(self, other: Progress) -> Bool {
 }
 
 // Whether every player who plays on to an end gets at least this far, whatever order they choose.
-spec fn Progress.is_unavoidable(self) -> Bool {
+spec fn Progress.is_unavoidable(self, uses_dossiers: Bool) -> Bool {
   every solution: Solution, player: Progress {
-    if @ledger.allows(solution) and identical(player.ledger, @ledger) and player.is_at_an_end() {
+    if @ledger.allows(solution)
+        and identical(player.ledger, @ledger)
+        and player.is_at_an_end(uses_dossiers) {
       player.covers(self)
     }
   }
@@ -37,12 +39,12 @@ proof fn stays_open(behind: Progress, ahead: Progress, solution: Solution, deal:
   }
 }
 
-proof fn open_deal_is_unavoidable(progress: Progress, deal: Deal) {
-  require progress.is_unavoidable()
+proof fn open_deal_is_unavoidable(progress: Progress, deal: Deal, uses_dossiers: Bool) {
+  require progress.is_unavoidable(uses_dossiers)
   claim every solution: Solution, player: Progress {
     if progress.ledger.allows(solution)
         and identical(player.ledger, progress.ledger)
-        and player.is_at_an_end()
+        and player.is_at_an_end(uses_dossiers)
         and progress.is_open(deal) {
       player.settled_story(deal) is not none
     }
