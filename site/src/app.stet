@@ -51,7 +51,8 @@ view OpenLedger(edition: Edition) {
       <p class="intro">
         "Each slip is one deal, with the " <b class="sellers">"seller’s offers"</b> " above the "
         <b class="buyers">"buyer’s"</b>
-        ". Work out how everyone haggles, and restore what’s torn away."
+        ". Work out how everyone haggles, and restore what’s torn away. "
+        "A name opens that person’s dossier."
       </p>
       <Board game={@game}/>
     </section>

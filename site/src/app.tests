@@ -1,6 +1,10 @@
-import test_tabs { css, open_tab, wait }
-import ./playing { deals_that_are, settle_first_deal, slip }
+import test_tabs { BrowserTab, css, open_tab, wait }
+import ./playing {
+  advice, deals_that_are, hints_taken, leads, pick, score, settle_first_deal, slip, try_to_prove,
+}
+import ./rules/cast { Person, all_deals }
 import ./rules/haggle { Story }
+import ./rules/setter { set_puzzle }
 
 with test_tabs
 
@@ -34,6 +38,7 @@ test "the help opens and closes, and its example is a true deal" {
   example = Story { seller: :half, buyer: :four, ask: 41, bid: 20 }
   expect tab.texts(css(".example b")) == example.offers().map(offer => "{offer}")
   expect tab.has_text(css("figcaption"), "so the price is {example.price()}.")
+  expect tab.texts(css("dialog h3")).has("Dossiers")
   tab.press("escape")
   expect tab.count(css("dialog")) == 0 and tab.is_focused("How to play")
 }
@@ -68,4 +73,89 @@ test "random clicking and typing never breaks the page" {
   settle_first_deal(tab)
   tab.run_random_steps(100)
   expect tab.count(css("#board .slip")) == 16
+}
+
+const magistrate = "/?level=magistrate&number=1"
+
+// Whose dossier is showing, if just one habit fits them and they aren't proved yet.
+fn provable_on_show(tab: BrowserTab) -> Person? {
+  if not tab.is_visible("1 of the 8 habits fits all four slips.")
+      or not tab.is_visible("Prove it") {
+    return none
+  }
+
+  Person.all.first_where(it => tab.texts(css("#dossier h2")) == ["{it.title}’s dossier"])
+}
+
+test "a magistrate starts with every deal locked, at the dossier of someone who can be proved" {
+  tab = open_tab("/")
+  tab.click("Magistrate")
+  tab.reload()
+  expect deals_that_are(tab, "locked").size == 16 and tab.count(css(".cards li")) == 8
+  expect provable_on_show(tab) == :mira and tab.count(css(":focus")) == 0
+}
+
+test "while no deal is open, a hint leads to someone who can be proved, and isn't counted" {
+  tab = open_tab(magistrate)
+  for deal in 0..16 {
+    tab.click(css("#slip-{deal}"))
+    tab.click("Hint")
+    expect advice(tab)
+      == "No deal can be proved yet, but only one habit fits all four of Mira’s slips."
+    expect leads(tab) == ["Open Mira’s dossier"]
+  }
+
+  tab.click("Open Mira’s dossier")
+  expect provable_on_show(tab) == :mira and hints_taken(tab, "magistrate-1") == 0
+}
+
+test "Next deal, proofs and handshakes finish a magistrate's ledger" {
+  set_time_limit(3m)
+
+  solution = set_puzzle(:magistrate, 1).solution
+  tab = open_tab(magistrate)
+  var proofs = 0
+  loop {
+    if tab.count(css("#dossier")) == 1 {
+      expect deals_that_are(tab, "open") == []
+      person = provable_on_show(tab) else panic("nobody can be proved in this dossier")
+      try_to_prove(tab, solution.habit_of(person).title)
+      proofs += 1
+    } else {
+      for person in Person.all {
+        if tab.count(css("[aria-label=\"{person.title}’s habit\"]")) == 1 {
+          pick(tab, person.title, solution.habit_of(person).title)
+        }
+      }
+
+      deal = all_deals.first_where(it => tab.count(css("#slip-{it}[aria-current]")) == 1)
+        else panic("no deal is current")
+      for at, price in solution.story(deal).offers() {
+        if tab.count(css("#offer-{at}")) == 1 { tab.type(css("#offer-{at}"), "{price}") }
+      }
+
+      tab.click("Shake on it")
+    }
+
+    if tab.is_visible("Close the books") { break }
+    tab.press_in("Next deal", "enter")
+    expect tab.is_focused(css(".panel"))
+  }
+
+  tab.reload()
+  expect score(tab) == "8/8 habits, 16/16 deals" and proofs >= 2
+  tab.click("Close the books")
+  expect tab.has_text(css(".summary"), "You restored Magistrate No. 1 without a hint.")
+}
+
+test "a magistrate's page and its four levels fit any width" {
+  set_time_limit(120s)
+
+  tab = open_tab("/?level=magistrate&number=998")
+  for width in [340, 390, 768, 994, 1024, 1218, 1366] {
+    tab.resize(width, 800)
+    expect not tab.overflows_horizontally(css("html"))
+    levels = tab.bounding_boxes(css(".levels a"))
+    expect levels.size == 4 and levels.all(level => level.y == levels[0].y)
+  }
 }

@@ -218,3 +218,23 @@ test "if another tab's save takes a dossier's control away, the focus goes to th
   tab.store(:local, save, `{}`)
   expect tab.is_focused(css("#dossier"))
 }
+
+test "at a magistrate's ledger, the focus goes to the dossier where it would go to the deal" {
+  tab = open_tab("/?level=magistrate&number=1")
+  tab.store(:local, "ledger-magistrate-1", `{"hints":1}`)
+  tab.click(css("#slip-5"))
+  tab.press_in("Start over", "enter")
+  tab.press_in("Rub it all out", "enter")
+  expect focused(tab) == "Mira’s dossier"
+
+  tab.click("Next ledger")
+  tab.focus("Prove it")
+  tab.back()
+  expect number(tab) == "No. 1" and focused(tab) == "Mira’s dossier"
+
+  tab.store(:local, "ledger-magistrate-1", `{"later_steps":["mira"]}`)
+  expect focused(tab) == "Mira’s dossier"
+  tab.store(:local, "ledger-magistrate-1", `{"later_steps":[`)
+  tab.press_in("Dismiss", "enter")
+  expect tab.is_focused(css("#person-mira"))
+}

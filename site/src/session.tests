@@ -213,6 +213,15 @@ test "a dossier's answer goes once another tab has put it out of date" {
   expect advice(tab).starts_with("Cross off the habits") and tab.is_focused("Prove it")
 }
 
+test "a hint stops naming someone once another tab has proved them" {
+  tab = open_tab("/?level=magistrate&number=1")
+  tab.click(css("#slip-15"))
+  tab.click("Hint")
+  expect advice(tab).ends_with("Mira’s slips.")
+  tab.store(:local, "ledger-magistrate-1", `{"later_steps":["mira"]}`)
+  expect advice(tab).starts_with("Locked:")
+}
+
 test "work that couldn't be saved isn't lost by a click on the next ledger" {
   tab = open_tab("/")
   tab.set_storage_full(true)

@@ -2,6 +2,7 @@
 import icons { Icon }
 import ../rules/cast { Deal, person_in }
 import ../rules/draft { Draft }
+import ../rules/step { Step }
 import ../session { game }
 import ../words/advice { Advice, advice_on, congratulation, describe_hint, refusal }
 import ./counter { Counter }
@@ -11,7 +12,7 @@ import ./scene { Scene }
 import ./worksheet { Worksheet }
 
 // The answer to something that the player asked for, and how things stood when it was given.
-data Reply { advice: Advice, draft: Draft, open_deals: List<Deal>, story_count: Size }
+data Reply { advice: Advice, draft: Draft, open_deals: List<Deal>, story_count: Size, next: Step? }
 
 pub view DealPanel(game: game, deal: Deal, on.finish) {
   // This lasts until the player changes something, or another tab puts it out of date.
@@ -31,6 +32,7 @@ pub view DealPanel(game: game, deal: Deal, on.finish) {
       draft: game.draft(deal),
       open_deals: game.open_deals,
       story_count: game.story_counts[deal],
+      next: game.next_step,
     }
   }
 

@@ -55,6 +55,7 @@ li { margin: 0; }
   padding: 0.2rem 0.5rem;
   line-height: 1.15;
   text-align: start;
+  white-space: normal;
 }
 
 .habit :global(svg) { flex: none; }

@@ -53,6 +53,18 @@ pub view Help(on.close) {
         </span>
       </li>
     </ul>
+    <h3>"Dossiers"</h3>
+    <p>
+      "Pick a name to read that person’s four slips together. A habit fits if each of the four has "
+      "a story with it, given the habits proved so far. Cross off the ones that don’t. "
+      "Crosses are only your notes, and are never judged."
+    </p>
+    <p>
+      "Pencil in a habit and press " <b>"Prove it"</b> ". If it alone fits, it’s proved, and may "
+      "unlock deals. If others fit too, it has to wait. If it doesn’t fit, you’re told which slip "
+      "rules it out, and that counts as a hint. "
+      "A Magistrate’s ledger starts with every deal locked, so begin in a dossier."
+    </p>
     <p>
       "Every ledger has exactly one solution. The clerk will do the sums for a proved habit, "
       "and that doesn’t count as a hint."

@@ -79,6 +79,7 @@ button:hover:enabled { background: #ffffff1c; }
 
 @media (width <= 36rem) {
   nav { font-size: 0.88rem; }
-  .levels a { padding: 0 0.5rem; }
+  .levels { flex-wrap: wrap; }
+  .levels a { padding: 0 0.4rem; }
   .score { order: 3; flex: 1 1 100%; justify-content: center; font-size: 0.9rem; }
 }
