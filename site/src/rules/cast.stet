@@ -40,6 +40,9 @@ pub fn deal_between(one: Person, other: Person) -> Deal {
 // This person's four deals, in the board's order.
 pub fn deals_of(person: Person) -> List<Deal> {
   claim every deal: Deal { result.has(deal) == (person_in(deal, person.side) == person) }
+  claim every later in 0..result.size {
+    every earlier in 0..later { result[earlier] < result[later] }
+  }
 
   all_deals.filter(deal => person_in(deal, person.side) == person)
 }

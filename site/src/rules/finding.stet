@@ -46,6 +46,7 @@ pub fn judge_habit(progress: Progress, person: Person, penciled: Habit?) -> Find
     if not progress.habits_in(deal, person.side).has(habit) { return :ruled_out(habit, deal) }
   }
 
+  prove progress.fits(person, habit)
   var after = progress
   if not after.prove_habit(person) { return :not_alone }
   :proved(deals_of(person).count(deal => {

@@ -7,10 +7,10 @@ import ./scrap { Scrap }
 // A ledger holds only what the player is shown, and not its own answer.
 pub type Ledger { pub readonly habits: List<Habit>, pub readonly scraps: [Scrap; deal_count] }
   // A habit that was listed twice would count each of its stories twice, and so lock its deals.
-  claim @habits.all_distinct(habit => habit)
+  claim @habits.all_distinct(habit => habit) and @habits.size <= Habit.all.size
 
 pub fn Ledger.new(take habits: List<Habit>, take scraps: [Scrap; deal_count]) -> Ledger {
-  proved require habits.all_distinct(habit => habit)
+  proved require habits.all_distinct(habit => habit) and habits.size <= Habit.all.size
 
   Ledger { habits, scraps }
 }

@@ -58,7 +58,7 @@ pub fn progress_after(ledger: Ledger, steps: [Step]) -> Progress {
 }
 
 // Where a player stood just after the last of these steps.
-spec fn reached_by(ledger: Ledger, steps: [Step]) -> Progress {
+pub spec fn reached_by(ledger: Ledger, steps: [Step]) -> Progress {
   last = steps.last() else return Progress(ledger)
   var progress = reached_by(ledger, steps[..steps.size - 1])
   match last {

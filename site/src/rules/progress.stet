@@ -83,6 +83,9 @@ pub spec fn Progress.has_one_story(self, deal: Deal) -> Bool {
 
 // The stories that fit this deal's scrap, given the habits that have been proved.
 pub fn Progress.possible_stories(self, deal: Deal) -> List<Story> {
+  claim terminates
+  claim never panics
+
   // None is left out, made up or listed twice, so the list's size is the true number of stories.
   claim every story: Story { result.has(story) == @could_be(deal, story) }
   claim result.all_distinct(story => story)
@@ -149,6 +152,7 @@ pub fn Progress.settle(edit self, deal: Deal) -> ignorable Bool {
 
 // Whether this slip, read by itself, has a story in which this side has this habit.
 pub spec fn Progress.slip_allows(self, deal: Deal, side: Side, habit: Habit) -> Bool {
+  opaque
   any story: Story { @could_be(deal, story) and story.habit(side) == habit }
 }
 
@@ -185,9 +189,18 @@ pub spec fn Progress.has_nobody_to_prove(self) -> Bool {
 pub fn Progress.habits_in(self, deal: Deal, side: Side) -> List<Habit> {
   claim every habit: Habit { result.has(habit) == @slip_allows(deal, side, habit) }
   claim result.all_distinct(habit => habit)
+  claim (result.size > 1) == @leaves_in_doubt(deal, side)
 
   stories = @possible_stories(deal)
-  @ledger.habits.filter(habit => stories.any(story => story.habit(side) == habit))
+  habits = @ledger.habits.filter(habit => stories.any(story => story.habit(side) == habit))
+  prove every habit: Habit { habits.has(habit) == @slip_allows(deal, side, habit) }
+  prove if habits.size > 1 {
+    habits[0] != habits[1]
+      and @slip_allows(deal, side, habits[0])
+      and @slip_allows(deal, side, habits[1])
+  }
+
+  habits
 }
 
 // The people whose habit differs among this deal's stories, with the buyer first.
@@ -201,9 +214,15 @@ pub fn Progress.in_doubt(self, deal: Deal) -> List<Person> {
 }
 
 pub fn Progress.fitting_habits(self, person: Person) -> List<Habit> {
+  claim terminates
+  claim never panics
+
   // None is left out, made up or listed twice, so the list's size is the true number that fit.
   claim every habit: Habit { result.has(habit) == @fits(person, habit) }
   claim result.all_distinct(habit => habit)
+  claim every habit: Habit {
+    @alone_fits(person, habit) == (result.size == 1 and result[0] == habit)
+  }
 
   // A person's real habit is never ruled out.
   claim every solution: Solution {
@@ -211,7 +230,23 @@ pub fn Progress.fitting_habits(self, person: Person) -> List<Habit> {
   }
 
   allowed = deals_of(person).map(deal => @habits_in(deal, person.side))
-  @ledger.habits.filter(habit => allowed.all(habits => habits.has(habit)))
+  fitting = @ledger.habits.filter(habit => allowed.all(habits => habits.has(habit)))
+  prove every habit: Habit { fitting.has(habit) == @fits(person, habit) } by {
+    fitting_is_listed(self, person, habit)
+  }
+
+  prove if fitting.size > 1 {
+    fitting[0] != fitting[1] and @fits(person, fitting[0]) and @fits(person, fitting[1])
+  }
+
+  prove if fitting.size == 1 { @alone_fits(person, fitting[0]) }
+  prove every solution: Solution {
+    if @ledger.allows(solution) { @fits(person, solution.habit_of(person)) }
+  } by {
+    if @ledger.allows(solution) { true_habit_fits(self, solution, person) }
+  }
+
+  fitting
 }
 
 pub fn Progress.is_provable(self, person: Person) -> Bool {
@@ -273,6 +308,9 @@ pub fn is_solvable(ledger: Ledger, uses_dossiers: Bool = false) -> Bool {
     }
 
     for person in Person.all {
+      invariant identical(progress.ledger, ledger) and progress.is_unavoidable(uses_dossiers)
+
+      proof proof_is_unavoidable(progress, person, uses_dossiers)
       if uses_dossiers and progress.proved_habit(person) is none { progress.prove_habit(person) }
     }
 

@@ -21,6 +21,9 @@ pub fn Scrap.fits(self, story: Story) -> Bool {
 
 // Every story that fits this scrap, in which the two people have one of these habits each.
 pub fn Scrap.stories(self, sellers: [Habit], buyers: [Habit]) -> List<Story> {
+  require sellers.size <= Habit.all.size and buyers.size <= Habit.all.size
+  claim terminates
+  claim never panics
   claim every story: Story {
     result.has(story) == (sellers.has(story.seller) and buyers.has(story.buyer) and @fits(story))
   }
@@ -33,6 +36,7 @@ pub fn Scrap.stories(self, sellers: [Habit], buyers: [Habit]) -> List<Story> {
   habits = pairs(sellers, buyers)
   var found = List<Story>()
   for done, (seller, buyer) in habits {
+    invariant found.size <= done * top_price * top_price
     invariant every story: Story {
       found.has(story) == (habits[..done].has((story.seller, story.buyer)) and @fits(story))
     }
@@ -45,20 +49,31 @@ pub fn Scrap.stories(self, sellers: [Habit], buyers: [Habit]) -> List<Story> {
 }
 
 fn pairs<T: Copy + Equal>(firsts: [T], seconds: [T]) -> List<(T, T)> {
+  require firsts.size <= top_price and seconds.size <= top_price
+  claim terminates
+  claim never panics
+  claim result.size <= top_price * top_price
   claim every a: T, b: T { result.has((a, b)) == (firsts.has(a) and seconds.has(b)) }
   claim if firsts.all_distinct(a => a) and seconds.all_distinct(b => b) {
     result.all_distinct(pair => pair)
   }
 
   var all = List<(T, T)>()
-  for first in firsts { all.extend(seconds.map(second => (first, second))) }
+  for done, first in firsts {
+    invariant all.size <= done * top_price
+
+    all.extend(seconds.map(second => (first, second)))
+  }
+
   all
 }
 
 // An opening offer that's torn away could have been anything.
 fn possible_prices(written: Price?) -> List<Price> {
   claim every price: Price { result.has(price) == (written is none or written == price) }
-  claim result.all_distinct(price => price)
+  claim result.all_distinct(price => price) and result.size <= top_price
+  claim terminates
+  claim never panics
 
   if written is some(price) { return [price] }
   var prices = List<Price>()

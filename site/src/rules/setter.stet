@@ -6,7 +6,7 @@ import ./cast {
 import ./habit { Habit, Side }
 import ./ledger { Ledger, Opening, Solution }
 import ./level { LedgerNumber, Level }
-import ./magistrate { suits_magistrate }
+import ./magistrate { has_two_latecomers, needs_more_than, starts_vague, suits_magistrate }
 import ./progress { Progress, is_solvable }
 import ./scrap { Scrap }
 import ./tearing { Role, TornDeal, tear_deal, tear_vaguely }
@@ -45,6 +45,12 @@ pub fn set_puzzle(level: Level, number: LedgerNumber) -> Puzzle {
       (any deal: Deal { player.is_open(deal) })
         or (level == :magistrate and any person: Person { player.can_prove(person) })
     }
+  }
+
+  claim if level == :magistrate {
+    starts_vague(result.ledger)
+      and has_two_latecomers(result.ledger)
+      and every person: Person { needs_more_than(result.ledger, person) }
   }
 
   claim result.ledger.habits == level.habits()
