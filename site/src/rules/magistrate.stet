@@ -75,12 +75,8 @@ fn after_one_proof(ledger: Ledger, person: Person) -> Progress {
   var progress = Progress(ledger)
   progress.prove_habit(person)
   loop {
-    invariant identical(progress.ledger, ledger)
-    invariant if Progress(ledger).can_prove(person) { progress.proved_habit(person) is not none }
-
     var has_settled_any = false
     for deal in 0..deal_count {
-      invariant identical(progress.ledger, ledger)
       invariant if Progress(ledger).can_prove(person) { progress.proved_habit(person) is not none }
       invariant every done: Deal {
         has_settled_any or done >= deal or not progress.is_open(done)

@@ -46,6 +46,7 @@ pub fn progress_after(ledger: Ledger, steps: [Step]) -> Progress {
 
   var progress = Progress(ledger)
   for done, step in steps {
+    // The loop follows `reached_by`, one step at a time.
     invariant identical(progress, reached_by(ledger, steps[..done]))
 
     match step {

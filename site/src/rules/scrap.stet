@@ -36,7 +36,6 @@ pub fn Scrap.stories(self, sellers: [Habit], buyers: [Habit]) -> List<Story> {
   habits = pairs(sellers, buyers)
   var found = List<Story>()
   for done, (seller, buyer) in habits {
-    invariant found.size <= done * top_price * top_price
     invariant every story: Story {
       found.has(story) == (habits[..done].has((story.seller, story.buyer)) and @fits(story))
     }

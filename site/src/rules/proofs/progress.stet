@@ -58,24 +58,11 @@ proof fn open_deal_is_unavoidable(progress: Progress, deal: Deal, uses_dossiers:
 // A habit that fits is on the list, since everyone has a slip.
 proof fn fitting_is_listed(progress: Progress, person: Person, habit: Habit) {
   claim if progress.fits(person, habit) { progress.could_have(person, habit) }
-
-  deal: Deal = if person.side == :seller { Int(person) } else { (Int(person) - 4) * 4 }
-  prove person_in(deal, person.side) == person
-  prove if progress.fits(person, habit) { progress.slip_allows(deal, person.side, habit) }
 }
 
 proof fn true_habit_fits(progress: Progress, solution: Solution, person: Person) {
   require progress.ledger.allows(solution)
   claim progress.fits(person, solution.habit_of(person))
-
-  prove every deal: Deal {
-    person_in(deal, person.side) != person
-      or progress.slip_allows(deal, person.side, solution.habit_of(person))
-  } by {
-    prove progress.could_be(deal, solution.story(deal))
-    prove person_in(deal, person.side) != person
-      or solution.story(deal).habit(person.side) == solution.habit_of(person)
-  }
 }
 
 // Knowing more never makes another habit fit.
@@ -90,12 +77,11 @@ proof fn stays_provable(
   require ahead.covers(behind) and behind.alone_fits(person, habit)
   claim ahead.alone_fits(person, habit)
 
+  // The true habit still fits.
   true_habit_fits(behind, solution, person)
   true_habit_fits(ahead, solution, person)
-  prove every deal: Deal, story: Story {
-    if ahead.could_be(deal, story) { behind.could_be(deal, story) }
-  }
 
+  // No slip allows a habit that it didn't before.
   prove every deal: Deal, other: Habit {
     if ahead.slip_allows(deal, person.side, other) { behind.slip_allows(deal, person.side, other) }
   }
