@@ -2,6 +2,7 @@
 // haggling with the real code.
 import random
 import ./cast { Deal, person_in }
+import ./finding { judge_habit }
 import ./habit { Habit, Price }
 import ./haggle { Story }
 import ./level { LedgerNumber, Level }
@@ -46,6 +47,13 @@ fn Model.stories(self, deal: Deal) -> List<Story> {
 fn Model.fitting(self, person: Person) -> List<Habit> {
   own = all_deals.filter(deal => person_in(deal, person.side) == person).map(deal => @stories(deal))
   Habit.all.filter(habit => own.all(stories => stories.any(it => it.habit(person.side) == habit)))
+}
+
+fn Model.in_doubt(self, deal: Deal) -> List<Person> {
+  stories = @stories(deal)
+  [person_in(deal, :buyer), person_in(deal, :seller)].filter(
+    person => stories.any(it => it.habit(person.side) != stories[0].habit(person.side))
+  )
 }
 
 fn Model.handshakes(self) -> List<Step> {
@@ -102,11 +110,21 @@ test "in any order of handshakes and proofs, the rules agree with the model and 
   while model.settled.size < 16 {
     expect level == :magistrate or not model.handshakes().is_empty()
     step = rng.choice(model.handshakes() + model.proofs()) else panic("the player is stuck")
+    open_before = model.handshakes().size
     model.make(step)
     match step {
       :deal(deal) => expect progress.settle(deal)
-      :dossier(person) => expect progress.prove_habit(person)
+      :dossier(person) => {
+        expect judge_habit(progress, person, model.known.get(person))
+          == :proved(model.handshakes().size - open_before)
+        expect progress.prove_habit(person)
+      }
     }
+
+    // A locked deal always has someone to name.
+    deal = rng.below(16)
+    expect progress.in_doubt(deal) == model.in_doubt(deal)
+    expect model.in_doubt(deal).is_empty() == (model.stories(deal).size == 1)
 
     person = Person.all[rng.below(8)]
     expect progress.fitting_habits(person) == model.fitting(person)
