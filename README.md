@@ -94,14 +94,19 @@ proved for the code in site/src/rules, and not for the page that calls it.
 - **Enough is revealed.** Every ledger that's set has a solution, and no other habit for anyone, or
   other price anywhere, fits what's shown. The setter gets there by trial: this rule is checked on
   every call, by a check that's proved sound, and a ledger that fails is drawn again. That the
-  setter finishes is only tested, for all 2,997 ledgers.
-- **A player can't get stuck.** Whichever deals they've settled, in whatever order, an unfinished
-  ledger has an open deal, and one is chosen as the next. This rests on the same check, made on
-  every call.
+  setter finishes is only tested, for all 3,996 ledgers.
+- **A player can't get stuck.** After any handshakes and proofs, in whatever order, an unfinished
+  ledger has an open deal, or at Magistrate an open deal or a person who can be proved. One is
+  chosen as the next, and it's a person only if no deal is open. This rests on the same check, made
+  on every call.
+- **A Magistrate's ledger needs its dossiers.** At the start, every slip allows each of its people
+  at least two habits, and at least two people can't be proved. No order of handshakes with just one
+  proof finishes it. These are checked on every call too, by a check that's proved sound.
 - **Work is kept.** An accepted handshake counts when the notes are next read, and every other deal
-  stays settled or unsettled as it was. A refused one changes nothing. Writing a price or a habit
-  changes only that entry, and rubbing out clears only that deal's prices. That the notes reach the
-  browser's storage, and come back, is only tested.
+  stays settled or unsettled as it was. A refused one changes nothing. An accepted proof counts too,
+  and changes no deal and nobody else's habit. Writing a price, a habit or a cross changes only that
+  entry, except that a pencil and a cross on the same habit clear each other. Rubbing out clears
+  only that deal's prices. That the notes reach the browser's storage, and come back, is only tested.
 - **No more than two people share a habit,** and every habit is on the level's list.
 - **A proved habit unlocks other deals.** Settling a deal proves both of its habits and nobody
   else's, and from then on no other habit is tried for those two. A habit or a deal that counts as
@@ -109,6 +114,15 @@ proved for the code in site/src/rules, and not for the page that calls it.
 - **The number of stories is true.** It counts every story that fits the slip, the list of habits
   and the habits proved so far, once each, and no other. An unsettled deal is open exactly when that
   number is 1.
+- **The number of habits that fit is true.** It counts each habit that all four slips allow, once,
+  and no other. A person's real habit always fits.
+- **A habit is proved only when the slips leave no other.** Prove it accepts the penciled habit
+  exactly when it alone fits. Any habit that fits along with others gets one and the same answer,
+  right or wrong, and changes nothing. One that doesn't fit is refused by the first slip that rules
+  it out, crossed off and counted as a hint. How many deals a proof unlocks, and the words of these
+  answers, are only tested.
+- **The people in doubt at a deal** are just those whose habit differs among its stories. That a
+  locked deal always has one, and that the advice names them, is only tested.
 - **The judging is fair.** A deal is accepted exactly when the search leaves one story and the
   player has written it, so nothing that could be wrong is accepted. An entry is never marked as a
   mistake while all that's written in its deal agrees with some story. Once a deal is filled in, a
@@ -118,7 +132,7 @@ proved for the code in site/src/rules, and not for the page that calls it.
 - **Hints are true.** A hint never gives a wrong price or habit, rules out the right habit, or
   repeats what the player has written. It's refused only at a locked deal, and says that all is
   correct only when it is. One that gives nothing away isn't counted. That a hint is written in the
-  right place is only tested.
+  right place, or crosses off the right habit, is only tested.
 - **The clerk is honest.** It leaves alone all that's written, and the blanks of anyone whose habit
   isn't proved. If the deal is true so far, every price that it works out is true, and given both
   habits and both openings it finishes the deal. It goes no further than a mistake that's already
@@ -128,23 +142,31 @@ proved for the code in site/src/rules, and not for the page that calls it.
 
 - A separate, plain model plays from the words on the cards, and matches the haggling for every pair
   of habits. Rewording a card fails that test until the model has the new words.
+- Another plain model makes handshakes and proofs in a random order, and matches the habits that fit,
+  the people in doubt and the deals unlocked, in a sample of ledgers. It also checks all 999 of the
+  Magistrate's.
 - No ledger has changed since it was published, and a save from the first release still reads.
 - Every ledger fits its slips, has something to restore in each deal, and loses opening offers only
-  at the two harder levels. In each, most deals start locked.
-- Hints and handshakes finish a ledger, whatever its save held, and the final accounts add up. These
-  are tried on a sample of ledgers.
+  at Bookkeeper and Auditor. In each, most deals start locked.
+- Hints, handshakes and proofs finish a ledger, whatever its save held, and the final accounts add
+  up. These are tried on a sample of ledgers.
 - Every counteroffer's line in the speech bubbles is pinned. In a sample of ledgers, each bubble has
   the right speaker and price, and any coins that it names are the ones that were given. In a sample
   of deals, nobody is offered a better price than the one that's paid.
-- All of the page: the slips, the worksheet and its working, the cards and their examples, the
-  ruler, the playback, links, saving, damaged saves and their notice, full storage, two tabs, a tab
-  that has missed a save, the keyboard's focus, small screens and random clicking. The notice has
-  the role of an alert, but no screen reader has been tried.
+- All of the page: the slips, the worksheet and its working, the dossiers, the crosses, the cards
+  and their examples, the ruler, the playback, links, saving, damaged saves and their notice, full
+  storage, two tabs, a tab that has missed a save, the keyboard's focus, small screens and random
+  clicking. The notice has the role of an alert, and a crossed habit's name says that it's crossed
+  off, but no screen reader has been tried.
+
+Speed was only measured by hand. In Chromium, half of the Magistrate's ledgers opened within 40 ms,
+and the slowest of the 999 took 150 ms.
 
 ## The code
 
 - site/src/rules has the habits, the search, the setter and the judging, with no vars or views.
-  Its proofs/progress.stet has the argument that the order of play doesn't matter.
+  Its proofs/ has the arguments that the order of play doesn't matter, and that one proof is never
+  enough for a magistrate.
 - site/src/words has what the page says: the working, the advice and the hagglers' lines.
 - site/src/views draws it, in HTML and SVG. session.stet holds the game that's being played,
   shelf.stet says which ledger that is, and focus.stet keeps the keyboard's place.
@@ -160,5 +182,7 @@ It uses Stet's look, icons, dialog, toasts, menus and tooltips. These parts were
   it has to keep that shape on a phone.
 - toasts, for the notice of an unreadable save: a toast that stays covers Shake on it on a laptop.
   The notice is the look's alert, at the top of the ledger.
+- dialog, for a dossier: a Magistrate's ledger opens at one, and a dialog would take the focus as
+  the page loads, and cover the board and the cards.
 - tabs: the levels are links, each with an address of its own.
 - shortcuts and extra/undo: there are few commands, and an entry is undone by typing over it.
