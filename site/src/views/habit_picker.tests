@@ -28,6 +28,7 @@ test "at any level and width, the menu's columns are as even as they can be" {
 
   level = each(Level.all)
   tab = open_tab("/?level={level.name}&number=1")
+  if level == :magistrate { tab.click(css("#slip-0")) }
   for width in [340, 768, 1024, 1280, 1920] {
     tab.resize(width, 900)
     sizes = column_sizes(tab)
