@@ -10,6 +10,8 @@ Work out the eight habits, and put back the missing prices.
 3. Both habits are now proved, which can unlock those people's other deals. Restore all sixteen.
 4. Or pick a nameplate, to read that person's four slips together in their **dossier**. Cross off
    the habits that can't be theirs, pencil in the one that's left, and **prove it**.
+5. Once both of a deal's habits are proved, the rest is often arithmetic. **Settle the sums** has
+   the clerk settle all such deals in one press.
 
 Apprentice, Bookkeeper and Auditor have 6, 8 and 10 habits on the list, and the last two also lose
 some opening offers. Magistrate has 8, and can't be finished without the dossiers. Each level has
@@ -49,15 +51,25 @@ It's written in Stet, and Stet's pages are experimental. It has been tried only 
 - **A Magistrate's ledger starts with every deal locked,** and loses no opening offer. No single
   slip gives away a habit, at least two people can't be proved until someone else has been, and
   handshakes with just one proof never finish it.
+- **A deal is only sums** when it's unsettled, both of its habits are proved, and its slip has both
+  opening offers. A penciled habit or opening doesn't count. Settle the sums is disabled while
+  there's no such deal.
+- **Settle the sums doesn't ask.** One press settles all of those deals, just as handshakes in the
+  board's order would, and replaces any prices penciled in them, right or wrong. It never proves a
+  habit or costs a hint. No bubbles play for them, but each has its Replay.
+- **The clerk says how many deals were settled,** in a toast. A tab that has missed a save settles
+  and counts only what's left, and says so if that's nothing.
 - **A save lists proofs and handshakes in the order that they were made.** One that the slips didn't
   allow at that point is passed over.
 - **Rub out doesn't ask.** One press clears all of a deal's penciled prices, with no undo.
 - **The keyboard keeps its place.** After Rub out, the focus is in the deal's first blank price.
-  After a proof, as after a handshake, it's on Next deal. After Start over, or the finale's link to
-  the next ledger, it's on the deal or dossier that's showing. It stays on a level or an arrow
-  that's used, or goes to the other arrow at No. 1 and No. 999. Loading the page doesn't move it,
-  and nor does a save in another tab. If such a save, or Back or Forward, takes away the control
-  that has the focus, it goes to the deal or dossier.
+  After a proof, as after a handshake, it's on Next deal. After Settle the sums, the page and the
+  focus go where Next deal would. If that finished the ledger, the same deal or dossier stays, with
+  the focus on Close the books. After Start over, or the finale's link to the next ledger, it's on
+  the deal or dossier that's showing. It stays on a level or an arrow that's used, or goes to the
+  other arrow at No. 1 and No. 999. Loading the page doesn't move it, and nor does a save in another
+  tab. If such a save, or Back or Forward, takes away the control that has the focus, it goes to the
+  deal or dossier.
 - **A save that can't be read is announced,** and that ledger starts blank. The notice goes when
   it's dismissed, when you write in that ledger, or when you turn to another. The old text is kept.
 - **Saves are in the browser's local storage.** A browser that's killed can lose its last minute of
