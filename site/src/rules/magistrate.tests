@@ -64,6 +64,15 @@ fn Model.proofs(self) -> List<Step> {
   Person.all.filter(it => not @known.has(it) and @fitting(it).size == 1).map(it => Step.dossier(it))
 }
 
+fn Model.only_sums(self, ledger: Ledger) -> List<Deal> {
+  all_deals.filter(deal => {
+    not @settled.has(deal)
+      and @known.has(person_in(deal, :seller))
+      and @known.has(person_in(deal, :buyer))
+      and ledger.scraps[deal].prices is [some(_), some(_), ..]
+  })
+}
+
 fn Model.make(edit self, step: Step) {
   match step {
     :deal(deal) => {
@@ -130,6 +139,7 @@ test "in any order of handshakes and proofs, the rules agree with the model and 
     expect progress.fitting_habits(person) == model.fitting(person)
     expect Person.all.all(it => progress.proved_habit(it) == model.known.get(it))
     expect progress.settled_count() == model.settled.size
+    expect progress.only_sums() == model.only_sums(puzzle.ledger)
   }
 
   expect Person.all.all(it => progress.proved_habit(it) == puzzle.solution.habit_of(it))

@@ -184,6 +184,12 @@ pub fn Notes.rub_out(edit self, deal: Deal) {
   @prices.retain(((other, _), _) => other != deal)
 }
 
+// A settled deal shows its story, so its penciled prices aren't kept.
+fn Notes.record_handshake(edit self, deal: Deal) {
+  @add_step(:deal(deal))
+  @rub_out(deal)
+}
+
 // Writes in what the hint says. One that gives nothing away isn't counted.
 fn Notes.write_hint(edit self, deal: Deal, hint: Hint) {
   claim never panics
@@ -270,12 +276,16 @@ pub fn Notes.shake_on(edit self, ledger: Ledger, deal: Deal) -> Verdict {
 
   progress = progress_after(ledger, @steps())
   verdict = judge(progress, deal, @draft(progress, deal))
-  if verdict == :accepted and progress.settled_story(deal) is none {
-    @add_step(:deal(deal))
-    @rub_out(deal)
-  }
-
+  if verdict == :accepted and progress.settled_story(deal) is none { @record_handshake(deal) }
   verdict
+}
+
+// Settles every deal that's only sums, whatever is penciled in it, and returns how many there were.
+pub fn Notes.settle_sums(edit self, ledger: Ledger) -> Size {
+  deals = progress_after(ledger, @steps()).only_sums()
+  for deal in deals { @record_handshake(deal) }
+
+  deals.size
 }
 
 // Proves this person's penciled habit if it alone fits, and crosses it off if it doesn't fit.

@@ -1,4 +1,4 @@
-import ./cast { deal_count }
+import ./cast { all_deals, deal_count }
 import ./level { LedgerNumber, Level }
 import ./setter { set_puzzle }
 import ./survey { Survey }
@@ -96,4 +96,54 @@ test "a save keeps the order of its proofs and handshakes" {
 
   read_back = json.decode<Notes>(json.encode(notes))
   expect progress_after(ledger, read_back.steps()).settled_count() == settled_count
+}
+
+test "settling the sums saves just what Rub out, Clerk and Shake on it would, deal by deal" (
+  level: Level,
+  number: LedgerNumber,
+  habits: Map<Person, Habit>,
+  prices: Map<(Deal, Size), Price>,
+  step_count: u8,
+) {
+  set_time_limit(3m)
+
+  ledger = set_puzzle(level, number).ledger
+  var notes = Notes { habits, prices }
+
+  // Up to eight steps prove anything from nobody to everybody.
+  for _ in 0..step_count % 9 {
+    if Survey.of(progress_after(ledger, notes.steps())).next_step is some(step) {
+      notes.add_step(step)
+    }
+  }
+
+  progress = progress_after(ledger, notes.steps())
+  var by_hand = copy notes
+  for deal in all_deals {
+    if progress.settled_story(deal) is not none { continue }
+    var tried = copy by_hand
+    tried.habits.clear()
+    tried.rub_out(deal)
+    tried.do_sums(ledger, deal)
+    if tried.shake_on(ledger, deal) == :accepted { by_hand = Notes { ..tried, habits } }
+  }
+
+  settled = notes.settle_sums(ledger)
+  expect notes == by_hand
+  expect progress_after(ledger, notes.steps()).settled_count() == progress.settled_count() + settled
+  expect notes.settle_sums(ledger) == 0 and notes == by_hand
+}
+
+test "the clerk replaces a wrong price in a deal that's only sums, and keeps the other deals' notes" {
+  ledger = set_puzzle(:apprentice, 1).ledger
+  var notes = Notes { settled: [9], later_steps: [:dossier(:ada)] }
+  notes.write_price(1, 2, 44)
+  notes.write_price(0, 3, 35)
+  notes.write_habit(:mira, :half)
+  expect notes.settle_sums(ledger) == 1
+
+  progress = progress_after(ledger, notes.steps())
+  expect notes.draft(progress, 1).prices == [50, 30, 45, 31, 40, 33, 35, 36]
+  expect notes.prices.keys() == [(0, 3)] and notes.habits.keys() == [:mira]
+  expect progress.proved_count() == 3 and notes.hints == 0
 }

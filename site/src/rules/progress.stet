@@ -1,7 +1,7 @@
 // What has been proved about a ledger so far. A deal is open once only one story fits it, and
 // settling it proves the habits of both of its people. A habit can also be proved by itself, once
 // no other fits all four of its owner's slips.
-import ./cast { Deal, Person, deal_count, deals_of, person_count, person_in }
+import ./cast { Deal, Person, all_deals, deal_count, deals_of, person_count, person_in }
 import ./habit { Habit, Side }
 import ./haggle { Story }
 import ./ledger { Ledger, Solution }
@@ -123,6 +123,16 @@ pub spec fn Progress.is_open(self, deal: Deal) -> Bool {
 pub spec fn Progress.has_no_open_deal(self) -> Bool {
   every deal: Deal { not @is_open(deal) }
 }
+
+// Whether nothing is left to find out in this unsettled deal, so that the clerk could finish it.
+pub fn Progress.is_only_sums(self, deal: Deal) -> Bool {
+  @settled_story(deal) is none
+    and @unproved_in(deal).is_empty()
+    and not @ledger.scraps[deal].prices[..2].has(none)
+}
+
+// The deals that are only sums, in the board's order.
+pub fn Progress.only_sums(self) -> List<Deal> { all_deals.filter(deal => @is_only_sums(deal)) }
 
 // Returns false, and changes nothing, unless just one story fits the deal.
 pub fn Progress.settle(edit self, deal: Deal) -> ignorable Bool {

@@ -27,10 +27,10 @@ fn advice_on_open(progress: Progress, deal: Deal) -> Text {
   match progress.unproved_in(deal) {
     [_, _] => "Only one story fits these prices. Choose a habit for each of them, fill in what’s torn away, and shake on it."
     [person] => "Now that you know one side’s habit, only one story fits. Which habit gives {person.title}’s offers?"
-    else => if progress.ledger.scraps[deal].prices[..2].has(none) {
-      "You know both habits, but an opening offer is lost. Work backward from the prices that are left."
-    } else {
+    else => if progress.is_only_sums(deal) {
       "You know both habits, so the rest is arithmetic. Do it yourself, or hand it to the clerk."
+    } else {
+      "You know both habits, but an opening offer is lost. Work backward from the prices that are left."
     }
   }
 }
