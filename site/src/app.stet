@@ -14,6 +14,7 @@ import ./views/finale { Finale }
 import ./views/habit_cards { HabitCards }
 import ./views/lost_save { LostSave }
 import ./views/masthead { Masthead }
+import ./views/settle_sums { SettleSums }
 
 const config = site.Config { base: "./" }
 
@@ -55,6 +56,7 @@ view OpenLedger(edition: Edition) {
         "A name opens that person’s dossier."
       </p>
       <Board game={@game}/>
+      <SettleSums game={@game}/>
     </section>
     match @game.current {
       :deal(deal) => <DealPanel

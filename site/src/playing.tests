@@ -56,6 +56,17 @@ pub fn try_to_prove(tab: BrowserTab, habit: Str) {
   tab.click("Prove it")
 }
 
+// Proves each of these people's habits in their dossier.
+pub fn prove_all(tab: BrowserTab, habits: [(Str, Str)]) {
+  for (name, habit) in habits {
+    open_dossier(tab, name)
+    try_to_prove(tab, habit)
+  }
+}
+
+// The words of each toast, as long as a screen reader would be told of them.
+pub fn toasts(tab: BrowserTab) -> List<Text> { tab.texts(css("[aria-live] .toast > :not(button)")) }
+
 pub fn score(tab: BrowserTab) -> Text { tab.texts(css(".score span")).join(", ") }
 
 // The count of hints in this ledger's save. The page itself shows it only in the finale.

@@ -38,6 +38,7 @@ pub helper game(edition: Edition) {
   pub live story_counts = @survey.story_counts
   pub live open_deals = @survey.open_deals
   pub live next_step = @survey.next_step
+  pub live has_sums = not @progress.only_sums().is_empty()
 
   pub live hints = @notes.hints
   pub live is_untouched = @notes == Notes {}
@@ -115,6 +116,11 @@ pub helper game(edition: Edition) {
   pub fn shake_on(deal: Deal) -> Verdict {
     played = @ledger
     change_notes(it => it.shake_on(played, deal))
+  }
+
+  pub fn settle_sums() -> Size {
+    played = @ledger
+    change_notes(it => it.settle_sums(played))
   }
 
   pub fn try_proof(person: Person) -> Finding {

@@ -1,5 +1,6 @@
 .board {
   width: 100%;
+  margin-bottom: 0;
   table-layout: fixed;
   border-collapse: separate;
   border-spacing: 0;

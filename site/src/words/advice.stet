@@ -68,6 +68,12 @@ pub fn congratulation(price: Int, proved: [Person], unlocked: Size) -> Text {
   words
 }
 
+// The answer to Settle the sums. Only a tab that has missed a save finds none to settle.
+pub fn describe_sums(settled: Size) -> Text {
+  if settled == 0 { return "The clerk found no sums left to settle." }
+  "The clerk settled {settled.with_noun("deal", "deals")}."
+}
+
 // `next` is where to send the player if this deal is locked.
 pub fn describe_hint(deal: Deal, hint: Hint, next: Step?) -> Advice {
   text = match hint {

@@ -1,0 +1,20 @@
+// The button that has the clerk settle every deal that's only sums.
+import icons { Icon }
+import widgets/toasts
+import ../session { game }
+import ../words/advice { describe_sums }
+
+pub view SettleSums(game: game) {
+  fn settle() {
+    toasts.show(describe_sums(game.settle_sums()), kind: :success)
+
+    // In a finished ledger, whichever deal or dossier is showing ends with Close the books.
+    if game.next_step is some(next) { game.choose(next) } else { Window.focus("onward") }
+  }
+
+  <div class="sums">
+    <button type="button" disabled={not game.has_sums} on.click={settle()}>
+      <Icon name={icons.calculator}/>"Settle the sums"
+    </button>
+  </div>
+}

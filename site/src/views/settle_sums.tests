@@ -1,0 +1,138 @@
+import test_tabs { BoundingBox, BrowserTab, css, open_tab, wait }
+import ../playing {
+  advice, deals_that_are, hints_taken, open_dossier, prove_all, score, settle_first_deal, slip,
+  toasts,
+}
+
+with test_tabs
+
+const button = "Settle the sums"
+
+test "the button waits for a deal with both habits proved, and then settles it in one press" {
+  tab = open_tab("/")
+  expect tab.is_disabled(button)
+  settle_first_deal(tab)
+  expect tab.is_disabled(button)
+  open_dossier(tab, "ada")
+  tab.click("Pencil in Warming up")
+  expect tab.is_disabled(button)
+  tab.click("Prove it")
+  expect tab.is_enabled(button) and score(tab) == "3/8 habits, 1/16 deals"
+
+  tab.click(button)
+  expect toasts(tab) == ["The clerk settled 1 deal."]
+  expect score(tab) == "3/8 habits, 2/16 deals" and deals_that_are(tab, "settled") == [1, 9]
+  expect slip(tab, 1) == "50 30 45 31 40 33 35 36" and price_of(tab, 1) == "Sold for 35 coins."
+  expect hints_taken(tab, "apprentice-1") == 0
+}
+
+fn price_of(tab: BrowserTab, deal: Int) -> Text {
+  tab.click(css("#slip-{deal}"))
+  advice(tab)
+}
+
+test "the page and the focus go on to the next deal, and the handshakes last through a reload" {
+  tab = open_tab("/")
+  prove_all(tab, [("ada", "Warming up"), ("bram", "Warming up"), ("mira", "Half the gap")])
+  tab.press_in(button, each("enter", "space"))
+  expect toasts(tab) == ["The clerk settled 2 deals."] and deals_that_are(tab, "settled") == [0, 4]
+  expect tab.is_focused("Bram at Suki’s stall")
+  expect price_of(tab, 0) == "Sold for 39 coins." and price_of(tab, 4) == "Sold for 22 coins."
+
+  tab.reload()
+  expect score(tab) == "3/8 habits, 2/16 deals" and tab.is_disabled(button)
+}
+
+test "with everyone proved, one press finishes the ledger, and the finale waits" {
+  set_time_limit(120s)
+
+  tab = open_tab("/")
+  prove_all(tab, [
+    ("ada", "Warming up"), ("bram", "Warming up"), ("cleo", "Mirror"), ("dov", "Four coins"),
+    ("mira", "Half the gap"), ("otto", "Round fives"), ("suki", "Mirror"),
+    ("tariq", "Half the gap"),
+  ])
+  expect score(tab) == "8/8 habits, 0/16 deals"
+  if each(false, true) { tab.click("Ada and Mira, open") }
+
+  tab.click(button)
+  expect toasts(tab) == ["The clerk settled 16 deals."] and tab.count(css(".scene.haggling")) == 0
+  wait(10s)
+  expect tab.is_focused("Close the books") and tab.count(css("dialog")) == 0
+  tab.press("enter")
+  expect tab.texts(css(".summary"))
+    == ["You restored Apprentice No. 1 without a hint. In all, 581 coins changed hands."]
+  expect tab.texts(css(".ranking .name b, .ranking .coins")).join(" ")
+    == "Bram 13 Ada 15 Cleo 17 Suki 21 Dov 26 Tariq 40 Otto 44 Mira 51"
+
+  tab.click("Back to the ledger")
+  tab.click("Ada and Mira, settled")
+  tab.click("Replay")
+  wait(200ms)
+  for price in [64, 34, 49, 35, 42, 37, 39, 40] {
+    expect tab.texts(css(".spoken .price")) == ["{price}"]
+    wait(1400ms)
+  }
+}
+
+test "a deal that has lost an opening offer stays open, with all of its blanks" {
+  set_time_limit(120s)
+
+  tab = open_tab("/?level=bookkeeper&number=1")
+  backward = [2, 9, 10]
+  torn = backward.map(deal => slip(tab, deal))
+  prove_all(tab, [
+    ("mira", "Warming up"), ("otto", "Round fives"), ("dov", "Round fives"), ("suki", "A third"),
+    ("cleo", "A third"), ("tariq", "Two coins"), ("ada", "Half the gap"), ("bram", "Half the gap"),
+  ])
+  tab.click(button)
+  expect toasts(tab) == ["The clerk settled 13 deals."] and score(tab) == "8/8 habits, 13/16 deals"
+  expect deals_that_are(tab, "open") == backward and backward.map(deal => slip(tab, deal)) == torn
+  expect tab.is_focused("Ada at Suki’s stall") and tab.is_disabled(button)
+
+  // An opening that's only penciled in isn't on the slip.
+  tab.type(css("#offer-0, #offer-1"), "30")
+  expect tab.is_disabled(button)
+}
+
+test "if no deal is open afterward, the page and the focus go to a dossier" {
+  tab = open_tab("/?level=magistrate&number=5")
+  prove_all(tab, [("mira", "Warming up"), ("bram", "Four coins")])
+  tab.click(button)
+  expect toasts(tab) == ["The clerk settled 1 deal."] and deals_that_are(tab, "settled") == [4]
+  expect deals_that_are(tab, "open") == [] and tab.name_of(css(":focus")) == "Suki’s dossier"
+  expect slip(tab, 4) == "33 17 32 21 30 25 27 29" and price_of(tab, 4) == "Sold for 27 coins."
+}
+
+test "at any width, the button is clear of the board, and its report is clear of the deal's buttons" {
+  set_time_limit(2m)
+
+  (width, height) = each((340, 560), (340, 800), (768, 720), (994, 720), (1218, 720), (1366, 720))
+  tab = open_tab("/")
+  tab.resize(width, height)
+  tab.store(
+    :local,
+    "ledger-apprentice-1",
+    `{"later_steps":["ada","bram","cleo","dov","mira","otto","suki","tariq"]}`,
+  )
+  expect not tab.overflows_horizontally(css("html"))
+  for other in ["#board", ".intro"] {
+    expect are_apart(tab.bounding_box(button), tab.bounding_box(css(other)))
+  }
+
+  tab.click(button)
+  wait(1s)
+  expect are_apart(tab.bounding_box(css(".toast")), tab.bounding_box(css(".buttons")))
+  for part in [".toast", "#onward"] {
+    box = tab.bounding_box(css(part))
+    expect box.x >= 0.0 and box.x + box.width <= F64(width)
+    expect box.y >= 0.0 and box.y + box.height <= F64(height)
+  }
+}
+
+fn are_apart(one: BoundingBox, other: BoundingBox) -> Bool {
+  one.x + one.width <= other.x
+    or other.x + other.width <= one.x
+    or one.y + one.height <= other.y
+    or other.y + other.height <= one.y
+}
