@@ -1,7 +1,8 @@
 import json
 import test_tabs { BrowserTab, css, open_tab }
 import ./playing {
-  advice, deals_that_are, fill, open_dossier, pick, score, settle_first_deal, slip, try_to_prove,
+  advice, deals_that_are, fill, open_dossier, pick, prove_all, score, settle_first_deal, slip,
+  toasts, try_to_prove,
 }
 import ./rules/notes { Notes }
 
@@ -220,6 +221,61 @@ test "a hint stops naming someone once another tab has proved them" {
   expect advice(tab).ends_with("Mira’s slips.")
   tab.store(:local, "ledger-magistrate-1", `{"later_steps":["mira"]}`)
   expect advice(tab).starts_with("Locked:")
+}
+
+const two_sums = `{"later_steps":["ada","bram","mira"]}`
+const sums_settled = `{"later_steps":["ada","bram","mira",0,4]}`
+
+test "sums that are settled in one tab are settled in the other, which doesn't take the credit" {
+  (one, other) = (open_tab("/"), open_tab("/"))
+  prove_all(one, [("ada", "Warming up"), ("bram", "Warming up")])
+  prove_all(other, [("mira", "Half the gap")])
+  other.focus("Settle the sums")
+  one.click("Settle the sums")
+  expect score(other) == "3/8 habits, 2/16 deals" and other.is_disabled("Settle the sums")
+  expect toasts(one) == ["The clerk settled 2 deals."] and toasts(other) == []
+  expect other.is_focused(css("#dossier"))
+}
+
+test "a tab that has missed a save settles, and counts, only the sums that are left" {
+  (latest, report, expected_score, next) = each(
+    (
+      sums_settled,
+      "found no sums left to settle",
+      "3/8 habits, 2/16 deals",
+      "Bram at Suki’s stall",
+    ),
+    (`{}`, "found no sums left to settle", "0/8 habits, 0/16 deals", "Cleo at Otto’s stall"),
+    (finished, "found no sums left to settle", "8/8 habits, 16/16 deals", "Close the books"),
+    (
+      `{"later_steps":["ada","bram","mira",4]}`,
+      "settled 1 deal",
+      "3/8 habits, 2/16 deals",
+      "Bram at Suki’s stall",
+    ),
+    (
+      `{"later_steps":["ada","bram","mira","dov"]}`,
+      "settled 3 deals",
+      "4/8 habits, 3/16 deals",
+      "Bram at Suki’s stall",
+    ),
+  )
+
+  tab = tab_that_missed(two_sums, latest)
+  tab.click("Settle the sums")
+  expect toasts(tab) == ["The clerk {report}."] and score(tab) == expected_score
+  expect tab.is_disabled("Settle the sums") and tab.is_focused(next)
+  expect Set.of(saved_notes(tab).steps()).size == saved_notes(tab).steps().size
+  expect score(open_tab("/")) == expected_score
+}
+
+test "sums that couldn't be saved are still settled, and leaving asks first" {
+  tab = open_tab("/")
+  tab.store(:local, save, two_sums)
+  tab.set_storage_full(true)
+  tab.click("Settle the sums")
+  tab.click("Next ledger")
+  expect tab.browser_messages().size == 1 and deals_that_are(tab, "settled") == [0, 4]
 }
 
 test "work that couldn't be saved isn't lost by a click on the next ledger" {

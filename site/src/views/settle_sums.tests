@@ -104,17 +104,32 @@ test "if no deal is open afterward, the page and the focus go to a dossier" {
   expect slip(tab, 4) == "33 17 32 21 30 25 27 29" and price_of(tab, 4) == "Sold for 27 coins."
 }
 
+const all_proved = `{"later_steps":["ada","bram","cleo","dov","mira","otto","suki","tariq"]}`
+
+test "a double click doesn't run on into the finale" {
+  tab = open_tab("/")
+  tab.resize(each(340, 1366), 700)
+  tab.store(:local, "ledger-apprentice-1", all_proved)
+  tab.double_click(button)
+  expect toasts(tab) == ["The clerk settled 16 deals."] and tab.count(css("dialog")) == 0
+}
+
+test "the button is one Tab after the last slip, and a deal's own Clerk still settles nothing" {
+  tab = open_tab("/")
+  tab.store(:local, "ledger-apprentice-1", all_proved)
+  tab.click("Clerk")
+  expect slip(tab, 0) == "64 34 49 35 42 37 39 40" and score(tab) == "8/8 habits, 0/16 deals"
+  tab.press_in(css("#slip-15"), "tab")
+  expect tab.is_focused(button)
+}
+
 test "at any width, the button is clear of the board, and its report is clear of the deal's buttons" {
   set_time_limit(2m)
 
   (width, height) = each((340, 560), (340, 800), (768, 720), (994, 720), (1218, 720), (1366, 720))
   tab = open_tab("/")
   tab.resize(width, height)
-  tab.store(
-    :local,
-    "ledger-apprentice-1",
-    `{"later_steps":["ada","bram","cleo","dov","mira","otto","suki","tariq"]}`,
-  )
+  tab.store(:local, "ledger-apprentice-1", all_proved)
   expect not tab.overflows_horizontally(css("html"))
   for other in ["#board", ".intro"] {
     expect are_apart(tab.bounding_box(button), tab.bounding_box(css(other)))
