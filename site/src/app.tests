@@ -39,6 +39,7 @@ test "the help opens and closes, and its example is a true deal" {
   expect tab.texts(css(".example b")) == example.offers().map(offer => "{offer}")
   expect tab.has_text(css("figcaption"), "so the price is {example.price()}.")
   expect tab.texts(css("dialog h3")).has("Dossiers")
+  expect tab.texts(css("dialog p b")).has("Settle the sums")
   tab.press("escape")
   expect tab.count(css("dialog")) == 0 and tab.is_focused("How to play")
 }

@@ -69,6 +69,11 @@ pub view Help(on.close) {
       "Every ledger has exactly one solution. The clerk will do the sums for a proved habit, "
       "and that doesn’t count as a hint."
     </p>
+    <p>
+      "Press " <b>"Settle the sums"</b> " to have the clerk settle every deal that has both habits "
+      "proved and both opening offers. That’s free too. "
+      "A deal that has lost an opening offer is still yours to work backward."
+    </p>
     <footer><button class="primary" on.click={on.close()}>"To the market"</button></footer>
   </dialog.Dialog>
 }
