@@ -6,7 +6,7 @@ import ./finding { Finding, judge_habit }
 import ./habit { Habit, Price, Side }
 import ./haggle { side_at }
 import ./hint { Hint, hint_for }
-import ./ledger { Ledger }
+import ./ledger { Ledger, Solution }
 import ./progress { Progress }
 import ./step { Step }
 import ./verdict { Verdict, judge, keeps_to_evidence }
@@ -282,10 +282,74 @@ pub fn Notes.shake_on(edit self, ledger: Ledger, deal: Deal) -> Verdict {
 
 // Settles every deal that's only sums, whatever is penciled in it, and returns how many there were.
 pub fn Notes.settle_sums(edit self, ledger: Ledger) -> Size {
+  spec before = progress_after(ledger, old @steps())
+  claim result == before.only_sums().size
+  claim @steps() == old @steps() + before.only_sums().map(deal => Step.deal(deal))
+
+  // When these notes are next read, each of those deals has its true story, as it would by hand.
+  claim every solution: Solution, deal: Deal {
+    if ledger.allows(solution) and before.is_only_sums(deal) {
+      reached_by(ledger, @steps()).settled_story(deal) == solution.story(deal)
+    }
+  }
+
+  // No other deal is touched, no habit is proved, and it costs no hint.
+  claim every deal: Deal {
+    before.is_only_sums(deal)
+      or reached_by(ledger, @steps()).settled_story(deal) == before.settled_story(deal)
+  }
+
+  claim every place: (Deal, Size) {
+    @prices.get(place) == if before.is_only_sums(place.0) { none } else { old @prices.get(place) }
+  }
+
+  claim every person: Person {
+    reached_by(ledger, @steps()).proved_habit(person) == before.proved_habit(person)
+  }
+
+  claim @habits == old @habits and @crosses == old @crosses and @hints == old @hints
+
   deals = progress_after(ledger, @steps()).only_sums()
-  for deal in deals { @record_handshake(deal) }
+  for done, deal in deals {
+    // So far, just the deals that are done have been settled and rubbed out.
+    invariant has_settled_just(before, reached_by(ledger, @steps()), deals[..done])
+    invariant every place: (Deal, Size) {
+      @prices.get(place) == if deals[..done].has(place.0) { none } else { old @prices.get(place) }
+    }
+
+    proof settling_one_more(ledger, before, @steps(), deals[..done], deal)
+    @record_handshake(deal)
+  }
 
   deals.size
+}
+
+// Whether these deals have been settled truly, and nothing else has been settled or proved.
+spec fn has_settled_just(before: Progress, after: Progress, deals: [Deal]) -> Bool {
+  identical(after.ledger, before.ledger)
+    and (every person: Person { after.proved_habit(person) == before.proved_habit(person) })
+    and (every deal: Deal {
+      deals.has(deal) or after.settled_story(deal) == before.settled_story(deal)
+    })
+    and every solution: Solution, deal: Deal {
+      if before.ledger.allows(solution) and deals.has(deal) {
+        after.settled_story(deal) == solution.story(deal)
+      }
+    }
+}
+
+proof fn settling_one_more(
+  ledger: Ledger,
+  before: Progress,
+  steps: [Step],
+  done: [Deal],
+  deal: Deal,
+) {
+  require has_settled_just(before, reached_by(ledger, steps), done)
+  require before.is_only_sums(deal) and not done.has(deal)
+  claim has_settled_just(before, reached_by(ledger, steps + [Step.deal(deal)]), done + [deal])
+
+  prove reached_by(ledger, steps).is_only_sums(deal)
 }
 
 // Proves this person's penciled habit if it alone fits, and crosses it off if it doesn't fit.

@@ -126,13 +126,29 @@ pub spec fn Progress.has_no_open_deal(self) -> Bool {
 
 // Whether nothing is left to find out in this unsettled deal, so that the clerk could finish it.
 pub fn Progress.is_only_sums(self, deal: Deal) -> Bool {
+  claim result
+    == (@settled_story(deal) is none
+      and (every side: Side { @proved_habit(person_in(deal, side)) is not none })
+      and @ledger.scraps[deal].prices[0] is not none
+      and @ledger.scraps[deal].prices[1] is not none)
+
+  // The clerk never has to guess.
+  claim every solution: Solution {
+    if result and @ledger.allows(solution) { @is_open(deal) }
+  }
+
   @settled_story(deal) is none
     and @unproved_in(deal).is_empty()
     and not @ledger.scraps[deal].prices[..2].has(none)
 }
 
 // The deals that are only sums, in the board's order.
-pub fn Progress.only_sums(self) -> List<Deal> { all_deals.filter(deal => @is_only_sums(deal)) }
+pub fn Progress.only_sums(self) -> List<Deal> {
+  claim every deal: Deal { result.has(deal) == @is_only_sums(deal) }
+  claim result.all_distinct(deal => deal)
+
+  all_deals.filter(deal => @is_only_sums(deal))
+}
 
 // Returns false, and changes nothing, unless just one story fits the deal.
 pub fn Progress.settle(edit self, deal: Deal) -> ignorable Bool {
