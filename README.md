@@ -56,7 +56,8 @@ It's written in Stet, and Stet's pages are experimental. It has been tried only 
   there's no such deal.
 - **Settle the sums doesn't ask.** One press settles all of those deals, just as handshakes in the
   board's order would, and replaces any prices penciled in them, right or wrong. It never proves a
-  habit or costs a hint. No bubbles play for them, but each has its Replay.
+  habit or costs a hint. No bubbles play for them, but each has its Replay. A deal that was already
+  playing goes on, if it's still showing.
 - **The clerk says how many deals were settled,** in a toast. A tab that has missed a save settles
   and counts only what's left, and says so if that's nothing.
 - **A save lists proofs and handshakes in the order that they were made.** One that the slips didn't
@@ -149,14 +150,20 @@ proved for the code in site/src/rules, and not for the page that calls it.
   isn't proved. If the deal is true so far, every price that it works out is true, and given both
   habits and both openings it finishes the deal. It goes no further than a mistake that's already
   marked. That its sums are then copied into the notes is only tested.
+- **Settle the sums settles the deals that are only sums, and no others.** Each of them was open,
+  and has its true story when the notes are next read, as it would by hand. No habit is proved, no
+  hint is counted, and all else that's written stays, apart from those deals' penciled prices. The
+  number that it reports is true. Putting that into words, and that the bubbles and accounts then
+  match, are only tested.
 
 ## What's only tested
 
 - A separate, plain model plays from the words on the cards, and matches the haggling for every pair
   of habits. Rewording a card fails that test until the model has the new words.
 - Another plain model makes handshakes and proofs in a random order, and matches the habits that fit,
-  the people in doubt and the deals unlocked, in a sample of ledgers. It also checks all 999 of the
-  Magistrate's.
+  the people in doubt, the deals unlocked and those that are only sums, in a sample of ledgers. It
+  also checks all 999 of the Magistrate's.
+- Settle the sums saves just what Rub out, Clerk and Shake on it would, in a sample of ledgers.
 - No ledger has changed since it was published, and a save from the first release still reads.
 - Every ledger fits its slips, has something to restore in each deal, and loses opening offers only
   at Bookkeeper and Auditor. In each, most deals start locked.
@@ -166,10 +173,10 @@ proved for the code in site/src/rules, and not for the page that calls it.
   the right speaker and price, and any coins that it names are the ones that were given. In a sample
   of deals, nobody is offered a better price than the one that's paid.
 - All of the page: the slips, the worksheet and its working, the dossiers, the crosses, the cards
-  and their examples, the ruler, the playback, links, saving, damaged saves and their notice, full
-  storage, two tabs, a tab that has missed a save, the keyboard's focus, small screens and random
-  clicking. The notice has the role of an alert, and a crossed habit's name says that it's crossed
-  off, but no screen reader has been tried.
+  and their examples, the ruler, the playback, Settle the sums, links, saving, damaged saves and
+  their notice, full storage, two tabs, a tab that has missed a save, the keyboard's focus, small
+  screens and random clicking. The notice has the role of an alert, the clerk's toast is in a live
+  region, and a crossed habit's name says that it's crossed off, but no screen reader has been tried.
 
 Speed was only measured by hand. In Chromium, half of the Magistrate's ledgers opened within 40 ms,
 and the slowest of the 999 took 150 ms.
@@ -177,8 +184,8 @@ and the slowest of the 999 took 150 ms.
 ## The code
 
 - site/src/rules has the habits, the search, the setter and the judging, with no vars or views.
-  Its proofs/ has the arguments that the order of play doesn't matter, and that one proof is never
-  enough for a magistrate.
+  Its proofs/ has the arguments that the order of play doesn't matter, that one proof is never
+  enough for a magistrate, and that settling the sums proves no habit.
 - site/src/words has what the page says: the working, the advice and the hagglers' lines.
 - site/src/views draws it, in HTML and SVG. session.stet holds the game that's being played,
   shelf.stet says which ledger that is, and focus.stet keeps the keyboard's place.
