@@ -106,6 +106,37 @@ test "if no deal is open afterward, the page and the focus go to a dossier" {
 
 const all_proved = `{"later_steps":["ada","bram","cleo","dov","mira","otto","suki","tariq"]}`
 
+fn replay(tab: BrowserTab, deal: Int) -> List<List<Text>> {
+  tab.click(css("#slip-{deal}"))
+  tab.click("Replay")
+  var heard = List<List<Text>>()
+  for _ in 0..9 {
+    wait(200ms)
+    heard.push(tab.texts(css(".bubble")))
+    wait(1200ms)
+  }
+
+  heard
+}
+
+test "a deal has the same bubbles as by hand, and a handshake that's playing isn't cut short" {
+  (by_clerk, by_hand) = (open_tab("/"), open_tab("/", browser: "another"))
+  for tab in [by_clerk, by_hand] { tab.store(:local, "ledger-apprentice-1", all_proved) }
+
+  by_clerk.click("Ada and Otto, open")
+  for tab in [by_clerk, by_hand] {
+    tab.click("Clerk")
+    tab.click("Shake on it")
+  }
+
+  by_clerk.click(button)
+  expect toasts(by_clerk) == ["The clerk settled 15 deals."]
+  expect by_clerk.count(css(".scene.haggling")) == 1 and by_clerk.is_focused("Close the books")
+
+  heard = replay(by_clerk, 0)
+  expect heard[0] == ["Saffron? For you, my dear, 64."] and heard == replay(by_hand, 0)
+}
+
 test "a double click doesn't run on into the finale" {
   tab = open_tab("/")
   tab.resize(each(340, 1366), 700)
