@@ -89,13 +89,17 @@ It's written in Stet, and Stet's pages are experimental. It has been tried only 
 
 ## The rules, and what's proved of them
 
-A story is two habits and two opening offers, from which the rest of a deal follows. These are
-proved for the code in site/src/rules, and not for the page that calls it.
+A *story* is two habits and two opening offers, from which the rest of a deal follows. The *notes*
+are all that the player has done in a ledger. The *setter* is the code that makes the ledgers.
 
-- **Offers are whole coins, with the rounding shown.** An offer is from 1 to 99. Each counteroffer
-  moves by just what its maker's habit gives, unless it stops at 1 or 99. What each of the ten
-  habits gives is proved, rounding included, and so is that it goes by the right gap, round and last
-  concession. That the words on the cards say the same is only tested.
+These rules are proved for the code in site/src/rules. The page that calls it is only tested, and so
+are all of its words, including those on the cards.
+
+### Haggling
+
+- **Offers are whole coins,** from 1 to 99. Each counteroffer moves by just what its maker's habit
+  gives, unless it stops at 1 or 99. What each of the ten habits gives is proved, rounding included,
+  and so is that it goes by the right gap, round and last concession.
 - **Buyers never lower an offer.** Each counteroffer of a buyer is higher than their last, and each
   of a seller is lower.
 - **A deal ends as soon as the offers meet or cross,** and no sooner. Every deal ends.
@@ -104,57 +108,72 @@ proved for the code in site/src/rules, and not for the page that calls it.
   offer that they had turned down.
 - **The coins given up add up to the opening gap,** in every deal. Each person's share runs from
   their opening offer to the price. Adding them up for the finale is only tested.
-- **Enough is revealed.** Every ledger that's set has a solution, and no other habit for anyone, or
-  other price anywhere, fits what's shown. The setter gets there by trial: this rule is checked on
-  every call, by a check that's proved sound, and a ledger that fails is drawn again. That the
-  setter finishes is only tested, for all 3,996 ledgers.
+
+### The ledgers
+
+The setter works by trial. The first three rules here are checked on every call, by checks that are
+proved sound, and a ledger that fails is drawn again. That the setter finishes is only tested, for
+all 3,996 ledgers.
+
+- **Enough is revealed.** Every ledger has a solution, and no other habit for anyone, or other price
+  anywhere, fits what's shown.
 - **A player can't get stuck.** After any handshakes and proofs, in whatever order, an unfinished
-  ledger has an open deal, or at Magistrate an open deal or a person who can be proved. One is
-  chosen as the next, and it's a person only if no deal is open. This rests on the same check, made
-  on every call.
+  ledger has an open deal, or at Magistrate an open deal or a person who can be proved. One of those
+  is offered as the next step, and it's a person only if no deal is open.
 - **A Magistrate's ledger needs its dossiers.** At the start, every slip allows each of its people
   at least two habits, and at least two people can't be proved. No order of handshakes with just one
-  proof finishes it. These are checked on every call too, by a check that's proved sound.
-- **Work is kept.** An accepted handshake counts when the notes are next read, and every other deal
-  stays settled or unsettled as it was. A refused one changes nothing. An accepted proof counts too,
-  and changes no deal and nobody else's habit. Writing a price, a habit or a cross changes only that
-  entry, except that a pencil and a cross on the same habit clear each other. Rubbing out clears
-  only that deal's prices. That the notes reach the browser's storage, and come back, is only tested.
+  proof finishes it.
 - **No more than two people share a habit,** and every habit is on the level's list.
-- **A proved habit unlocks other deals.** Settling a deal proves both of its habits and nobody
-  else's, and from then on no other habit is tried for those two. A habit or a deal that counts as
-  proved is true in every solution that fits the ledger.
+
+### Deducing
+
+- **Whatever counts as proved or settled is true** of the ledger's solution.
+- **A proved habit carries over to other deals.** Settling a deal proves both of its habits and
+  nobody else's, and from then on no other habit is tried for those two.
 - **The number of stories is true.** It counts every story that fits the slip, the list of habits
   and the habits proved so far, once each, and no other. An unsettled deal is open exactly when that
   number is 1.
 - **The number of habits that fit is true.** It counts each habit that all four slips allow, once,
   and no other. A person's real habit always fits.
-- **A habit is proved only when the slips leave no other.** Prove it accepts the penciled habit
-  exactly when it alone fits. Any habit that fits along with others gets one and the same answer,
-  right or wrong, and changes nothing. One that doesn't fit is refused by the first slip that rules
-  it out, crossed off and counted as a hint. How many deals a proof unlocks, and the words of these
-  answers, are only tested.
+- **Prove it accepts the penciled habit exactly when it alone fits.** A habit that fits along with
+  others gets the same answer whether it's right or wrong, and changes nothing. One that doesn't fit
+  is refused by the first slip that rules it out, crossed off and counted as a hint. How many deals
+  a proof unlocks is only tested.
 - **The people in doubt at a deal** are just those whose habit differs among its stories. That a
-  locked deal always has one, and that the advice names them, is only tested.
-- **The judging is fair.** A deal is accepted exactly when the search leaves one story and the
-  player has written it, so nothing that could be wrong is accepted. An entry is never marked as a
-  mistake while all that's written in its deal agrees with some story. Once a deal is filled in, a
-  mistake is found unless it's just what its two habits and openings give. Notes can't overwrite a
-  surviving price or a proved habit. The reason for a refusal is true of what's written, and an open
-  deal is never refused for having other stories. Putting that reason into words is only tested.
+  locked deal always has one is only tested.
+
+### Shake on it, Hint and Clerk
+
+Each of these works out an answer from one deal, and it's that answer which is proved. That each is
+handed the right deal, as the player has written it, and that its answer is passed on and written in
+the right place, is only tested.
+
+- **The judging is fair.** A deal is accepted exactly when one story fits and the player has written
+  it. The reason for a refusal is true, and an open deal is never refused for having other stories.
+- **Mistakes are marked truly.** Nothing is marked while all that's written in the deal agrees with
+  some story. Once a deal is filled in, a mistake is found unless its prices are just what its two
+  habits and opening offers give.
 - **Hints are true.** A hint never gives a wrong price or habit, rules out the right habit, or
   repeats what the player has written. It's refused only at a locked deal, and says that all is
-  correct only when it is. One that gives nothing away isn't counted. That a hint is written in the
-  right place, or crosses off the right habit, is only tested.
+  correct only when it is. One that gives nothing away isn't counted.
 - **The clerk is honest.** It leaves alone all that's written, and the blanks of anyone whose habit
   isn't proved. If the deal is true so far, every price that it works out is true, and given both
   habits and both openings it finishes the deal. It goes no further than a mistake that's already
-  marked. That its sums are then copied into the notes is only tested.
+  marked.
+
+### The notes
+
+- **Handshakes and proofs are kept.** An accepted handshake counts when the notes are next read, and
+  every other deal stays settled or unsettled as it was. A refused handshake changes nothing. An
+  accepted proof counts too, and changes no deal and nobody else's habit. That the notes reach the
+  browser's storage, and come back, is only tested.
+- **Writing changes only that entry,** except that a pencil and a cross on the same habit clear each
+  other. Rub out clears only that deal's prices. Notes can't overwrite a surviving price or a proved
+  habit. It isn't proved that a hint or a refused proof leaves the player's other notes alone.
 - **Settle the sums settles the deals that are only sums, and no others.** Each of them was open,
   and has its true story when the notes are next read, as it would by hand. No habit is proved, no
   hint is counted, and all else that's written stays, apart from those deals' penciled prices. The
-  number that it reports is true. Putting that into words, and that the bubbles and accounts then
-  match, are only tested.
+  number that it reports is true. That the bubbles and accounts then match is only tested.
 
 ## What's only tested
 
