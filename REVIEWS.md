@@ -52,3 +52,60 @@ In a scratch copy, Shake on it was made to refuse one deal always, Hint to answe
 and clear every cross, Clerk to skip the seller, and a refused proof to clear everyone's pencil. All
 182 claims were still proved. The committed code does none of these things, but README.md read as
 if the proofs ruled them out.
+
+## 2027-01-09, a second review, at 48b8d71
+
+**Two bugs were found, both in what the page shows.** No wrong price, verdict or save was found.
+This review looked where the one above didn't, on the released page in Chromium.
+
+### Bugs
+
+1. **In high contrast, and on paper, the slips lose their blanks.**
+   - *Input:* turn on forced colors, as a Windows contrast theme does, and open Magistrate No. 11.
+     It opens at Mira's dossier. Pencil in Mirror, and press Prove it.
+   - *Right answer:* every lost price shows as a blank. README.md says that a whole offer can't
+     vanish: "A lost price leaves a blank, so the number of offers is a clue."
+   - *What it did:* no blank is drawn in the dossier or on the board, in a light theme or a dark
+     one. Mira's slip with Ada reads 44, 39, 41, like a deal of three offers, though it has four.
+     With no way to see where each deal ended, Mirror fits every price on her four slips, as her real
+     habit does. Prove it refuses Mirror, and counts a hint. In 139 of the 999 Magistrate's ledgers,
+     the dossier that opens can't be decided from what's drawn. A slip's blanks show only while its
+     own deal is the one that's showing.
+   - Auditor No. 5, printed to PDF without background graphics, has no blanks on its board either.
+2. **In a short window, a solved bargain plays out of sight.**
+   - *Input:* on a phone held sideways, 844 by 340, open Apprentice No. 1. Choose Mirror for Cleo
+     and Round fives for Otto, type 40, and press Shake on it. Then press Replay.
+   - *Right answer:* the player sees the bubbles. SPEC.md says that "solved bargains play out in
+     speech bubbles", and Replay is there to show them.
+   - *What it did:* both times, the bubbles played over 250 pixels above the top of the window. Only
+     the worksheet's rows lit up. To see a bubble, you have to scroll up while they're playing. They
+     were also wholly out of sight at 667 by 331, 960 by 540, 1093 by 500 and 340 by 500. The upper
+     one was cut off at 375 by 553 and 1280 by 585. Both showed at 390 by 664 and 1366 by 641.
+
+### What else was tried
+
+- **The worksheet's words.** 3,840 deals with right, wrong and missing pencil marks, against a model
+  written for this review. The gaps, concessions, rounding, ticks and first mistakes all matched.
+- **Replay.** In 128 deals, every bubble had the right speaker and price, and fitted the scene.
+- **A long sitting.** All 3,996 ledgers were opened by the arrow, with no reload within a level.
+  Each has one solution. The slowest took half a second, and the heap ended at 5 MB or less.
+- **Other ways to type.** An input method, Ctrl+Z across deals, and a deal by the keyboard alone.
+- **Hosting and history.** The site in a subfolder, Back from another page after a second tab's save,
+  storage cleared during play, Back or Forward with the help or a menu open, and No. 999's finale.
+- **Display settings.** Dark mode, large type, touch, and the accessibility tree.
+
+Phones and forced colors were emulated. No screen reader was tried, and no browser but Chromium.
+
+### For the owner to decide
+
+The eight points above still stand. These are new.
+
+1. **Opening the page overwrites another app's `bookmarks` on the same site.** The page can be
+   served from any folder, and its keys in local storage have no prefix. A neighbor's list was
+   replaced with no press or notice. Its text was kept, under `bookmarks.unread`.
+2. **The worksheet doesn't tell a screen reader whose a surviving price is.** In Bookkeeper No. 1,
+   Ada's second offer to Suki is just "43" in the accessibility tree. Only the blanks are named.
+3. **On a phone, the notice of a failed save covers Hint, Clerk and Shake on it,** at 390 by 664.
+   Once it's dismissed, the next save that fails shows no notice.
+4. **On a small phone, the habit menu opens scrolled to its foot.** At 320 by 568, an Auditor's first
+   four habits are out of sight. At 667 by 320, the first eight are.
