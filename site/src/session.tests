@@ -269,6 +269,13 @@ test "a tab that has missed a save settles, and counts, only the sums that are l
   expect score(open_tab("/")) == expected_score
 }
 
+test "settling the sums keeps a wrong price that was written while this tab was frozen" {
+  tab = tab_that_missed(two_sums, `{"later_steps":["ada","bram","mira"],"prices":[[[0,3],36]]}`)
+  tab.click("Settle the sums")
+  expect saved_notes(tab).prices.get((0, 3)) == 36 and deals_that_are(tab, "settled") == [4]
+  expect toasts(tab) == ["The clerk settled 1 deal, and left 1 for you to check: Ada and Mira’s."]
+}
+
 test "sums that couldn't be saved are still settled, and leaving asks first" {
   tab = open_tab("/")
   tab.store(:local, save, two_sums)

@@ -43,6 +43,45 @@ test "the page and the focus go on to the next deal, and the handshakes last thr
   expect score(tab) == "3/8 habits, 2/16 deals" and tab.is_disabled(button)
 }
 
+// Two deals are only sums here. Ada and Mira's offers were 64, 34, 49, 35, 42, 37, 39 and 40.
+fn at_ada_and_mira() -> BrowserTab {
+  tab = open_tab("/")
+  prove_all(tab, [("ada", "Warming up"), ("bram", "Warming up"), ("mira", "Half the gap")])
+  tab.click("Ada and Mira, open")
+  tab
+}
+
+test "a deal with a wrong price is left as it was, and named, until the price is put right" {
+  tab = at_ada_and_mira()
+  tab.type("Ada’s second offer", "36")
+  expect tab.count(css(".faulty")) > 0
+  tab.click(button)
+  expect slip(tab, 0) == "64 34 49 36 42 _ _ _" and deals_that_are(tab, "settled") == [4]
+  expect toasts(tab) == ["The clerk settled 1 deal, and left 1 for you to check: Ada and Mira’s."]
+  expect score(tab) == "3/8 habits, 1/16 deals" and tab.is_focused("Bram at Suki’s stall")
+
+  tab.reload()
+  tab.click(button)
+  expect toasts(tab) == ["The clerk settled no deals, and left 1 for you to check: Ada and Mira’s."]
+  expect slip(tab, 0) == "64 34 49 36 42 _ _ _" and score(tab) == "3/8 habits, 1/16 deals"
+
+  tab.click("Ada and Mira, open")
+  tab.type("Ada’s second offer", "35")
+  tab.click(button)
+  expect toasts(tab).last() == "The clerk settled 1 deal." and tab.is_disabled(button)
+  expect price_of(tab, 0) == "Sold for 39 coins." and hints_taken(tab, "apprentice-1") == 0
+}
+
+test "a wrong price that isn't marked yet is left too, and a right one is no obstacle" {
+  (price, expected_slip, settled) =
+    each((41, "64 34 49 _ 42 _ _ 41", 1), (40, "64 34 49 35 42 37 39 40", 2))
+  tab = at_ada_and_mira()
+  tab.type("Ada’s fourth offer", "{price}")
+  expect tab.count(css(".faulty")) == 0
+  tab.click(button)
+  expect slip(tab, 0) == expected_slip and score(tab) == "3/8 habits, {settled}/16 deals"
+}
+
 test "with everyone proved, one press finishes the ledger, and the finale waits" {
   set_time_limit(120s)
 
