@@ -221,10 +221,22 @@ pub fn Notes.summed_draft(self, progress: Progress, deal: Deal) -> Draft {
   @draft(progress, deal).with_sums_done(proved)
 }
 
+// Whether every price that showed in the earlier notes, in any deal, shows the same in these.
+spec fn Notes.keeps_prices_of(self, earlier: Notes, ledger: Ledger) -> Bool {
+  every deal: Deal, at: Size {
+    if earlier.draft(reached_by(ledger, earlier.steps()), deal).prices.get(at)
+        is some(some(price)) {
+      @draft(reached_by(ledger, @steps()), deal).prices.get(at) == some(some(price))
+    }
+  }
+}
+
 // The moves below take a ledger, and work out its progress from the notes that they change. What
 // the page last saw of the notes may be older, if it has missed another tab's save.
 
 pub fn Notes.do_sums(edit self, ledger: Ledger, deal: Deal) {
+  claim @keeps_prices_of(old self, ledger)
+
   // The clerk writes only in this deal's blanks, and only for someone whose habit is proved.
   spec before = progress_after(ledger, old @steps())
   claim identical(self, Notes { ..old self, prices: @prices })
@@ -284,6 +296,8 @@ pub fn Notes.shake_on(edit self, ledger: Ledger, deal: Deal) -> Verdict {
 
 // Settles every deal that's only sums, whatever is penciled in it, and returns how many there were.
 pub fn Notes.settle_sums(edit self, ledger: Ledger) -> Size {
+  claim @keeps_prices_of(old self, ledger)
+
   spec before = progress_after(ledger, old @steps())
   claim result == before.only_sums().size
   claim @steps() == old @steps() + before.only_sums().map(deal => Step.deal(deal))
