@@ -54,12 +54,15 @@ It's written in Stet, and Stet's pages are experimental. It has been tried only 
 - **A deal is only sums** when it's unsettled, both of its habits are proved, and its slip has both
   opening offers. A penciled habit or opening doesn't count. Settle the sums is disabled while
   there's no such deal.
-- **Settle the sums doesn't ask.** One press settles all of those deals, just as handshakes in the
-  board's order would, and replaces any prices penciled in them, right or wrong. It never proves a
-  habit or costs a hint. No bubbles play for them, but each has its Replay. A deal that was already
-  playing goes on, if it's still showing.
-- **The clerk says how many deals were settled,** in a toast. A tab that has missed a save settles
-  and counts only what's left, and says so if that's nothing.
+- **Settle the sums doesn't ask.** One press settles those deals, just as handshakes in the board's
+  order would. It never proves a habit or costs a hint. No bubbles play for them, but each has its
+  Replay. A deal that was already playing goes on, if it's still showing.
+- **The clerk never changes a price that you wrote,** by either button. Settle the sums leaves a
+  deal with a wrong penciled price exactly as it was, whether or not the mistake is marked yet.
+  Right prices are no obstacle.
+- **The clerk says how many deals were settled,** in a toast. It also says how many were left for
+  you to check, and names the first in the board's order, but no price. A tab that has missed a save
+  goes by that save, and says so if there are no sums left.
 - **A save lists proofs and handshakes in the order that they were made.** One that the slips didn't
   allow at that point is passed over.
 - **Rub out doesn't ask.** One press clears all of a deal's penciled prices, with no undo.
@@ -170,10 +173,13 @@ the right place, is only tested.
 - **Writing changes only that entry,** except that a pencil and a cross on the same habit clear each
   other. Rub out clears only that deal's prices. Notes can't overwrite a surviving price or a proved
   habit. It isn't proved that a hint or a refused proof leaves the player's other notes alone.
-- **Settle the sums settles the deals that are only sums, and no others.** Each of them was open,
-  and has its true story when the notes are next read, as it would by hand. No habit is proved, no
-  hint is counted, and all else that's written stays, apart from those deals' penciled prices. The
-  number that it reports is true. That the bubbles and accounts then match is only tested.
+- **The clerk never changes a price.** After a deal's Clerk, or Settle the sums, every price that
+  showed in any deal still shows the same.
+- **Settle the sums settles the deals that are only sums and show no wrong price, and no others.**
+  Each of them was open, and has its true story when the notes are next read, as it would by hand.
+  No habit is proved, no hint is counted, and all that's written outside those deals stays. It
+  reports just the deals that it settled, and those that it left for a wrong price. That it names
+  the first of those, and that the bubbles and accounts then match, is only tested.
 
 ## What's only tested
 
@@ -182,7 +188,7 @@ the right place, is only tested.
 - Another plain model makes handshakes and proofs in a random order, and matches the habits that fit,
   the people in doubt, the deals unlocked and those that are only sums, in a sample of ledgers. It
   also checks all 999 of the Magistrate's.
-- Settle the sums saves just what Rub out, Clerk and Shake on it would, in a sample of ledgers.
+- Settle the sums saves just what Clerk and Shake on it would, in a sample of ledgers.
 - No ledger has changed since it was published, and a save from the first release still reads.
 - Every ledger fits its slips, has something to restore in each deal, and loses opening offers only
   at Bookkeeper and Auditor. In each, most deals start locked.
@@ -204,7 +210,7 @@ and the slowest of the 999 took 150 ms.
 
 - site/src/rules has the habits, the search, the setter and the judging, with no vars or views.
   Its proofs/ has the arguments that the order of play doesn't matter, that one proof is never
-  enough for a magistrate, and that settling the sums proves no habit.
+  enough for a magistrate, and that settling the sums proves no habit and changes no price.
 - site/src/words has what the page says: the working, the advice and the hagglers' lines.
 - site/src/views draws it, in HTML and SVG. session.stet holds the game that's being played,
   shelf.stet says which ledger that is, and focus.stet keeps the keyboard's place.

@@ -8,7 +8,7 @@ import ./rules/finding { Finding }
 import ./rules/habit { Habit, Price }
 import ./rules/hint { Hint }
 import ./rules/level { Edition }
-import ./rules/notes { Notes, progress_after }
+import ./rules/notes { Notes, SumsReport, progress_after }
 import ./rules/setter { set_puzzle }
 import ./rules/step { Step }
 import ./rules/survey { Standing, Survey }
@@ -118,7 +118,7 @@ pub helper game(edition: Edition) {
     change_notes(it => it.shake_on(played, deal))
   }
 
-  pub fn settle_sums() -> Size {
+  pub fn settle_sums() -> SumsReport {
     played = @ledger
     change_notes(it => it.settle_sums(played))
   }

@@ -63,7 +63,12 @@ pub fn Draft.turn_for(self, habit: Habit, at: Size) -> Turn? {
 pub spec fn Draft.is_part_of(self, story: Story) -> Bool {
   (@seller is none or @seller == story.seller)
     and (@buyer is none or @buyer == story.buyer)
-    and @prices.size == story.offers().size
+    and @has_prices_of(story)
+}
+
+// Whether every price that's in the draft is this story's, whatever the habits.
+pub spec fn Draft.has_prices_of(self, story: Story) -> Bool {
+  @prices.size == story.offers().size
     and every at in 0..@prices.size { @prices[at] is none or @prices[at] == story.offers()[at] }
 }
 

@@ -4,10 +4,11 @@ import ./cast { Deal, Person, person_in }
 import ./draft { Draft }
 import ./finding { Finding, judge_habit }
 import ./habit { Habit, Price, Side }
-import ./haggle { side_at }
+import ./haggle { Story, side_at }
 import ./hint { Hint, hint_for }
 import ./ledger { Ledger, Solution }
 import ./progress { Progress }
+import ./scrap { Scrap }
 import ./step { Step }
 import ./verdict { Verdict, judge, keeps_to_evidence }
 
@@ -222,11 +223,10 @@ pub fn Notes.summed_draft(self, progress: Progress, deal: Deal) -> Draft {
 }
 
 // Whether every price that showed in the earlier notes, in any deal, shows the same in these.
-spec fn Notes.keeps_prices_of(self, earlier: Notes, ledger: Ledger) -> Bool {
+spec fn Notes.keeps_prices_of(self, after: Progress, earlier: Notes, before: Progress) -> Bool {
   every deal: Deal, at: Size {
-    if earlier.draft(reached_by(ledger, earlier.steps()), deal).prices.get(at)
-        is some(some(price)) {
-      @draft(reached_by(ledger, @steps()), deal).prices.get(at) == some(some(price))
+    if earlier.draft(before, deal).prices.get(at) is some(some(price)) {
+      @draft(after, deal).prices.get(at) == some(some(price))
     }
   }
 }
@@ -235,10 +235,10 @@ spec fn Notes.keeps_prices_of(self, earlier: Notes, ledger: Ledger) -> Bool {
 // the page last saw of the notes may be older, if it has missed another tab's save.
 
 pub fn Notes.do_sums(edit self, ledger: Ledger, deal: Deal) {
-  claim @keeps_prices_of(old self, ledger)
+  spec before = progress_after(ledger, old @steps())
+  claim @keeps_prices_of(reached_by(ledger, @steps()), old self, before)
 
   // The clerk writes only in this deal's blanks, and only for someone whose habit is proved.
-  spec before = progress_after(ledger, old @steps())
   claim identical(self, Notes { ..old self, prices: @prices })
   claim every other: Deal, at: Size {
     if @prices.get((other, at)) != old @prices.get((other, at)) {
@@ -294,29 +294,72 @@ pub fn Notes.shake_on(edit self, ledger: Ledger, deal: Deal) -> Verdict {
   verdict
 }
 
-// Settles every deal that's only sums, whatever is penciled in it, and returns how many there were.
-pub fn Notes.settle_sums(edit self, ledger: Ledger) -> Size {
-  claim @keeps_prices_of(old self, ledger)
+// The deals that are only sums, but show a price that no story of theirs has. A mistake may not be
+// marked until the offers before it are in, so this can't go by `Draft.first_fault`.
+fn Notes.miswritten_sums(self, progress: Progress) -> List<Deal> {
+  claim result.all_distinct(deal => deal)
+  claim every deal: Deal {
+    result.has(deal) == (progress.is_only_sums(deal) and not @is_on_track(progress, deal))
+  }
 
+  var found = List<Deal>()
+  sums = progress.only_sums()
+  for done, deal in sums {
+    invariant every other: Deal {
+      found.has(other) == (sums[..done].has(other) and not @is_on_track(progress, other))
+    }
+
+    written = Scrap { prices: @draft(progress, deal).prices }
+    if not progress.possible_stories(deal).any(story => written.fits(story)) { found.push(deal) }
+  }
+
+  found
+}
+
+spec fn Notes.is_on_track(self, progress: Progress, deal: Deal) -> Bool {
+  any story: Story {
+    progress.could_be(deal, story) and @draft(progress, deal).has_prices_of(story)
+  }
+}
+
+// What the clerk did with the deals that were only sums. Both lists are in the board's order.
+pub data SumsReport { settled: List<Deal>, left: List<Deal> }
+
+// Settles every deal that's only sums, and leaves any that has a wrong price penciled in.
+pub fn Notes.settle_sums(edit self, ledger: Ledger) -> SumsReport {
   spec before = progress_after(ledger, old @steps())
-  claim result == before.only_sums().size
-  claim @steps() == old @steps() + before.only_sums().map(deal => Step.deal(deal))
+  claim @keeps_prices_of(reached_by(ledger, @steps()), old self, before)
+  claim result.settled == before.only_sums().filter(deal => not result.left.has(deal))
+  claim result.left.all_distinct(deal => deal)
 
-  // When these notes are next read, each of those deals has its true story, as it would by hand.
+  // A deal is left just when it's only sums, and shows a price that isn't the true one.
   claim every solution: Solution, deal: Deal {
-    if ledger.allows(solution) and before.is_only_sums(deal) {
-      reached_by(ledger, @steps()).settled_story(deal) == solution.story(deal)
+    if ledger.allows(solution) {
+      result.left.has(deal)
+        == (before.is_only_sums(deal)
+          and not (old self).draft(before, deal).has_prices_of(solution.story(deal)))
+    }
+  }
+
+  claim @steps() == old @steps() + result.settled.map(deal => Step.deal(deal))
+
+  // When these notes are next read, each settled deal has its true story, as it would by hand.
+  claim if progress_after(ledger, @steps()) returns after {
+    every solution: Solution, deal: Deal {
+      if ledger.allows(solution) and result.settled.has(deal) {
+        after.settled_story(deal) == solution.story(deal)
+      }
     }
   }
 
   // No other deal is touched, no habit is proved, and it costs no hint.
   claim every deal: Deal {
-    before.is_only_sums(deal)
+    result.settled.has(deal)
       or reached_by(ledger, @steps()).settled_story(deal) == before.settled_story(deal)
   }
 
   claim every place: (Deal, Size) {
-    @prices.get(place) == if before.is_only_sums(place.0) { none } else { old @prices.get(place) }
+    @prices.get(place) == if result.settled.has(place.0) { none } else { old @prices.get(place) }
   }
 
   claim every person: Person {
@@ -325,7 +368,9 @@ pub fn Notes.settle_sums(edit self, ledger: Ledger) -> Size {
 
   claim @habits == old @habits and @crosses == old @crosses and @hints == old @hints
 
-  deals = progress_after(ledger, @steps()).only_sums()
+  progress = progress_after(ledger, @steps())
+  left = @miswritten_sums(progress)
+  deals = progress.only_sums().filter(deal => not left.has(deal))
   for done, deal in deals {
     // So far, just the deals that are done have been settled and rubbed out.
     invariant has_settled_just(before, reached_by(ledger, @steps()), deals[..done])
@@ -337,7 +382,8 @@ pub fn Notes.settle_sums(edit self, ledger: Ledger) -> Size {
     @record_handshake(deal)
   }
 
-  deals.size
+  proof settling_keeps_prices(old self, before, self, reached_by(ledger, @steps()), deals)
+  SumsReport { settled: deals, left }
 }
 
 // Proves this person's penciled habit if it alone fits, and crosses it off if it doesn't fit.

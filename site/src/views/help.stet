@@ -72,6 +72,7 @@ pub view Help(on.close) {
     <p>
       "Press " <b>"Settle the sums"</b> " to have the clerk settle every deal that has both habits "
       "proved and both opening offers. That’s free too. "
+      "If you’ve penciled a wrong price in one, the clerk leaves it for you to check. "
       "A deal that has lost an opening offer is still yours to work backward."
     </p>
     <footer><button class="primary" on.click={on.close()}>"To the market"</button></footer>

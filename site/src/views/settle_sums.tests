@@ -67,8 +67,9 @@ test "a deal with a wrong price is left as it was, and named, until the price is
 
   tab.click("Ada and Mira, open")
   tab.type("Ada’s second offer", "35")
+  wait(10s)
   tab.click(button)
-  expect toasts(tab).last() == "The clerk settled 1 deal." and tab.is_disabled(button)
+  expect toasts(tab) == ["The clerk settled 1 deal."] and tab.is_disabled(button)
   expect price_of(tab, 0) == "Sold for 39 coins." and hints_taken(tab, "apprentice-1") == 0
 }
 

@@ -3,6 +3,7 @@ import ../rules/cast { Deal, Person, person_in }
 import ../rules/finding { Finding }
 import ../rules/habit { Habit }
 import ../rules/hint { Hint }
+import ../rules/notes { SumsReport }
 import ../rules/progress { Progress }
 import ../rules/step { Step }
 import ../rules/verdict { Verdict }
@@ -68,10 +69,15 @@ pub fn congratulation(price: Int, proved: [Person], unlocked: Size) -> Text {
   words
 }
 
-// The answer to Settle the sums. Only a tab that has missed a save finds none to settle.
-pub fn describe_sums(settled: Size) -> Text {
-  if settled == 0 { return "The clerk found no sums left to settle." }
-  "The clerk settled {settled.with_noun("deal", "deals")}."
+// The answer to Settle the sums. Only a tab that has missed a save finds none at all.
+pub fn describe_sums(report: SumsReport) -> Text {
+  (settled, left) = (report.settled.size, report.left.size)
+  if settled == 0 and left == 0 { return "The clerk found no sums left to settle." }
+  deals = if settled == 0 { "no deals" } else { settled.with_noun("deal", "deals") }
+  first = report.left.first() else return "The clerk settled {deals}."
+  name = "{person_in(first, :buyer).title} and {person_in(first, :seller).title}’s"
+  which = if left == 1 { ": {name}" } else { ", starting with {name}" }
+  "The clerk settled {deals}, and left {left} for you to check{which}."
 }
 
 // `next` is where to send the player if this deal is locked.
