@@ -4,6 +4,7 @@ import contextlib
 import fcntl
 import functools
 import http.server
+import itertools
 import json
 import os
 import shutil
@@ -108,9 +109,10 @@ class Tab:
             self.send("Input.dispatchMouseEvent", type=kind, button="left", clickCount=1, **point)
 
     def boxes(self, selector):
-        """The left, top, right and bottom of each match."""
+        """The left, top, right and bottom of each match that's laid out."""
         return self.run(
             f"[...document.querySelectorAll({json.dumps(selector)})]"
+            ".filter(it => it.checkVisibility())"
             ".map(it => it.getBoundingClientRect())"
             ".map(it => [it.left, it.top, it.right, it.bottom].map(Math.round))"
         )
@@ -133,9 +135,10 @@ class Tab:
         self.send("Emulation.setEmulatedMedia", media=media, features=features)
 
     def pixels(self):
-        """What the window shows, as rows of (red, green, blue)."""
-        png = base64.b64decode(self.send("Page.captureScreenshot", optimizeForSpeed=True)["data"])
-        width, height, depth, kind = struct.unpack(">IIBB", png[16:26])
+        """What the window shows, as a function from x and y to (red, green, blue)."""
+        picture = self.send("Page.captureScreenshot", optimizeForSpeed=True)
+        png = base64.b64decode(picture["data"])
+        width, _, depth, kind = struct.unpack(">IIBB", png[16:26])
         assert depth == 8 and kind in (2, 6)
         at, packed, size = 8, b"", 3 if kind == 2 else 4
         while at < len(png):
@@ -144,11 +147,12 @@ class Tab:
                 packed += png[at + 8 : at + 8 + length]
             at += length + 12
 
+        # When it's in a hurry, Chromium gives each row as its difference from the one above.
         data, stride = zlib.decompress(packed), width * size + 1
-        rows, line = [], bytes(stride - 1)
-        for start in range(0, height * stride, stride):
-            # When it's in a hurry, Chromium gives each row as its difference from the one above.
-            assert data[start] == 2
-            line = bytes((a + b) & 255 for a, b in zip(data[start + 1 : start + stride], line))
-            rows.append(list(zip(line[0::size], line[1::size], line[2::size])))
-        return rows
+        assert set(data[::stride]) == {2}
+
+        @functools.cache
+        def column(at):
+            return list(itertools.accumulate(data[1 + at :: stride]))
+
+        return lambda x, y: tuple(column(x * size + part)[y] & 255 for part in range(3))
