@@ -21,6 +21,7 @@ browser. If that fails, the page says so, and asks before you leave.
 
     stet run --watch    # serves it at http://127.0.0.1:8080
     stet test           # runs the tests, which need Node 22.15 or later, and Chromium
+    stet test --scripts # also checks high contrast and printing, which needs Python 3
     stet prove          # proves the claims
     stet release        # writes the site to site/dist
 
@@ -65,6 +66,8 @@ It's written in Stet, and Stet's pages are experimental. It has been tried only 
   goes by that save, and says so if there are no sums left.
 - **A save lists proofs and handshakes in the order that they were made.** One that the slips didn't
   allow at that point is passed over.
+- **Every offer on a slip shows, as a price or a blank.** In high contrast and on paper, a blank is
+  an empty box.
 - **Rub out doesn't ask.** One press clears all of a deal's penciled prices, with no undo.
 - **The keyboard keeps its place.** After Rub out, the focus is in the deal's first blank price.
   After a proof, as after a handshake, it's on Next deal. After Settle the sums, the page and the
@@ -202,6 +205,9 @@ the right place, is only tested.
   their notice, full storage, two tabs, a tab that has missed a save, the keyboard's focus, small
   screens and random clicking. The notice has the role of an alert, the clerk's toast is in a live
   region, and a crossed habit's name says that it's crossed off, but no screen reader has been tried.
+- Every offer shows in light and dark high contrast, and on paper. In high contrast, the names and
+  habits in the ledger, a deal and a dossier can be read too. test/contrast.py checks the pixels,
+  with those displays emulated in Chromium.
 
 Speed was only measured by hand. In Chromium, half of the Magistrate's ledgers opened within 40 ms,
 and the slowest of the 999 took 150 ms.

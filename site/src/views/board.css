@@ -143,6 +143,12 @@ tr:nth-child(odd) td:nth-child(even) .slip::before { scale: -1 -1; }
 .nameplate:focus-visible,
 .slip:focus-visible { outline: 2.5px dashed var(--pen); outline-offset: 1px; }
 
+/* The look exempts whatever is current from high contrast, which would leave our inks on black. */
+@media (forced-colors: active) {
+  .nameplate[aria-current],
+  .slip[aria-current] { forced-color-adjust: auto; background: none; color: ButtonText; }
+}
+
 /* The offers zigzag between the seller's line and the buyer's, in the order that they were made. */
 .offers {
   display: grid;
@@ -172,6 +178,11 @@ tr:nth-child(odd) td:nth-child(even) .slip::before { scale: -1 -1; }
 
 .offer.torn:nth-child(3n) { scale: -1 1; }
 .offer.torn:nth-child(4n) { scale: 1 -1; }
+
+/* High contrast and printers drop backgrounds, but keep borders. */
+@media (forced-colors: active), print {
+  .offer.torn { border: 1px solid; border-radius: 3px; background: none; clip-path: none; }
+}
 
 .mark {
   position: absolute;

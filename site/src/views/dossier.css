@@ -85,6 +85,15 @@ li { margin: 0; }
 .crossed .cross { color: inherit; }
 .suspects .proved { background: var(--wax); color: #fff6e6; }
 
+/* The look exempts a pressed button from high contrast, so this one has to ask for its colors. */
+@media (forced-colors: active) {
+  .suspects .penciled .habit {
+    background: Highlight;
+    color: HighlightText;
+    outline-color: CanvasText;
+  }
+}
+
 @media (width <= 28rem) {
   .dossier { padding-inline: 0.5rem; }
   .exhibits,
