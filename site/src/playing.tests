@@ -6,7 +6,7 @@
 //     Mira: half the gap   Otto: round fives   Suki: mirror   Tariq: half the gap
 //     Ada: warming up      Bram: warming up    Cleo: mirror   Dov: four coins
 import json
-import test_tabs { BrowserTab, css }
+import test_tabs { BoundingBox, BrowserTab, css }
 import ./rules/notes { Notes }
 
 // A slip in the ledger, such as "51 38 50 39 45 44 _".
@@ -78,6 +78,18 @@ pub fn advice(tab: BrowserTab) -> Text { tab.texts(css(".advice > span")).join("
 
 // The buttons that follow the advice.
 pub fn leads(tab: BrowserTab) -> List<Text> { tab.texts(css(".advice button")) }
+
+pub fn window_of(width: Int, height: Int) -> BoundingBox {
+  BoundingBox { x: 0.0, y: 0.0, width: F64(width), height: F64(height) }
+}
+
+// Scrolling goes by whole pixels, so an edge may be out by a fraction of one.
+pub fn is_within(box: BoundingBox, frame: BoundingBox) -> Bool {
+  box.x > frame.x - 1.0
+    and box.y > frame.y - 1.0
+    and box.x + box.width < frame.x + frame.width + 1.0
+    and box.y + box.height < frame.y + frame.height + 1.0
+}
 
 // A save that finishes any ledger. A deal that's listed while it's locked is passed over, so this
 // goes round them all once for each person whose habit there is to prove.

@@ -1,5 +1,5 @@
-import test_tabs { BrowserTab, css, open_tab, wait }
-import ../playing { settle_first_deal }
+import test_tabs { BoundingBox, BrowserTab, css, open_tab, wait }
+import ../playing { is_within, settle_first_deal, window_of }
 
 with test_tabs
 
@@ -65,4 +65,30 @@ test "leaving a deal while it plays doesn't carry its lines to the next" {
   wait(3s)
   expect bubbles(tab) == ["A stew pot? I fired it myself. Only 50.", "On a cook’s wages? 30."]
   expect tab.count(css(".unspoken")) == 0
+}
+
+// Watches this many lines being spoken, and expects all the bubbles to be wholly in the window.
+fn expect_to_see(tab: BrowserTab, lines: Int, window: BoundingBox) {
+  for _ in 0..lines {
+    wait(700ms)
+    for bubble in tab.bounding_boxes(css(".bubble")) { expect is_within(bubble, window) }
+    wait(700ms)
+  }
+}
+
+test "in a short window, the bargain plays in sight, after the handshake and after Replay" {
+  set_time_limit(3m)
+
+  (width, height) = each((844, 340), (960, 540), (375, 553), (1280, 585), (390, 664), (1366, 768))
+  window = window_of(width, height)
+  tab = open_tab("/")
+  tab.resize(width, height)
+  settle_first_deal(tab)
+  expect_to_see(tab, 8, window)
+  expect tab.is_focused("Next deal")
+  if height >= 664 { expect is_within(tab.bounding_box("Next deal"), window) }
+
+  tab.click("Replay")
+  expect_to_see(tab, 8, window)
+  expect tab.is_focused("Replay")
 }
