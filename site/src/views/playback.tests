@@ -1,5 +1,5 @@
 import test_tabs { BoundingBox, BrowserTab, css, open_tab, wait }
-import ../playing { is_within, settle_first_deal, window_of }
+import ../playing { finished_save, is_within, settle_first_deal, window_of }
 
 with test_tabs
 
@@ -91,4 +91,59 @@ test "in a short window, the bargain plays in sight, after the handshake and aft
   tab.click("Replay")
   expect_to_see(tab, 8, window)
   expect tab.is_focused("Replay")
+}
+
+// This deal is the longest that there is, so its buttons are the furthest from its bubbles.
+const ready_to_shake = `{"settled":[9],"habits":[["ada","warming"]],"prices":[[[1,2],45],[[1,4],40],[[1,6],35],[[1,7],36]]}`
+
+// The widths include those on both sides of the change to two columns.
+test "in any window, from wherever it's scrolled, the bubbles come first and then the buttons" {
+  set_time_limit(5m)
+
+  width = each(320, 667, 992, 994, 1920)
+  tab = open_tab("/")
+  for height in [240, 400, 560, 680, 780] {
+    window = window_of(width, height)
+    tab.resize(width, height)
+    tab.store(:local, "ledger-apprentice-1", ready_to_shake)
+    tab.click(css("#slip-1"))
+    for (start, distance) in [("Shake on it", 2000.0), ("Replay", -2000.0), ("Replay", 2000.0)] {
+      tab.focus(start)
+      tab.scroll_by(css(":focus"), 0.0, distance)
+      tab.press("enter")
+      expect_to_see(tab, 2, window)
+
+      (bubbles, onward) = (tab.bounding_box(css(".bubbles")), tab.bounding_box("Next deal"))
+      if onward.y + onward.height - bubbles.y <= window.height { expect is_within(onward, window) }
+    }
+  }
+}
+
+test "every bubble of every deal fits a phone that's held sideways" {
+  set_time_limit(5m)
+
+  tab = open_tab("/?level=auditor&number=1")
+  tab.resize(844, 340)
+  tab.set_frame_rate(4)
+  tab.store(:local, "ledger-auditor-1", finished_save())
+  for deal in 0..16 {
+    tab.click(css("#slip-{deal}"))
+    tab.click("Replay")
+    expect_to_see(tab, tab.count(css(".rung")) + 1, window_of(844, 340))
+  }
+}
+
+test "a player who scrolls away from the bubbles isn't pulled back" {
+  tab = open_tab("/")
+  tab.resize(844, 340)
+  settle_first_deal(tab)
+  expect_to_see(tab, 1, window_of(844, 340))
+  tab.scroll_by(css(".scene"), 0.0, 400.0)
+  wait(500ms)
+  away = tab.bounding_box(css(".scene"))
+  expect away.y + away.height < 0.0
+  for _ in 0..8 {
+    wait(1400ms)
+    expect tab.bounding_box(css(".scene")) == away
+  }
 }
