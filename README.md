@@ -68,6 +68,8 @@ It's written in Stet, and Stet's pages are experimental. It has been tried only 
   allow at that point is passed over.
 - **Every offer on a slip shows, as a price or a blank.** In high contrast and on paper, a blank is
   an empty box.
+- **A bargain plays in sight.** Shake on it and Replay scroll to its bubbles, once. If the window has
+  no room for the deal's buttons too, the bubbles come first.
 - **Rub out doesn't ask.** One press clears all of a deal's penciled prices, with no undo.
 - **The keyboard keeps its place.** After Rub out, the focus is in the deal's first blank price.
   After a proof, as after a handshake, it's on Next deal. After Settle the sums, the page and the

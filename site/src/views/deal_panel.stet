@@ -49,9 +49,10 @@ pub view DealPanel(game: game, deal: Deal, on.finish) {
       :accepted => if game.progress.settled_story(deal) is some(story) {
         unlocked = game.open_deals.count(other => not open_before.has(other))
         say(Advice { text: congratulation(story.price(), unproved, unlocked) })
-        @show.play()
+
+        // Moving the focus scrolls too, so that's done before the bubbles are brought into sight.
         Window.focus("onward")
-        Window.scroll_into_view("deal")
+        @show.play()
       }
     }
   }

@@ -36,6 +36,8 @@ pub helper playback(game: game, deal: Deal) {
   pub action play() {
     restart if running
 
+    // If these don't all fit in the window, the later ones win.
+    for id in ["deal", "onward", "bubbles"] { Window.scroll_into_view(id) }
     for at in 0..@script.size - 1 {
       @reached = at
       await sleep(time_for_a_line)

@@ -31,7 +31,7 @@ pub view Scene(deal: Deal, lines: [Line], phase: Phase) {
       <Goods seller={seller}/>
       if phase == :agreed { <Coins/> }
     </svg>
-    <div class="bubbles" aria-live="polite">
+    <div class="bubbles" id="bubbles" aria-live="polite">
       for i, line in lines if i >= lines.size - 2 key i { <Bubble line={line}/> }
     </div>
   </div>
