@@ -216,6 +216,25 @@ test "at any width, the button is clear of the board, and its report is clear of
   }
 }
 
+test "the clerk's report doesn't cover a bargain that's playing, or its buttons" {
+  set_time_limit(2m)
+
+  (width, height) = each((375, 553), (390, 664), (667, 320), (844, 340), (1280, 585))
+  tab = open_tab("/")
+  tab.resize(width, height)
+  tab.store(
+    :local,
+    "ledger-apprentice-1",
+    `{"later_steps":["ada","bram","mira","dov"],"prices":[[[0,3],36],[[12,3],1],[[12,2],1]]}`,
+  )
+  tab.click(button)
+  tab.click(css("#slip-4"))
+  tab.click("Replay")
+  wait(2s)
+  toast = tab.bounding_box(css(".toast"))
+  for part in tab.bounding_boxes(css(".bubble, .buttons")) { expect are_apart(toast, part) }
+}
+
 fn are_apart(one: BoundingBox, other: BoundingBox) -> Bool {
   one.x + one.width <= other.x
     or other.x + other.width <= one.x
