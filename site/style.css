@@ -157,4 +157,7 @@ dialog.parchment { width: min(34rem, 100vw - 1.5rem); }
   .spread { grid-template: "ledger" "stall" "habits" / minmax(0, 1fr); gap: 0.6rem; }
   .ledger { padding-inline: 0.3rem; }
   .toasts:has([data-kind="success"]) { --toasts-inset: 0 1rem auto auto; }
+
+  /* There it would cover the bubbles, so it goes just above the buttons while a bargain plays. */
+  .desk:has(.haggling) .toasts:has([data-kind="success"]) { --toasts-inset: auto auto 4rem 1rem; }
 }
