@@ -1,4 +1,4 @@
-import test_tabs { BrowserTab, css, open_tab }
+import test_tabs { BrowserTab, css, open_blank_tab, open_tab }
 import ./playing {
   advice, deals_that_are, fill, hints_taken, open_dossier, pick, score, settle_first_deal, slip,
   try_to_prove,
@@ -89,6 +89,37 @@ test "a save that the first release wrote still means the same" {
 
   tab.store(:local, "bookmarks", `{"level":"auditor","numbers":[["auditor",7]]}`)
   expect open_ledger(open_tab("/")) == "Auditor No. 7"
+}
+
+test "another app's bookmarks are left alone, and aren't copied" {
+  tab = open_blank_tab()
+  tab.store(:local, "bookmarks", `["recipes","maps"]`)
+  tab.visit("/")
+  tab.click("Next ledger")
+  expect open_ledger(open_tab("/")) == "Apprentice No. 2"
+  expect tab.stored(:local, "bookmarks") == `["recipes","maps"]`
+  expect tab.stored_keys(:local)
+      .filter(key => (tab.stored(:local, key) else "").contains("recipes"))
+    == ["bookmarks"]
+}
+
+const old_bookmarks =
+  `{"level":"auditor","numbers":[["apprentice",1],["bookkeeper",7],["auditor",412]]}`
+
+test "a player whose bookmarks were kept under the old name goes on where they were" {
+  tab = open_blank_tab()
+  tab.store(:local, "bookmarks", old_bookmarks)
+  tab.store(:local, "ledger-auditor-412", `{"habits":[["ada","tithe"]],"hints":1}`)
+  tab.visit("/")
+  expect open_ledger(tab) == "Auditor No. 412" and hints_taken(tab, "auditor-412") == 1
+  expect tab.texts(css("#person-ada small")) == ["A tenth?"]
+  expect tab.attribute("Bookkeeper", "href") == "?level=bookkeeper&number=7"
+
+  tab.click("Next ledger")
+  tab.visit("/")
+  expect open_ledger(tab) == "Auditor No. 413"
+  tab.click("Bookkeeper")
+  expect open_ledger(tab) == "Bookkeeper No. 7"
 }
 
 test "starting over asks first, and then forgets everything" {
