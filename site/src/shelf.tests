@@ -1,4 +1,4 @@
-import test_tabs { BrowserTab, css, open_blank_tab, open_tab }
+import test_tabs { BrowserTab, TabStorageArea, css, open_blank_tab, open_tab }
 import ./playing {
   advice, deals_that_are, fill, hints_taken, open_dossier, pick, score, settle_first_deal, slip,
   try_to_prove,
@@ -95,6 +95,7 @@ test "another app's bookmarks are left alone, and aren't copied" {
   tab = open_blank_tab()
   tab.store(:local, "bookmarks", `["recipes","maps"]`)
   tab.visit("/")
+  expect tab.screen() == open_tab("/", browser: "another").screen()
   tab.click("Next ledger")
   expect open_ledger(open_tab("/")) == "Apprentice No. 2"
   expect tab.stored(:local, "bookmarks") == `["recipes","maps"]`
@@ -120,6 +121,45 @@ test "a player whose bookmarks were kept under the old name goes on where they w
   expect open_ledger(tab) == "Auditor No. 413"
   tab.click("Bookkeeper")
   expect open_ledger(tab) == "Bookkeeper No. 7"
+}
+
+// Everything that's stored under a name that isn't this page's.
+fn others_data(tab: BrowserTab) -> List<(Text, Text?)> {
+  [TabStorageArea.local, :session].flat_map(area => {
+    tab.stored_keys(area)
+      .filter(key => not key.starts_with("ledger-"))
+      .map(key => (key, tab.stored(area, key)))
+  })
+}
+
+test "whatever the player does, the page stores nothing but under its own names" {
+  set_time_limit(2m)
+
+  theirs: Text? = each(none, "", "maps", `{}`, `{"level":3}`, `{"tabs":["maps"]}`, old_bookmarks)
+  tab = open_blank_tab()
+  for key in ["bookmarks", "bookmarks.unread", "notes"] { tab.store(:local, key, theirs) }
+
+  // A save that can't be read is copied to another name.
+  ours: Text? = each(none, "[")
+  for key in ["ledger-bookmarks", "ledger-apprentice-1"] { tab.store(:local, key, ours) }
+  before = others_data(tab)
+  tab.visit("/?level=apprentice&number=1")
+  settle_first_deal(tab)
+  for control in ["Next deal", "Hint", "Start over", "Rub it all out", "Next ledger", "Auditor"] {
+    tab.click(control)
+  }
+
+  expect others_data(tab) == before
+}
+
+test "another app's use of the old name doesn't move a player's bookmarks" {
+  tab = open_blank_tab()
+  tab.store(:local, "bookmarks", old_bookmarks)
+  tab.visit("/")
+  tab.store(:local, "bookmarks", each(none, `["recipes"]`, `{"level":"magistrate"}`))
+  tab.visit("/")
+  expect open_ledger(tab) == "Auditor No. 412"
+  expect tab.attribute("Bookkeeper", "href") == "?level=bookkeeper&number=7"
 }
 
 test "starting over asks first, and then forgets everything" {
