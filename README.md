@@ -83,6 +83,10 @@ It's written in Stet, and Stet's pages are experimental. It has been tried only 
   it's dismissed, when you write in that ledger, or when you turn to another. The old text is kept.
 - **Saves are in the browser's local storage.** A browser that's killed can lose its last minute of
   them.
+- **The page never changes what another app has stored.** Its names begin with `ledger-`, apart from
+  one that Stet keeps, which begins with `stet:` and has the page's own address in it. Until
+  `ledger-bookmarks` has been saved, the page goes by any bookmarks that an earlier release left
+  under `bookmarks`, which it only reads.
 - **A friend's link moves your bookmark.** Your work is kept, but you have to remember its number.
 
 ## Where the brief was silent

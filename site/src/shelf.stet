@@ -7,7 +7,10 @@ import ./rules/level { Edition, LedgerNumber, Level }
 data Bookmarks { level: Level = :apprentice, numbers: Map<Level, LedgerNumber> = Map() }
 Bookmarks is Json
 
-live bookmarks = storage.slot("bookmarks", Bookmarks {})
+// Earlier releases used this name. It may be another app's, so it's only ever read.
+live inherited = storage.slot("bookmarks", Bookmarks {})
+
+live bookmarks = storage.slot("ledger-bookmarks", @inherited.value)
 
 // This is read once, so that turning to another ledger in a second tab doesn't move this one.
 var last_time = latest_at(@bookmarks.value.level)

@@ -87,8 +87,10 @@ test "a save that the first release wrote still means the same" {
   expect slip(tab, 1) == "50 30 45 31 _ 33 _ _"
   expect tab.texts(css("#person-ada small")) == ["Two coins?"]
 
-  tab.store(:local, "bookmarks", `{"level":"auditor","numbers":[["auditor",7]]}`)
-  expect open_ledger(open_tab("/")) == "Auditor No. 7"
+  returning = open_blank_tab(browser: "another")
+  returning.store(:local, "bookmarks", `{"level":"auditor","numbers":[["auditor",7]]}`)
+  returning.visit("/")
+  expect open_ledger(returning) == "Auditor No. 7"
 }
 
 test "another app's bookmarks are left alone, and aren't copied" {
