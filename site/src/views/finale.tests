@@ -1,5 +1,5 @@
-import test_tabs { BrowserTab, css, open_tab }
-import ../playing { deals_that_are, pick, slip }
+import test_tabs { BrowserTab, css, open_tab, wait }
+import ../playing { deals_that_are, finished_save, is_within, pick, slip, window_of }
 
 with test_tabs
 
@@ -90,4 +90,22 @@ test "only the hints that gave something away are counted" {
   expect tab.has_text(css(".summary"), "No. 1 with 3 hints.")
   tab.click("Back to the ledger")
   expect tab.count(css("dialog")) == 0
+}
+
+test "on a phone, the finale opens at its top, and the keyboard reaches the next ledger" {
+  (width, height) = each((375, 553), (844, 340))
+  window = window_of(width, height)
+  tab = open_tab("/")
+  tab.resize(width, height)
+  tab.store(:local, "ledger-apprentice-1", finished_save())
+  tab.press_in("Close the books", "enter")
+  wait(1s)
+  for part in tab.bounding_boxes(css("#finale-title, .summary")) {
+    expect is_within(part, tab.bounding_box(css("dialog"))) and is_within(part, window)
+  }
+
+  for _ in 0..3 { tab.press("tab") }
+  expect tab.is_focused("Open No. 2") and is_within(tab.bounding_box("Open No. 2"), window)
+  tab.press("enter")
+  expect tab.texts(css("#number")) == ["No. 2"]
 }

@@ -1,5 +1,5 @@
 import test_tabs { BrowserTab, css, open_tab, wait }
-import ../playing { crossed_in_menu, pick }
+import ../playing { crossed_in_menu, deals_that_are, is_within, pick, window_of }
 import ../rules/level { Level }
 
 with test_tabs
@@ -36,6 +36,27 @@ test "at any level and width, the menu's columns are as even as they can be" {
     expect sizes.sum() == level.habit_count + 1
     expect sizes.all(size => 0 <= sizes[0] - size <= 1)
   }
+}
+
+// Whether the open menu shows the whole of this habit's name, in a window of this size.
+fn shows(tab: BrowserTab, habit: Str, width: Int, height: Int) -> Bool {
+  wait(500ms)
+  name = tab.bounding_box(css(".habit-options b", text: habit))
+  is_within(name, tab.bounding_box(css(".habit-options")))
+    and is_within(name, window_of(width, height))
+}
+
+test "on a phone, the menu opens at its first habit, or at the penciled one" {
+  (width, height) = each((390, 664), (667, 320))
+  tab = open_tab("/?level=auditor&number=1")
+  tab.resize(width, height)
+  tab.click(css("#slip-{deals_that_are(tab, "open")[0]}"))
+  tab.click(css("#pick-seller"))
+  expect shows(tab, "Two coins", width, height)
+
+  tab.click(css(".habit-options b", text: "A tenth"))
+  tab.click(css("#pick-seller"))
+  expect shows(tab, "A tenth", width, height)
 }
 
 test "a hint crosses off the habit that it rules out, and choosing that again restores it" {
