@@ -1,6 +1,7 @@
 import test_tabs { BrowserTab, css, open_tab, wait }
 import ./playing {
-  advice, deals_that_are, hints_taken, leads, pick, score, settle_first_deal, slip, try_to_prove,
+  advice, deals_that_are, finished_save, hints_taken, is_within, leads, pick, score,
+  settle_first_deal, slip, try_to_prove, window_of,
 }
 import ./rules/cast { Person, all_deals }
 import ./rules/haggle { Story }
@@ -65,6 +66,35 @@ test "on a phone, tapping a slip brings its whole deal into view" {
   wait(1s)
   panel = tab.bounding_box(css("#deal"))
   expect panel.y >= 0.0 and panel.y + panel.height <= 801.0
+}
+
+test "in a small window, every dialog and menu opens at its top, with the focus in sight" {
+  set_time_limit(3m)
+
+  // The last ledger's finale has no link to the next.
+  (number, save, opener, box, top) = each(
+    (1, `{}`, "How to play", "dialog", "h2"),
+    (1, `{"hints":1}`, "Start over", "dialog", "h2"),
+    (1, finished_save(), "Close the books", "dialog", "h2"),
+    (999, finished_save(), "Close the books", "dialog", "h2"),
+    (1, `{}`, css("#pick-buyer"), ".habit-options", "button:first-of-type"),
+    (1, `{}`, css("#pick-seller"), ".habit-options", "button:first-of-type"),
+  )
+  tab = open_tab("/?level=auditor&number={number}")
+  tab.store(:local, "ledger-auditor-{number}", save)
+  for (width, height) in [(320, 480), (390, 664), (568, 260), (844, 340), (1280, 400)] {
+    tab.resize(width, height)
+    tab.press_in(opener, "enter")
+    wait(1s)
+    frame = tab.bounding_box(css(box))
+    expect is_within(frame, window_of(width, height))
+    for part in [top, ":focus"] {
+      expect is_within(tab.bounding_box(css("{box} {part}")), frame)
+    }
+
+    tab.press("escape")
+    expect tab.is_focused(opener)
+  }
 }
 
 test "random clicking and typing never breaks the page" {

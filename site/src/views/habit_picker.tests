@@ -59,6 +59,27 @@ test "on a phone, the menu opens at its first habit, or at the penciled one" {
   expect shows(tab, "A tenth", width, height)
 }
 
+test "the keyboard goes down the whole menu, which always opens with the penciled habit in sight" {
+  set_time_limit(2m)
+
+  (width, height) = each((320, 568), (667, 320))
+  tab = open_tab("/?level=auditor&number=1")
+  tab.resize(width, height)
+  tab.press_in(css("#pick-buyer"), "enter")
+  for habit in Level.auditor.habits() {
+    tab.press("enter")
+    expect tab.texts(css("#pick-buyer")) == [habit.title]
+    tab.press("enter")
+    expect shows(tab, habit.title, width, height)
+    tab.press("down")
+  }
+
+  tab.press("enter")
+  expect tab.texts(css("#pick-buyer")) == ["Choose a habit"]
+  tab.press("enter")
+  expect shows(tab, "Two coins", width, height)
+}
+
 test "a hint crosses off the habit that it rules out, and choosing that again restores it" {
   tab = open_tab("/")
   for habit in ["Two coins", "Warming up"] {
