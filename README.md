@@ -70,6 +70,8 @@ It's written in Stet, and Stet's pages are experimental. It has been tried only 
   an empty box.
 - **A bargain plays in sight.** Shake on it and Replay scroll to its bubbles, once. If the window has
   no room for the deal's buttons too, the bubbles come first.
+- **Menus and dialogs open at their top.** A habit menu opens at the penciled habit if there is one,
+  and otherwise at its first. The finale opens with the focus on its heading.
 - **Rub out doesn't ask.** One press clears all of a deal's penciled prices, with no undo.
 - **The keyboard keeps its place.** After Rub out, the focus is in the deal's first blank price.
   After a proof, as after a handshake, it's on Next deal. After Settle the sums, the page and the
@@ -208,9 +210,10 @@ the right place, is only tested.
   of deals, nobody is offered a better price than the one that's paid.
 - All of the page: the slips, the worksheet and its working, the dossiers, the crosses, the cards
   and their examples, the ruler, the playback, Settle the sums, links, saving, damaged saves and
-  their notice, full storage, two tabs, a tab that has missed a save, the keyboard's focus, small
-  screens and random clicking. The notice has the role of an alert, the clerk's toast is in a live
-  region, and a crossed habit's name says that it's crossed off, but no screen reader has been tried.
+  their notice, full storage, two tabs, a tab that has missed a save, other apps' data, the
+  keyboard's focus, small screens, what's in sight in them, and random clicking. The notice has the
+  role of an alert, the clerk's toast is in a live region, and a crossed habit's name says that it's
+  crossed off, but no screen reader has been tried.
 - Every offer shows in light and dark high contrast, and on paper. In high contrast, the names and
   habits in the ledger, a deal and a dossier can be read too. test/contrast.py checks the pixels,
   with those displays emulated in Chromium.

@@ -1,4 +1,4 @@
-h2 { margin: 0; font-size: 1.9rem; font-style: italic; color: var(--wax); }
+h2 { margin: 0; font-size: 1.9rem; font-style: italic; color: var(--wax); outline: none; }
 .summary { margin: 0.3rem 0 0.9rem; font-size: 1.05rem; }
 
 h3 {

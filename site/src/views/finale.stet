@@ -27,7 +27,7 @@ pub view Finale(game: game, edition: Edition, on.close) {
   }
 
   <dialog.Dialog class="parchment finale" aria-labelledby="finale-title" on.close={on.close()}>
-    <h2 id="finale-title">"The books balance!"</h2>
+    <h2 id="finale-title" tabindex="-1" autofocus>"The books balance!"</h2>
     <p class="summary">
       "You restored {edition.level.title} No. {edition.number} {help}. "
       "In all, {takings(game.progress)} coins changed hands."
@@ -40,7 +40,7 @@ pub view Finale(game: game, edition: Edition, on.close) {
       <button on.click={on.close()}>"Back to the ledger"</button>
       <button on.click={copy_link()}><Icon name={icons.link}/>"Copy link"</button>
       if LedgerNumber.of(edition.number + 1) is some(number) {
-        <a class="button primary" autofocus href={shelf.address_of(Edition { ..edition, number })}>
+        <a class="button primary" href={shelf.address_of(Edition { ..edition, number })}>
           "Open No. {number}"<Icon name={icons.arrow_right}/>
         </a>
       }

@@ -50,7 +50,8 @@ pub view HabitPicker(game: game, person: Person, on.edit) {
             </span>
           </menus.Option>
         }
-        <menus.Option selected={@chosen is none} on.click={pencil_in(none)}>
+        // The menu opens at the option that's selected, and this one would hide the first habits.
+        <menus.Option selected={false} on.click={pencil_in(none)}>
           <Icon name={icons.eraser}/><span><b>"Not sure yet"</b></span>
         </menus.Option>
       </menus.Select>
