@@ -276,6 +276,17 @@ test "settling the sums keeps a wrong price that was written while this tab was 
   expect toasts(tab) == ["The clerk settled 1 deal, and left 1 for you to check: Ada and Mira’s."]
 }
 
+test "settling the sums keeps a wrong price that couldn't be saved" {
+  tab = open_tab("/")
+  tab.store(:local, save, two_sums)
+  tab.set_storage_full(true)
+  tab.click("Ada and Mira, open")
+  tab.type("Ada’s second offer", "36")
+  tab.set_storage_full(each(true, false))
+  tab.click("Settle the sums")
+  expect slip(tab, 0) == "64 34 49 36 42 _ _ _" and deals_that_are(tab, "settled") == [4]
+}
+
 test "sums that couldn't be saved are still settled, and leaving asks first" {
   tab = open_tab("/")
   tab.store(:local, save, two_sums)

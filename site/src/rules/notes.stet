@@ -316,6 +316,7 @@ fn Notes.miswritten_sums(self, progress: Progress) -> List<Deal> {
   found
 }
 
+// Whether some story of this deal has every price that shows in it.
 spec fn Notes.is_on_track(self, progress: Progress, deal: Deal) -> Bool {
   any story: Story {
     progress.could_be(deal, story) and @draft(progress, deal).has_prices_of(story)
