@@ -90,6 +90,12 @@ It's written in Stet, and Stet's pages are experimental. It has been tried only 
   `ledger-bookmarks` has been saved, the page goes by any bookmarks that an earlier release left
   under `bookmarks`, which it only reads.
 - **A friend's link moves your bookmark.** Your work is kept, but you have to remember its number.
+- **A double click counts twice.** On a refused Prove it, it hides the slip that ruled the habit
+  out. On Hint, it takes two hints.
+- **The worksheet doesn't tell a screen reader whose a surviving price is.**
+- **On a phone, the notice of a failed save covers the deal's buttons.** Once it's dismissed, the
+  next failure shows none.
+- **A tab whose save failed stops saving if another tab then saves that ledger.** It does say so.
 
 ## Where the brief was silent
 
