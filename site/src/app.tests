@@ -1,7 +1,7 @@
 import test_tabs { BrowserTab, css, open_tab, wait }
 import ./playing {
   advice, deals_that_are, finished_save, hints_taken, is_within, leads, pick, score,
-  settle_first_deal, slip, try_to_prove, window_of,
+  settle_first_deal, slip, store_save, try_to_prove, window_of,
 }
 import ./rules/cast { Person, all_deals }
 import ./rules/haggle { Story }
@@ -81,7 +81,7 @@ test "in a small window, every dialog and menu opens at its top, with the focus 
     (1, `{}`, css("#pick-seller"), ".habit-options", "button:first-of-type"),
   )
   tab = open_tab("/?level=auditor&number={number}")
-  tab.store(:local, "ledger-auditor-{number}", save)
+  store_save(tab, save, ledger: "auditor-{number}")
   for (width, height) in [(320, 480), (390, 664), (568, 260), (844, 340), (1280, 400)] {
     tab.resize(width, height)
     tab.press_in(opener, "enter")
@@ -137,7 +137,7 @@ test "while no deal is open, a hint leads to someone who can be proved, and isn'
   }
 
   tab.click("Open Mira’s dossier")
-  expect provable_on_show(tab) == :mira and hints_taken(tab, "magistrate-1") == 0
+  expect provable_on_show(tab) == :mira and hints_taken(tab, ledger: "magistrate-1") == 0
 }
 
 test "Next deal, proofs and handshakes finish a magistrate's ledger" {

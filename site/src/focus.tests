@@ -1,5 +1,5 @@
 import test_tabs { BrowserTab, css, open_tab }
-import ./playing { fill, finished_save, open_dossier }
+import ./playing { fill, finished_save, open_dossier, store_save }
 
 with test_tabs
 
@@ -48,13 +48,11 @@ test "rubbing out goes to the first of several blanks" {
 
 test "the finale's link goes to the next ledger's deal" {
   tab = open_tab("/")
-  tab.store(:local, "ledger-apprentice-1", finished_save())
+  store_save(tab, finished_save())
   tab.press_in("Close the books", "enter")
   tab.press_in("Open No. 2", "enter")
   expect number(tab) == "No. 2" and tab.is_focused(css("#deal"))
 }
-
-const save = "ledger-apprentice-1"
 
 // Between them, these show every control of a ledger.
 table Stage | notes: Str {
@@ -66,12 +64,12 @@ table Stage | notes: Str {
 
 fn tab_at(stage: Stage) -> BrowserTab {
   tab = open_tab("/")
-  tab.store(:local, save, stage.notes)
+  store_save(tab, stage.notes)
   tab
 }
 
 fn return_to(tab: BrowserTab, stage: Stage) {
-  tab.store(:local, save, stage.notes)
+  store_save(tab, stage.notes)
   tab.visit("/?level=apprentice&number=1")
 }
 
@@ -138,7 +136,7 @@ test "another tab's save leaves the focus alone, or on the deal if it takes the 
   for control in controls(tab) {
     return_to(tab, before)
     tab.focus(control)
-    tab.store(:local, save, after.notes)
+    store_save(tab, after.notes)
     is_kept = tab.is_visible(control) and tab.is_enabled(control)
     expect tab.is_focused(if is_kept { control } else { css("#deal") })
   }
@@ -147,16 +145,16 @@ test "another tab's save leaves the focus alone, or on the deal if it takes the 
 test "another tab's save doesn't swap the deal that has the focus for a new next one" {
   tab = tab_at(:begun)
   tab.focus("Otto’s third offer")
-  tab.store(:local, save, `{"settled":[9,11]}`)
+  store_save(tab, `{"settled":[9,11]}`)
   expect tab.is_focused("Otto’s third offer") and tab.is_visible("Ada at Otto’s stall")
-  tab.store(:local, save, `{}`)
+  store_save(tab, `{}`)
   expect tab.is_focused("Otto’s third offer") and tab.is_visible("Ada at Otto’s stall")
 }
 
 test "rubbing out goes to the first blank, even in a tab that has missed a save" {
   tab = tab_at(:begun)
   tab.focus("Rub out")
-  tab.store(:local, save, `{"settled":[9,11],"prices":[[[1,4],40]]}`, is_heard: false)
+  store_save(tab, `{"settled":[9,11],"prices":[[[1,4],40]]}`, is_heard: false)
   tab.press("enter")
   expect tab.is_focused("Otto’s second offer") and tab.value("Otto’s third offer") == ""
 }
@@ -176,7 +174,7 @@ test "neither loading the page nor another tab's save takes the focus" {
   tab = open_tab("/")
   expect focused(tab) is none
   for stage in Stage.all {
-    tab.store(:local, save, stage.notes)
+    store_save(tab, stage.notes)
     expect focused(tab) is none
     tab.reload()
     expect focused(tab) is none
@@ -191,11 +189,7 @@ const dossier_controls: List<Text> = ["Pencil in Warming up", "Cross off Mirror"
 
 test "whichever of a dossier's controls is pressed twice, something still has the focus" {
   tab = open_tab("/")
-  tab.store(
-    :local,
-    save,
-    each(`{}`, `{"habits":[["ada","two"]]}`, `{"habits":[["ada","warming"]]}`),
-  )
+  store_save(tab, each(`{}`, `{"habits":[["ada","two"]]}`, `{"habits":[["ada","warming"]]}`))
   open_dossier(tab, "ada")
   tab.focus(each(dossier_controls + [css("#exhibit-0")]))
   for _ in 0..2 {
@@ -209,19 +203,19 @@ test "if another tab's save takes a dossier's control away, the focus goes to th
   open_dossier(tab, "ada")
   control = each(dossier_controls)
   tab.focus(control)
-  tab.store(:local, save, `{"settled":[9]}`)
+  store_save(tab, `{"settled":[9]}`)
   expect tab.is_focused(control)
-  tab.store(:local, save, `{"later_steps":["ada"]}`)
+  store_save(tab, `{"later_steps":["ada"]}`)
   expect tab.is_focused(css("#dossier"))
 
   tab.focus("Next deal")
-  tab.store(:local, save, `{}`)
+  store_save(tab, `{}`)
   expect tab.is_focused(css("#dossier"))
 }
 
 test "at a magistrate's ledger, the focus goes to the dossier where it would go to the deal" {
   tab = open_tab("/?level=magistrate&number=1")
-  tab.store(:local, "ledger-magistrate-1", `{"hints":1}`)
+  store_save(tab, `{"hints":1}`, ledger: "magistrate-1")
   tab.click(css("#slip-5"))
   tab.press_in("Start over", "enter")
   tab.press_in("Rub it all out", "enter")
@@ -232,9 +226,9 @@ test "at a magistrate's ledger, the focus goes to the dossier where it would go 
   tab.back()
   expect number(tab) == "No. 1" and focused(tab) == "Mira’s dossier"
 
-  tab.store(:local, "ledger-magistrate-1", `{"later_steps":["mira"]}`)
+  store_save(tab, `{"later_steps":["mira"]}`, ledger: "magistrate-1")
   expect focused(tab) == "Mira’s dossier"
-  tab.store(:local, "ledger-magistrate-1", `{"later_steps":[`)
+  store_save(tab, `{"later_steps":[`, ledger: "magistrate-1")
   tab.press_in("Dismiss", "enter")
   expect tab.is_focused(css("#person-mira"))
 }

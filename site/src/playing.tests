@@ -69,11 +69,6 @@ pub fn toasts(tab: BrowserTab) -> List<Text> { tab.texts(css("[aria-live] .toast
 
 pub fn score(tab: BrowserTab) -> Text { tab.texts(css(".score span")).join(", ") }
 
-// The count of hints in this ledger's save. The page itself shows it only in the finale.
-pub fn hints_taken(tab: BrowserTab, ledger: Str) -> Size {
-  json.decode<Notes>(tab.stored(:local, "ledger-{ledger}") else `{}`).hints
-}
-
 pub fn advice(tab: BrowserTab) -> Text { tab.texts(css(".advice > span")).join("") }
 
 // The buttons that follow the advice.
@@ -89,6 +84,21 @@ pub fn is_within(box: BoundingBox, frame: BoundingBox) -> Bool {
     and box.y > frame.y - 1.0
     and box.x + box.width < frame.x + frame.width + 1.0
     and box.y + box.height < frame.y + frame.height + 1.0
+}
+
+const first_ledger = "apprentice-1"
+
+// The name that a ledger's notes are stored under.
+pub fn save_key(ledger: Str = first_ledger) -> Text { "ledger-{ledger}" }
+
+// Replaces a ledger's save, as another tab would.
+pub fn store_save(tab: BrowserTab, save: Str?, ledger: Str = first_ledger, is_heard: Bool = true) {
+  tab.store(:local, save_key(ledger: ledger), save, is_heard: is_heard)
+}
+
+// The count of hints in this ledger's save. The page itself shows it only in the finale.
+pub fn hints_taken(tab: BrowserTab, ledger: Str = first_ledger) -> Size {
+  json.decode<Notes>(tab.stored(:local, save_key(ledger: ledger)) else `{}`).hints
 }
 
 // A save that finishes any ledger. A deal that's listed while it's locked is passed over, so this

@@ -1,14 +1,13 @@
 import json
 import test_tabs { BrowserTab, css, open_tab }
 import ./playing {
-  advice, deals_that_are, fill, open_dossier, pick, prove_all, score, settle_first_deal, slip,
-  toasts, try_to_prove,
+  advice, deals_that_are, fill, open_dossier, pick, prove_all, save_key, score, settle_first_deal,
+  slip, store_save, toasts, try_to_prove,
 }
 import ./rules/notes { Notes }
 
 with test_tabs
 
-const save = "ledger-apprentice-1"
 const finished = `{"settled":[9,10,11,1,0,2,3,5,4,6,7,8,13,12,14,15]}`
 
 type Doing = typing | picking | reading_a_hint | watching | closing_the_books
@@ -16,7 +15,7 @@ type Doing = typing | picking | reading_a_hint | watching | closing_the_books
 // A player who is partway through something, at Ada and Otto's deal.
 fn busy_tab(doing: Doing) -> BrowserTab {
   tab = open_tab("/")
-  tab.store(:local, save, `{"settled":[9]}`)
+  store_save(tab, `{"settled":[9]}`)
   match doing {
     :typing => tab.type("Otto’s second offer", "4")
     :picking => pick(tab, "Ada", "Mirror")
@@ -27,7 +26,7 @@ fn busy_tab(doing: Doing) -> BrowserTab {
       tab.click("Shake on it")
     }
     :closing_the_books => {
-      tab.store(:local, save, finished)
+      store_save(tab, finished)
       tab.click(css("#slip-1"))
       tab.click("Close the books")
     }
@@ -55,7 +54,7 @@ test "work on another deal, in another tab, interrupts nothing in this one" {
 test "nothing is left over from notes that another tab has replaced" {
   tab = busy_tab(each(Doing.all))
   for notes in [`{}`, finished] {
-    tab.store(:local, save, notes)
+    store_save(tab, notes)
     fresh = open_tab("/")
     fresh.click(css("#slip-1"))
     expect tab.screen() == fresh.screen()
@@ -64,11 +63,11 @@ test "nothing is left over from notes that another tab has replaced" {
 
 test "the books don't close by themselves after another tab has started over" {
   tab = open_tab("/")
-  tab.store(:local, save, finished)
+  store_save(tab, finished)
   tab.click("Close the books")
   expect tab.count(css("dialog")) == 1
 
-  tab.store(:local, save, `{"settled":[9,10,11,1,0,2,3,5,4,6,7,8,13,12,14]}`)
+  store_save(tab, `{"settled":[9,10,11,1,0,2,3,5,4,6,7,8,13,12,14]}`)
   tab.click("Clerk")
   tab.click("Shake on it")
   expect tab.count(css("dialog")) == 0 and tab.is_focused("Close the books")
@@ -86,9 +85,9 @@ test "a price can be typed while another tab saves" {
 // A tab that's frozen, or in the back/forward cache, doesn't hear of another's saves.
 fn tab_that_missed(heard: Str, missed: Str) -> BrowserTab {
   tab = open_tab("/")
-  tab.store(:local, save, heard)
+  store_save(tab, heard)
   tab.click(css("#slip-1"))
-  tab.store(:local, save, missed, is_heard: false)
+  store_save(tab, missed, is_heard: false)
   tab
 }
 
@@ -117,7 +116,7 @@ test "a move ends the same way whether or not the tab heard of the latest save" 
   behind.click(move)
 
   current = open_tab("/", browser: "another")
-  current.store(:local, save, latest)
+  store_save(current, latest)
   current.click(css("#slip-1"))
   if current.is_visible(move) and current.is_enabled(move) { current.click(move) }
 
@@ -132,7 +131,7 @@ test "a move ends the same way whether or not the tab heard of the latest save" 
 }
 
 fn saved_notes(tab: BrowserTab) -> Notes {
-  json.decode<Notes>(tab.stored(:local, save) else panic("nothing is saved"))
+  json.decode<Notes>(tab.stored(:local, save_key()) else panic("nothing is saved"))
 }
 
 test "the clerk keeps a price that was written while this tab was frozen" {
@@ -178,11 +177,11 @@ test "a move in a dossier ends the same way whether or not the tab heard of the 
   )
 
   (behind, current) = (open_tab("/"), open_tab("/", browser: "another"))
-  behind.store(:local, save, `{"habits":[["ada","warming"]],"crosses":[["ada","mirror"]]}`)
-  current.store(:local, save, latest)
+  store_save(behind, `{"habits":[["ada","warming"]],"crosses":[["ada","mirror"]]}`)
+  store_save(current, latest)
   open_dossier(behind, "ada")
   open_dossier(current, "ada")
-  behind.store(:local, save, latest, is_heard: false)
+  store_save(behind, latest, is_heard: false)
 
   // A habit that's already crossed off, or restored, stays that way.
   behind.click(move)
@@ -194,7 +193,7 @@ test "a proof that another tab has already made isn't made or announced twice" {
   tab = open_tab("/")
   open_dossier(tab, "ada")
   tab.click("Pencil in Mirror")
-  tab.store(:local, save, `{"habits":[["ada","mirror"]],"settled":[9,1]}`, is_heard: false)
+  store_save(tab, `{"habits":[["ada","mirror"]],"settled":[9,1]}`, is_heard: false)
   tab.click("Prove it")
   expect advice(tab).starts_with("Ada’s habit is proved: “Warming up”.")
   expect saved_notes(tab).steps().size == 2 and saved_notes(tab).hints == 0
@@ -219,7 +218,7 @@ test "a hint stops naming someone once another tab has proved them" {
   tab.click(css("#slip-15"))
   tab.click("Hint")
   expect advice(tab).ends_with("Mira’s slips.")
-  tab.store(:local, "ledger-magistrate-1", `{"later_steps":["mira"]}`)
+  store_save(tab, `{"later_steps":["mira"]}`, ledger: "magistrate-1")
   expect advice(tab).starts_with("Locked:")
 }
 
@@ -278,7 +277,7 @@ test "settling the sums keeps a wrong price that was written while this tab was 
 
 test "settling the sums keeps a wrong price that couldn't be saved" {
   tab = open_tab("/")
-  tab.store(:local, save, two_sums)
+  store_save(tab, two_sums)
   tab.set_storage_full(true)
   tab.click("Ada and Mira, open")
   tab.type("Ada’s second offer", "36")
@@ -289,7 +288,7 @@ test "settling the sums keeps a wrong price that couldn't be saved" {
 
 test "sums that couldn't be saved are still settled, and leaving asks first" {
   tab = open_tab("/")
-  tab.store(:local, save, two_sums)
+  store_save(tab, two_sums)
   tab.set_storage_full(true)
   tab.click("Settle the sums")
   tab.click("Next ledger")

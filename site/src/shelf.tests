@@ -1,7 +1,7 @@
 import test_tabs { BrowserTab, TabStorageArea, css, open_blank_tab, open_tab }
 import ./playing {
-  advice, deals_that_are, fill, hints_taken, open_dossier, pick, score, settle_first_deal, slip,
-  try_to_prove,
+  advice, deals_that_are, fill, hints_taken, open_dossier, pick, save_key, score, settle_first_deal,
+  slip, store_save, try_to_prove,
 }
 
 with test_tabs
@@ -77,11 +77,7 @@ test "work survives a reload, and each ledger has its own" {
 
 test "a save that the first release wrote still means the same" {
   tab = open_tab("/")
-  tab.store(
-    :local,
-    "ledger-apprentice-1",
-    `{"habits":[["ada","two"]],"prices":[[[1,2],45]],"settled":[9],"hints":4}`,
-  )
+  store_save(tab, `{"habits":[["ada","two"]],"prices":[[[1,2],45]],"settled":[9],"hints":4}`)
   tab.reload()
   expect deals_that_are(tab, "settled") == [9]
   expect slip(tab, 1) == "50 30 45 31 _ 33 _ _"
@@ -112,9 +108,9 @@ const old_bookmarks =
 test "a player whose bookmarks were kept under the old name goes on where they were" {
   tab = open_blank_tab()
   tab.store(:local, "bookmarks", old_bookmarks)
-  tab.store(:local, "ledger-auditor-412", `{"habits":[["ada","tithe"]],"hints":1}`)
+  store_save(tab, `{"habits":[["ada","tithe"]],"hints":1}`, ledger: "auditor-412")
   tab.visit("/")
-  expect open_ledger(tab) == "Auditor No. 412" and hints_taken(tab, "auditor-412") == 1
+  expect open_ledger(tab) == "Auditor No. 412" and hints_taken(tab, ledger: "auditor-412") == 1
   expect tab.texts(css("#person-ada small")) == ["A tenth?"]
   expect tab.attribute("Bookkeeper", "href") == "?level=bookkeeper&number=7"
 
@@ -143,7 +139,7 @@ test "whatever the player does, the page stores nothing but under its own names"
 
   // A save that can't be read is copied to another name.
   ours: Text? = each(none, "[")
-  for key in ["ledger-bookmarks", "ledger-apprentice-1"] { tab.store(:local, key, ours) }
+  for key in ["ledger-bookmarks", save_key()] { tab.store(:local, key, ours) }
   before = others_data(tab)
   tab.visit("/?level=apprentice&number=1")
   settle_first_deal(tab)
@@ -196,7 +192,7 @@ test "two tabs on one ledger add to each other's work" {
 test "saved notes that are damaged or forged prove nothing" {
   tab = open_tab("/")
   for text in ["\{", `{"settled":[99]}`, `{"settled":[0,15],"prices":[[[9,40],7]]}`] {
-    tab.store(:local, "ledger-apprentice-1", text)
+    store_save(tab, text)
     tab.reload()
     expect deals_that_are(tab, "open") == [9] and deals_that_are(tab, "settled") == []
   }
@@ -205,11 +201,7 @@ test "saved notes that are damaged or forged prove nothing" {
 // Deal 11 reads 47, 38, 42, _. Cooling off would fit it, but isn't on an apprentice's list.
 test "a saved habit that isn't on the list counts as no habit" {
   tab = open_tab("/")
-  tab.store(
-    :local,
-    "ledger-apprentice-1",
-    `{"settled":[9],"habits":[["tariq","cooling"]],"prices":[[[11,3],43]]}`,
-  )
+  store_save(tab, `{"settled":[9],"habits":[["tariq","cooling"]],"prices":[[[11,3],43]]}`)
   tab.click("Cleo and Tariq, open")
   tab.click("Shake on it")
   expect advice(tab) == "The prices are all in. Now choose Tariq’s habit."
@@ -217,14 +209,14 @@ test "a saved habit that isn't on the list counts as no habit" {
 
 test "a hint is given even if the saved count of hints can go no higher" {
   tab = open_tab("/")
-  tab.store(:local, "ledger-apprentice-1", `{"hints":72057594037927936}`)
+  store_save(tab, `{"hints":72057594037927936}`)
   tab.click("Hint")
   expect advice(tab) == "Otto’s fourth offer was 40."
 }
 
 test "a deal that a save lists too early can still be settled once it's unlocked" {
   tab = open_tab("/")
-  tab.store(:local, "ledger-apprentice-1", `{"settled":[1]}`)
+  store_save(tab, `{"settled":[1]}`)
   tab.reload()
   settle_first_deal(tab)
   tab.click("Ada and Otto, open")
@@ -238,7 +230,7 @@ test "a deal that a save lists too early can still be settled once it's unlocked
 
 test "a proof that a save lists too early is passed over, and can be made once it's allowed" {
   tab = open_tab("/?level=bookkeeper&number=5")
-  tab.store(:local, "ledger-bookkeeper-5", `{"later_steps":["mira"]}`)
+  store_save(tab, `{"later_steps":["mira"]}`, ledger: "bookkeeper-5")
   tab.reload()
   expect score(tab) == "0/8 habits, 0/16 deals"
   open_dossier(tab, "ada")
@@ -252,7 +244,7 @@ test "a proof that a save lists too early is passed over, and can be made once i
 
 test "a save from before there were dossiers keeps all of its work, and takes a proof" {
   tab = open_tab("/")
-  tab.store(:local, "ledger-apprentice-1", `{"settled":[9],"prices":[[[1,2],45]],"hints":2}`)
+  store_save(tab, `{"settled":[9],"prices":[[[1,2],45]],"hints":2}`)
   tab.reload()
   expect score(tab) == "2/8 habits, 1/16 deals" and slip(tab, 1) == "50 30 45 31 _ 33 _ _"
   expect tab.count(css(".alert")) == 0
@@ -261,7 +253,7 @@ test "a save from before there were dossiers keeps all of its work, and takes a 
   try_to_prove(tab, "Warming up")
   tab.reload()
   expect score(tab) == "3/8 habits, 1/16 deals" and slip(tab, 1) == "50 30 45 31 _ 33 _ _"
-  expect hints_taken(tab, "apprentice-1") == 2
+  expect hints_taken(tab) == 2
 }
 
 test "a proof outlasts Rub out, and goes with Start over" {

@@ -1,5 +1,5 @@
 import test_tabs { BoundingBox, css, open_tab }
-import ../playing { finished_save }
+import ../playing { finished_save, store_save }
 
 with test_tabs
 
@@ -27,7 +27,7 @@ test "at any width, all of a full ledger's prices stand apart, and are large eno
   set_time_limit(2m)
 
   tab = open_tab("/")
-  tab.store(:local, "ledger-apprentice-1", finished_save())
+  store_save(tab, finished_save())
   for width in [340, 360, 390, 486, 488, 534, 536, 768, 992, 994, 1024, 1216, 1218, 1280, 1920] {
     tab.resize(width, 1000)
     for side in ["seller", "buyer"] {

@@ -1,6 +1,6 @@
 import test_tabs { css, open_tab }
 import ../playing {
-  advice, deals_that_are, fill, finished_save, leads, pick, settle_first_deal, slip,
+  advice, deals_that_are, fill, finished_save, leads, pick, settle_first_deal, slip, store_save,
 }
 
 with test_tabs
@@ -44,7 +44,7 @@ test "the standing offer is paid, and the one that crosses it stays on the slip"
     (21, 3, "60 46 55 47 50 49 45", 49),
   )
   tab = open_tab("/?level=apprentice&number={number}")
-  tab.store(:local, "ledger-apprentice-{number}", finished_save())
+  store_save(tab, finished_save(), ledger: "apprentice-{number}")
   tab.click(css("#slip-{deal}"))
   expect slip(tab, deal) == offers and advice(tab) == "Sold for {price} coins."
 }
@@ -111,7 +111,7 @@ test "a locked deal says how many stories are left, as habits are proved" {
   tab.click("Dov and Mira, locked")
   expect advice(tab)
     .starts_with("Locked: 5 different stories fit these prices. Prove Dov’s or Mira’s")
-  tab.store(:local, "ledger-apprentice-1", `{"settled":[9,13]}`)
+  store_save(tab, `{"settled":[9,13]}`)
   tab.reload()
   tab.click("Dov and Mira, locked")
   expect advice(tab).starts_with("Locked: 4 different stories fit these prices. Prove Mira’s habit")
@@ -207,7 +207,7 @@ test "the clerk does the sums for a proved habit, but not for a penciled one" {
 
 test "a deal that proves a habit is offered before one that's only arithmetic" {
   tab = open_tab("/")
-  tab.store(:local, "ledger-apprentice-1", `{"settled":[9,10,11,1,0]}`)
+  store_save(tab, `{"settled":[9,10,11,1,0]}`)
   tab.click("Ada and Suki, open")
   expect advice(tab).starts_with("You know both habits, so the rest is arithmetic.")
   tab.click("Ada and Mira, settled")
@@ -220,7 +220,7 @@ test "a deal that proves a habit is offered before one that's only arithmetic" {
 // In this ledger Suki and Ada both warm up, and their deal reads 25, _, 24, _, _, 20, _.
 test "a lost opening offer can be worked out backward" {
   tab = open_tab("/?level=auditor&number=1")
-  tab.store(:local, "ledger-auditor-1", `{"settled":[6,5,1]}`)
+  store_save(tab, `{"settled":[6,5,1]}`, ledger: "auditor-1")
   tab.click("Ada and Suki, open")
   expect advice(tab).starts_with("You know both habits, but an opening offer is lost.")
   expect tab.texts(css(".bubble.buyer b")) == ["?"]

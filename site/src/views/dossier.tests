@@ -1,7 +1,7 @@
 import test_tabs { BrowserTab, css, open_tab, wait }
 import ../playing {
   advice, crossed_in_menu, deals_that_are, fill, hints_taken, open_dossier, pick, score, slip,
-  try_to_prove,
+  store_save, try_to_prove,
 }
 
 with test_tabs
@@ -46,14 +46,14 @@ test "the count goes by proved habits, and not by penciled ones" {
   expect fit(tab) == "2 of the 8 habits fit all four slips."
   expect tab.name_of(css("#person-ada")) == "Ada’s dossier, A third, penciled in"
 
-  tab.store(:local, "ledger-bookkeeper-5", `{"later_steps":["ada"]}`)
+  store_save(tab, `{"later_steps":["ada"]}`, ledger: "bookkeeper-5")
   expect fit(tab) == "1 of the 8 habits fits all four slips."
   expect tab.texts(css(".exhibits p"))[0] == "With Ada A third"
 }
 
 test "a proved person's dossier shows their habit, and can't be edited" {
   tab = open_tab("/")
-  tab.store(:local, "ledger-apprentice-1", `{"settled":[9],"crosses":[["otto","fives"]]}`)
+  store_save(tab, `{"settled":[9],"crosses":[["otto","fives"]]}`)
   open_dossier(tab, "otto")
   expect tab.texts(css(".suspects .proved b")) == ["Round fives"]
   expect tab.count(css(".suspects button, .crossed")) == 0 and not tab.is_visible("Prove it")
@@ -64,7 +64,7 @@ test "a dossier fits any width, and a phone brings all of it into view" {
   set_time_limit(2m)
 
   tab = open_tab("/?level=auditor&number=1")
-  tab.store(:local, "ledger-auditor-1", `{"settled":[6,5,1]}`)
+  store_save(tab, `{"settled":[6,5,1]}`, ledger: "auditor-1")
   tab.resize(340, 700)
   open_dossier(tab, "mira")
   wait(1s)
@@ -95,7 +95,7 @@ test "a proof settles no deal, unlocks one, and lasts through a reload" {
   tab.click("Shake on it")
   tab.reload()
   expect slip(tab, 0) == "64 34 49 35 42 37 39 40"
-  expect score(tab) == "2/8 habits, 1/16 deals" and hints_taken(tab, "apprentice-1") == 0
+  expect score(tab) == "2/8 habits, 1/16 deals" and hints_taken(tab) == 0
 }
 
 test "a habit that doesn't fit is refused by name of its slip, crossed off and counted as a hint" {
@@ -109,7 +109,8 @@ test "a habit that doesn't fit is refused by name of its slip, crossed off and c
   expect tab.is_focused("Prove it")
 
   tab.click("Prove it")
-  expect advice(tab) == "Pencil in a habit for Dov first." and hints_taken(tab, "apprentice-4") == 2
+  expect advice(tab) == "Pencil in a habit for Dov first."
+    and hints_taken(tab, ledger: "apprentice-4") == 2
 
   open_before = deals_that_are(tab, "open")
   try_to_prove(tab, "Warming up")
@@ -136,7 +137,7 @@ test "a lucky guess gets the same answer as a wrong one that fits, whatever else
     expect advice(tab) == not_alone and fit(tab).starts_with("2 of")
   }
 
-  expect score(tab) == "0/8 habits, 0/16 deals" and hints_taken(tab, "bookkeeper-5") == 0
+  expect score(tab) == "0/8 habits, 0/16 deals" and hints_taken(tab, ledger: "bookkeeper-5") == 0
 
   open_dossier(tab, "ada")
   tab.click("Prove it")

@@ -1,5 +1,5 @@
 import test_tabs { BrowserTab, css, open_tab, wait }
-import ../playing { deals_that_are, finished_save, is_within, pick, slip, window_of }
+import ../playing { deals_that_are, finished_save, is_within, pick, slip, store_save, window_of }
 
 with test_tabs
 
@@ -66,9 +66,8 @@ test "a whole ledger can be restored, and its accounts add up" {
 
 test "a ledger that was finished when the last offer was paid is counted by today's rule" {
   tab = open_tab("/")
-  tab.store(
-    :local,
-    "ledger-apprentice-1",
+  store_save(
+    tab,
     `{"habits":[["otto","fives"],["cleo","mirror"]],"prices":[],"settled":[9,10,11,1,0,2,3,5,4,6,7,8,13,12,14,15],"hints":2}`,
   )
   tab.reload()
@@ -97,7 +96,7 @@ test "on a phone, the finale opens at its top, and the keyboard reaches the next
   window = window_of(width, height)
   tab = open_tab("/")
   tab.resize(width, height)
-  tab.store(:local, "ledger-apprentice-1", finished_save())
+  store_save(tab, finished_save())
   tab.press_in("Close the books", "enter")
   wait(1s)
   for part in tab.bounding_boxes(css("#finale-title, .summary")) {

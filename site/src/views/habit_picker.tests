@@ -1,5 +1,5 @@
 import test_tabs { BrowserTab, css, open_tab, wait }
-import ../playing { crossed_in_menu, deals_that_are, is_within, pick, window_of }
+import ../playing { crossed_in_menu, deals_that_are, is_within, pick, store_save, window_of }
 import ../rules/level { Level }
 
 with test_tabs
@@ -96,7 +96,7 @@ test "a hint crosses off the habit that it rules out, and choosing that again re
 
 test "a hint that gives a habit restores it, if it was crossed off" {
   tab = open_tab("/")
-  tab.store(:local, "ledger-apprentice-1", `{"crosses":[["otto","fives"],["otto","two"]]}`)
+  store_save(tab, `{"crosses":[["otto","fives"],["otto","two"]]}`)
   for _ in 0..2 { tab.click("Hint") }
   expect tab.texts(css("#person-otto small")) == ["Round fives?"]
   expect crossed_in_menu(tab, "Otto") == ["Two coins"]

@@ -1,14 +1,13 @@
 import test_tabs { BrowserTab, css, open_blank_tab, open_tab, role }
-import ../playing { deals_that_are, fill, pick, slip }
+import ../playing { deals_that_are, fill, pick, save_key, slip, store_save }
 
 with test_tabs
 
-const save = "ledger-apprentice-1"
 const cut_off = `{"settled":[9,1,`
 
 fn tab_with_save(text: Str?) -> BrowserTab {
   tab = open_blank_tab()
-  tab.store(:local, save, text)
+  store_save(tab, text)
   tab.visit("/")
   tab
 }
@@ -31,7 +30,7 @@ test "a save that's cut off is announced until the player writes, and its text i
   expect not shows_notice(tab) and tab.is_focused("Otto’s fourth offer")
   tab.reload()
   expect not shows_notice(tab) and slip(tab, 9) == "51 38 50 39 45 44 40"
-  expect tab.stored(:local, "{save}.unread") == cut_off
+  expect tab.stored(:local, "{save_key()}.unread") == cut_off
 }
 
 test "only a save that can't be read is announced" {
@@ -50,7 +49,7 @@ test "dismissing the notice leaves the save as it was, and the focus in the ledg
   tab = tab_with_save(cut_off)
   tab.press_in("Dismiss", "enter")
   expect not shows_notice(tab) and tab.is_focused("Cleo and Otto, open")
-  expect tab.stored(:local, save) == cut_off
+  expect tab.stored(:local, save_key()) == cut_off
   tab.click("Ada and Otto, locked")
   expect not shows_notice(tab)
 }
@@ -69,7 +68,7 @@ test "any writing ends the notice, even if it can't be saved or is then rubbed o
   tab.type("Otto’s fourth offer", "")
   pick(tab, "Otto", "Not sure yet")
   expect not shows_notice(tab)
-  expect tab.stored(:local, if is_full { save } else { "{save}.unread" }) == cut_off
+  expect tab.stored(:local, if is_full { save_key() } else { "{save_key()}.unread" }) == cut_off
 }
 
 test "the notice stays while the player only looks around" {
@@ -77,14 +76,14 @@ test "the notice stays while the player only looks around" {
   tab.click("Shake on it")
   tab.click("Ada and Otto, locked")
   tab.click("Hint")
-  expect shows_notice(tab) and tab.stored(:local, save) == cut_off
+  expect shows_notice(tab) and tab.stored(:local, save_key()) == cut_off
 }
 
 test "the notice follows what another tab saves" {
   tab = tab_with_save(cut_off)
   fill(open_tab("/"), [40])
   expect not shows_notice(tab) and slip(tab, 9) == "51 38 50 39 45 44 40"
-  tab.store(:local, save, cut_off)
+  store_save(tab, cut_off)
   expect shows_notice(tab)
 }
 

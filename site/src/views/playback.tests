@@ -1,5 +1,5 @@
 import test_tabs { BoundingBox, BrowserTab, css, open_tab, wait }
-import ../playing { finished_save, is_within, settle_first_deal, window_of }
+import ../playing { finished_save, is_within, settle_first_deal, store_save, window_of }
 
 with test_tabs
 
@@ -39,7 +39,7 @@ test "a solved deal plays out in speech bubbles, an offer at a time" {
 
 test "a deal ends on a buyer who crosses, or on the habit's own line if the offers meet" {
   tab = open_tab("/")
-  tab.store(:local, "ledger-apprentice-1", `{"settled":[9,11,13]}`)
+  store_save(tab, `{"settled":[9,11,13]}`)
   tab.click("Cleo and Tariq, settled")
   expect bubbles(tab)
     == ["I’d have gone up to 43, but I’ll take your 42.", "Done at 42! You rob me, my friend."]
@@ -105,7 +105,7 @@ test "in any window, from wherever it's scrolled, the bubbles come first and the
   for height in [240, 400, 560, 680, 780] {
     window = window_of(width, height)
     tab.resize(width, height)
-    tab.store(:local, "ledger-apprentice-1", ready_to_shake)
+    store_save(tab, ready_to_shake)
     tab.click(css("#slip-1"))
     for (start, distance) in [("Shake on it", 2000.0), ("Replay", -2000.0), ("Replay", 2000.0)] {
       tab.focus(start)
@@ -125,7 +125,7 @@ test "every bubble of every deal fits a phone that's held sideways" {
   tab = open_tab("/?level=auditor&number=1")
   tab.resize(844, 340)
   tab.set_frame_rate(4)
-  tab.store(:local, "ledger-auditor-1", finished_save())
+  store_save(tab, finished_save(), ledger: "auditor-1")
   for deal in 0..16 {
     tab.click(css("#slip-{deal}"))
     tab.click("Replay")

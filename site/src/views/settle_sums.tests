@@ -1,7 +1,7 @@
 import test_tabs { BoundingBox, BrowserTab, css, open_tab, wait }
 import ../playing {
   advice, deals_that_are, hints_taken, open_dossier, prove_all, score, settle_first_deal, slip,
-  toasts,
+  store_save, toasts,
 }
 
 with test_tabs
@@ -23,7 +23,7 @@ test "the button waits for a deal with both habits proved, and then settles it i
   expect toasts(tab) == ["The clerk settled 1 deal."]
   expect score(tab) == "3/8 habits, 2/16 deals" and deals_that_are(tab, "settled") == [1, 9]
   expect slip(tab, 1) == "50 30 45 31 40 33 35 36" and price_of(tab, 1) == "Sold for 35 coins."
-  expect hints_taken(tab, "apprentice-1") == 0
+  expect hints_taken(tab) == 0
 }
 
 fn price_of(tab: BrowserTab, deal: Int) -> Text {
@@ -70,7 +70,7 @@ test "a deal with a wrong price is left as it was, and named, until the price is
   wait(10s)
   tab.click(button)
   expect toasts(tab) == ["The clerk settled 1 deal."] and tab.is_disabled(button)
-  expect price_of(tab, 0) == "Sold for 39 coins." and hints_taken(tab, "apprentice-1") == 0
+  expect price_of(tab, 0) == "Sold for 39 coins." and hints_taken(tab) == 0
 }
 
 test "a wrong price that isn't marked yet is left too, and a right one is no obstacle" {
@@ -161,7 +161,7 @@ fn replay(tab: BrowserTab, deal: Int) -> List<List<Text>> {
 
 test "a deal has the same bubbles as by hand, and a handshake that's playing isn't cut short" {
   (by_clerk, by_hand) = (open_tab("/"), open_tab("/", browser: "another"))
-  for tab in [by_clerk, by_hand] { tab.store(:local, "ledger-apprentice-1", all_proved) }
+  for tab in [by_clerk, by_hand] { store_save(tab, all_proved) }
 
   by_clerk.click("Ada and Otto, open")
   for tab in [by_clerk, by_hand] {
@@ -180,14 +180,14 @@ test "a deal has the same bubbles as by hand, and a handshake that's playing isn
 test "a double click doesn't run on into the finale" {
   tab = open_tab("/")
   tab.resize(each(340, 1366), 700)
-  tab.store(:local, "ledger-apprentice-1", all_proved)
+  store_save(tab, all_proved)
   tab.double_click(button)
   expect toasts(tab) == ["The clerk settled 16 deals."] and tab.count(css("dialog")) == 0
 }
 
 test "the button is one Tab after the last slip, and a deal's own Clerk still settles nothing" {
   tab = open_tab("/")
-  tab.store(:local, "ledger-apprentice-1", all_proved)
+  store_save(tab, all_proved)
   tab.click("Clerk")
   expect slip(tab, 0) == "64 34 49 35 42 37 39 40" and score(tab) == "8/8 habits, 0/16 deals"
   tab.press_in(css("#slip-15"), "tab")
@@ -200,7 +200,7 @@ test "at any width, the button is clear of the board, and its report is clear of
   (width, height) = each((340, 560), (340, 800), (768, 720), (994, 720), (1218, 720), (1366, 720))
   tab = open_tab("/")
   tab.resize(width, height)
-  tab.store(:local, "ledger-apprentice-1", all_proved)
+  store_save(tab, all_proved)
   expect not tab.overflows_horizontally(css("html"))
   for other in ["#board", ".intro"] {
     expect are_apart(tab.bounding_box(button), tab.bounding_box(css(other)))
@@ -222,9 +222,8 @@ test "the clerk's report doesn't cover a bargain that's playing, or its buttons"
   (width, height) = each((375, 553), (390, 664), (667, 320), (844, 340), (1280, 585))
   tab = open_tab("/")
   tab.resize(width, height)
-  tab.store(
-    :local,
-    "ledger-apprentice-1",
+  store_save(
+    tab,
     `{"later_steps":["ada","bram","mira","dov"],"prices":[[[0,3],36],[[12,3],1],[[12,2],1]]}`,
   )
   tab.click(button)
