@@ -1,9 +1,10 @@
 import test_tabs { BrowserTab, css, open_tab, wait }
+import ./first_ledger { settle_first_deal }
 import ./playing {
-  advice, deals_that_are, finished_save, hints_taken, is_within, leads, pick, score,
-  settle_first_deal, slip, store_save, try_to_prove, window_of,
+  advice, deals_that_are, finished_save, hints_taken, is_within, leads, restore_current_deal, score,
+  slip, store_save, try_to_prove, window_of,
 }
-import ./rules/cast { Person, all_deals }
+import ./rules/cast { Person }
 import ./rules/haggle { Story }
 import ./rules/setter { set_puzzle }
 
@@ -153,19 +154,11 @@ test "Next deal, proofs and handshakes finish a magistrate's ledger" {
       try_to_prove(tab, solution.habit_of(person).title)
       proofs += 1
     } else {
-      for person in Person.all {
-        if tab.count(css("[aria-label=\"{person.title}’s habit\"]")) == 1 {
-          pick(tab, person.title, solution.habit_of(person).title)
-        }
-      }
-
-      deal = all_deals.first_where(it => tab.count(css("#slip-{it}[aria-current]")) == 1)
-        else panic("no deal is current")
-      for at, price in solution.story(deal).offers() {
-        if tab.count(css("#offer-{at}")) == 1 { tab.type(css("#offer-{at}"), "{price}") }
-      }
-
-      tab.click("Shake on it")
+      restore_current_deal(
+        tab,
+        person => solution.habit_of(person).title,
+        deal => solution.story(deal).offers(),
+      )
     }
 
     if tab.is_visible("Close the books") { break }

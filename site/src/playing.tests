@@ -1,12 +1,8 @@
 // Steps and readings that the page tests share.
-//
-// Most of them play the first apprentice ledger, which was solved by hand. Its rows are Ada, Bram,
-// Cleo and Dov, and its columns are Mira, Otto, Suki and Tariq. Only deal 9 starts open.
-//
-//     Mira: half the gap   Otto: round fives   Suki: mirror   Tariq: half the gap
-//     Ada: warming up      Bram: warming up    Cleo: mirror   Dov: four coins
 import json
 import test_tabs { BoundingBox, BrowserTab, css }
+import ./rules/cast { Deal, Person, all_deals }
+import ./rules/habit { Price }
 import ./rules/notes { Notes }
 
 // A slip in the ledger, such as "51 38 50 39 45 44 _".
@@ -41,10 +37,26 @@ pub fn fill(tab: BrowserTab, prices: [Int]) {
   for i, at in fields { tab.type(css("#offer-{at}"), "{prices[i]}") }
 }
 
-pub fn settle_first_deal(tab: BrowserTab) {
-  pick(tab, "Otto", "Round fives")
-  pick(tab, "Cleo", "Mirror")
-  fill(tab, [40])
+// Types each of these offers that the current deal has a field for.
+pub fn fill_from(tab: BrowserTab, offers: [Price]) {
+  for at, price in offers {
+    if tab.count(css("#offer-{at}")) == 1 { tab.type(css("#offer-{at}"), "{price}") }
+  }
+}
+
+// Writes in whatever the current deal lacks, going by a ledger's answers, and shakes on it.
+pub fn restore_current_deal(
+  tab: BrowserTab,
+  habit_of: fn(Person) -> Text,
+  offers_in: fn(Deal) -> List<Price>,
+) {
+  for person in Person.all {
+    if tab.is_visible("{person.title}’s habit") { pick(tab, person.title, habit_of(person)) }
+  }
+
+  deal = all_deals.first_where(it => tab.count(css("#slip-{it}[aria-current]")) == 1)
+    else panic("no deal is current")
+  fill_from(tab, offers_in(deal))
   tab.click("Shake on it")
 }
 
@@ -86,6 +98,7 @@ pub fn is_within(box: BoundingBox, frame: BoundingBox) -> Bool {
     and box.y + box.height < frame.y + frame.height + 1.0
 }
 
+// Most tests play this one, whose answers are in first_ledger.tests.
 const first_ledger = "apprentice-1"
 
 // The name that a ledger's notes are stored under.

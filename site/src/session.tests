@@ -1,8 +1,9 @@
 import json
 import test_tabs { BrowserTab, css, open_tab }
+import ./first_ledger { prove_true_habits, settle_first_deal }
 import ./playing {
-  advice, deals_that_are, fill, open_dossier, pick, prove_all, save_key, score, settle_first_deal,
-  slip, store_save, toasts, try_to_prove,
+  advice, deals_that_are, fill, open_dossier, pick, save_key, score, slip, store_save, toasts,
+  try_to_prove,
 }
 import ./rules/notes { Notes }
 
@@ -227,8 +228,8 @@ const sums_settled = `{"later_steps":["ada","bram","mira",0,4]}`
 
 test "sums that are settled in one tab are settled in the other, which doesn't take the credit" {
   (one, other) = (open_tab("/"), open_tab("/"))
-  prove_all(one, [("ada", "Warming up"), ("bram", "Warming up")])
-  prove_all(other, [("mira", "Half the gap")])
+  prove_true_habits(one, [:ada, :bram])
+  prove_true_habits(other, [:mira])
   other.focus("Settle the sums")
   one.click("Settle the sums")
   expect score(other) == "3/8 habits, 2/16 deals" and other.is_disabled("Settle the sums")

@@ -1,5 +1,6 @@
 import test_tabs { BrowserTab, css, open_tab, wait }
-import ../playing { fill, settle_first_deal }
+import ../first_ledger { settle_first_deal }
+import ../playing { fill }
 
 with test_tabs
 

@@ -1,7 +1,6 @@
 import test_tabs { css, open_tab }
-import ../playing {
-  advice, deals_that_are, fill, finished_save, leads, pick, settle_first_deal, slip, store_save,
-}
+import ../first_ledger { settle_first_deal }
+import ../playing { advice, deals_that_are, fill, finished_save, leads, pick, slip, store_save }
 
 with test_tabs
 

@@ -1,7 +1,8 @@
 import test_tabs { BrowserTab, css, open_tab, wait }
+import ../first_ledger { true_offers }
 import ../playing {
-  advice, crossed_in_menu, deals_that_are, fill, hints_taken, open_dossier, pick, score, slip,
-  store_save, try_to_prove,
+  advice, crossed_in_menu, deals_that_are, fill, fill_from, hints_taken, open_dossier, pick, score,
+  slip, store_save, try_to_prove,
 }
 
 with test_tabs
@@ -88,10 +89,7 @@ test "a proof settles no deal, unlocks one, and lasts through a reload" {
 
   tab.click("Ada and Mira, open")
   pick(tab, "Mira", "Half the gap")
-  for at, price in [64, 34, 49, 35, 42, 37, 39, 40] {
-    if tab.count(css("#offer-{at}")) == 1 { tab.type(css("#offer-{at}"), "{price}") }
-  }
-
+  fill_from(tab, true_offers[0])
   tab.click("Shake on it")
   tab.reload()
   expect slip(tab, 0) == "64 34 49 35 42 37 39 40"

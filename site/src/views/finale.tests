@@ -1,41 +1,16 @@
 import test_tabs { BrowserTab, css, open_tab, wait }
-import ../playing { deals_that_are, finished_save, is_within, pick, slip, store_save, window_of }
+import ../first_ledger { true_habit, true_offers }
+import ../playing {
+  deals_that_are, finished_save, is_within, restore_current_deal, slip, store_save, window_of,
+}
 
 with test_tabs
 
-// These were worked out apart from this program, from the habits and the openings.
-const offers = [
-  "64 34 49 35 42 37 39 40", "50 30 45 31 40 33 35 36", "26 20 23 21 22 23", "58 43 50 44 47 46 46",
-  "35 19 27 20 23 22 22", "62 46 60 47 55 49 50 52", "31 24 28 25 27 27", "63 47 55 48 51 50 50",
-  "39 34 36 37", "51 38 50 39 45 44 40", "48 37 45 40 42 43", "47 38 42 43",
-  "27 12 19 16 17 20", "35 17 30 21 25 25", "46 31 43 35 39 39", "55 40 47 44 45 48",
-]
-
-const habits = [
-  ("Mira", "Half the gap"), ("Otto", "Round fives"), ("Suki", "Mirror"), ("Tariq", "Half the gap"),
-  ("Ada", "Warming up"), ("Bram", "Warming up"), ("Cleo", "Mirror"), ("Dov", "Four coins"),
-]
-
-fn solve_current_deal(tab: BrowserTab) {
-  for (person, habit) in habits {
-    if tab.is_visible("{person}’s habit") { pick(tab, person, habit) }
-  }
-
-  id = tab.attribute(css(".slip[aria-current]"), "id") else ""
-  deal = (id.strip_prefix("slip-") else "").to_int() else panic("no deal is current")
-  for at, price in offers[deal].words().list() {
-    if tab.count(css("#offer-{at}")) == 1 { tab.type(css("#offer-{at}"), price) }
-  }
-
-  tab.click("Shake on it")
-}
-
 fn solve_all(tab: BrowserTab) {
-  solve_current_deal(tab)
-  for _ in 1..16 {
+  for settled in 0..16 {
     expect not tab.is_visible("Restored")
-    tab.click("Next deal")
-    solve_current_deal(tab)
+    if settled > 0 { tab.click("Next deal") }
+    restore_current_deal(tab, person => true_habit(person), deal => true_offers[deal])
   }
 }
 
@@ -46,7 +21,9 @@ test "a whole ledger can be restored, and its accounts add up" {
   solve_all(tab)
   expect tab.is_visible("Restored")
   expect tab.texts(css(".score span")) == ["8/8 habits", "16/16 deals"]
-  for deal, expected in offers { expect slip(tab, deal) == expected }
+  for deal, offers in true_offers {
+    expect slip(tab, deal) == offers.map(price => "{price}").join(" ")
+  }
 
   tab.click("Close the books")
   expect tab.texts(css(".summary"))

@@ -1,6 +1,6 @@
 import test_tabs { css, open_tab }
 import ../rules/habit { Difference, Price, Side, Turn }
-import ../playing { settle_first_deal }
+import ../first_ledger { settle_first_deal }
 
 fn turn(own_offer: Price = 20, gap: Difference = 30, theirs: Difference? = none) -> Turn {
   Turn { side: :buyer, round: 1, own_offer, gap, their_concession: theirs }

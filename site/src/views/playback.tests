@@ -1,5 +1,6 @@
 import test_tabs { BoundingBox, BrowserTab, css, open_tab, wait }
-import ../playing { finished_save, is_within, settle_first_deal, store_save, window_of }
+import ../first_ledger { settle_first_deal }
+import ../playing { finished_save, is_within, store_save, window_of }
 
 with test_tabs
 

@@ -1,7 +1,7 @@
 import test_tabs { BoundingBox, BrowserTab, css, open_tab, wait }
+import ../first_ledger { prove_true_habits, settle_first_deal, true_offers }
 import ../playing {
-  advice, deals_that_are, hints_taken, open_dossier, prove_all, score, settle_first_deal, slip,
-  store_save, toasts,
+  advice, deals_that_are, hints_taken, open_dossier, prove_all, score, slip, store_save, toasts,
 }
 
 with test_tabs
@@ -33,7 +33,7 @@ fn price_of(tab: BrowserTab, deal: Int) -> Text {
 
 test "the page and the focus go on to the next deal, and the handshakes last through a reload" {
   tab = open_tab("/")
-  prove_all(tab, [("ada", "Warming up"), ("bram", "Warming up"), ("mira", "Half the gap")])
+  prove_true_habits(tab, [:ada, :bram, :mira])
   tab.press_in(button, each("enter", "space"))
   expect toasts(tab) == ["The clerk settled 2 deals."] and deals_that_are(tab, "settled") == [0, 4]
   expect tab.is_focused("Bram at Suki’s stall")
@@ -46,7 +46,7 @@ test "the page and the focus go on to the next deal, and the handshakes last thr
 // Two deals are only sums here. Ada and Mira's offers were 64, 34, 49, 35, 42, 37, 39 and 40.
 fn at_ada_and_mira() -> BrowserTab {
   tab = open_tab("/")
-  prove_all(tab, [("ada", "Warming up"), ("bram", "Warming up"), ("mira", "Half the gap")])
+  prove_true_habits(tab, [:ada, :bram, :mira])
   tab.click("Ada and Mira, open")
   tab
 }
@@ -87,11 +87,7 @@ test "with everyone proved, one press finishes the ledger, and the finale waits"
   set_time_limit(120s)
 
   tab = open_tab("/")
-  prove_all(tab, [
-    ("ada", "Warming up"), ("bram", "Warming up"), ("cleo", "Mirror"), ("dov", "Four coins"),
-    ("mira", "Half the gap"), ("otto", "Round fives"), ("suki", "Mirror"),
-    ("tariq", "Half the gap"),
-  ])
+  prove_true_habits(tab, [:ada, :bram, :cleo, :dov, :mira, :otto, :suki, :tariq])
   expect score(tab) == "8/8 habits, 0/16 deals"
   if each(false, true) { tab.click("Ada and Mira, open") }
 
@@ -109,7 +105,7 @@ test "with everyone proved, one press finishes the ledger, and the finale waits"
   tab.click("Ada and Mira, settled")
   tab.click("Replay")
   wait(200ms)
-  for price in [64, 34, 49, 35, 42, 37, 39, 40] {
+  for price in true_offers[0] {
     expect tab.texts(css(".spoken .price")) == ["{price}"]
     wait(1400ms)
   }
