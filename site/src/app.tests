@@ -1,9 +1,6 @@
 import test_tabs { BrowserTab, css, open_tab, wait }
 import ./first_ledger { settle_first_deal }
-import ./playing {
-  advice, deals_that_are, finished_save, hints_taken, is_within, leads, restore_current_deal, score,
-  slip, store_save, try_to_prove, window_of,
-}
+import ./playing { advice, deals_that_are, finished_save, hints_taken, is_within, leads, restore_current_deal, score, slip, store_save, try_to_prove, window_of }
 import ./rules/cast { Person }
 import ./rules/haggle { Story }
 import ./rules/setter { set_puzzle }

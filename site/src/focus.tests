@@ -55,11 +55,11 @@ test "the finale's link goes to the next ledger's deal" {
 }
 
 // Between them, these show every control of a ledger.
-table Stage | notes: Str {
+table Stage | notes: Text {
   blank     | `{}`
   begun     | `{"settled":[9],"prices":[[[1,2],45]]}`
   ready     | `{"habits":[["otto","fives"],["cleo","mirror"]],"prices":[[[9,6],40]]}`
-  finished  | `{"settled":[9,10,11,1,0,2,3,5,4,6,7,8,13,12,14,15]}`
+  finished  | finished_save()
 }
 
 fn tab_at(stage: Stage) -> BrowserTab {

@@ -1,7 +1,7 @@
 // Steps and readings that the page tests share.
 import json
 import test_tabs { BoundingBox, BrowserTab, css }
-import ./rules/cast { Deal, Person, all_deals }
+import ./rules/cast { Deal, Person, all_deals, person_count }
 import ./rules/habit { Price }
 import ./rules/notes { Notes }
 
@@ -114,8 +114,10 @@ pub fn hints_taken(tab: BrowserTab, ledger: Str = first_ledger) -> Size {
   json.decode<Notes>(tab.stored(:local, save_key(ledger: ledger)) else `{}`).hints
 }
 
-// A save that finishes any ledger. A deal that's listed while it's locked is passed over, so this
-// goes round them all once for each person whose habit there is to prove.
-pub fn finished_save() -> Text {
-  "\{\"settled\":[{List.filled_by(8 * 16, turn => "{turn % 16}").join(",")}]}"
+// A save that finishes any ledger that handshakes can, or all but one of its deals. A deal that's
+// listed while it's locked is passed over, so this goes round them all once for each person whose
+// habit there is to prove.
+pub fn finished_save(but_for: Deal? = none) -> Text {
+  round = all_deals.filter(deal => deal != but_for).map(deal => "{deal}").join(",")
+  "\{\"settled\":[{List.filled(person_count, round).join(",")}]}"
 }

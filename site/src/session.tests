@@ -2,14 +2,12 @@ import json
 import test_tabs { BrowserTab, css, open_tab }
 import ./first_ledger { prove_true_habits, settle_first_deal }
 import ./playing {
-  advice, deals_that_are, fill, open_dossier, pick, save_key, score, slip, store_save, toasts,
-  try_to_prove,
+  advice, deals_that_are, fill, finished_save, open_dossier, pick, save_key, score, slip,
+  store_save, toasts, try_to_prove,
 }
 import ./rules/notes { Notes }
 
 with test_tabs
-
-const finished = `{"settled":[9,10,11,1,0,2,3,5,4,6,7,8,13,12,14,15]}`
 
 type Doing = typing | picking | reading_a_hint | watching | closing_the_books
 
@@ -27,7 +25,7 @@ fn busy_tab(doing: Doing) -> BrowserTab {
       tab.click("Shake on it")
     }
     :closing_the_books => {
-      store_save(tab, finished)
+      store_save(tab, finished_save())
       tab.click(css("#slip-1"))
       tab.click("Close the books")
     }
@@ -54,7 +52,7 @@ test "work on another deal, in another tab, interrupts nothing in this one" {
 
 test "nothing is left over from notes that another tab has replaced" {
   tab = busy_tab(each(Doing.all))
-  for notes in [`{}`, finished] {
+  for notes in [`{}`, finished_save()] {
     store_save(tab, notes)
     fresh = open_tab("/")
     fresh.click(css("#slip-1"))
@@ -64,11 +62,11 @@ test "nothing is left over from notes that another tab has replaced" {
 
 test "the books don't close by themselves after another tab has started over" {
   tab = open_tab("/")
-  store_save(tab, finished)
+  store_save(tab, finished_save())
   tab.click("Close the books")
   expect tab.count(css("dialog")) == 1
 
-  store_save(tab, `{"settled":[9,10,11,1,0,2,3,5,4,6,7,8,13,12,14]}`)
+  store_save(tab, finished_save(but_for: 15))
   tab.click("Clerk")
   tab.click("Shake on it")
   expect tab.count(css("dialog")) == 0 and tab.is_focused("Close the books")
@@ -238,23 +236,21 @@ test "sums that are settled in one tab are settled in the other, which doesn't t
 }
 
 test "a tab that has missed a save settles, and counts, only the sums that are left" {
-  (latest, report, expected_score, next) = each(
-    (
-      sums_settled,
-      "found no sums left to settle",
-      "3/8 habits, 2/16 deals",
-      "Bram at Suki’s stall",
-    ),
-    (`{}`, "found no sums left to settle", "0/8 habits, 0/16 deals", "Cleo at Otto’s stall"),
-    (finished, "found no sums left to settle", "8/8 habits, 16/16 deals", "Close the books"),
+  none_left = "found no sums left to settle"
+  (latest, added, report, expected_score, next) = each<(Text, List<Deal>, Str, Str, Str)>(
+    (sums_settled, [], none_left, "3/8 habits, 2/16 deals", "Bram at Suki’s stall"),
+    (`{}`, [], none_left, "0/8 habits, 0/16 deals", "Cleo at Otto’s stall"),
+    (finished_save(), [], none_left, "8/8 habits, 16/16 deals", "Close the books"),
     (
       `{"later_steps":["ada","bram","mira",4]}`,
+      [0],
       "settled 1 deal",
       "3/8 habits, 2/16 deals",
       "Bram at Suki’s stall",
     ),
     (
       `{"later_steps":["ada","bram","mira","dov"]}`,
+      [0, 4, 12],
       "settled 3 deals",
       "4/8 habits, 3/16 deals",
       "Bram at Suki’s stall",
@@ -265,7 +261,8 @@ test "a tab that has missed a save settles, and counts, only the sums that are l
   tab.click("Settle the sums")
   expect toasts(tab) == ["The clerk {report}."] and score(tab) == expected_score
   expect tab.is_disabled("Settle the sums") and tab.is_focused(next)
-  expect Set.of(saved_notes(tab).steps()).size == saved_notes(tab).steps().size
+  expect saved_notes(tab).steps()
+    == json.decode<Notes>(latest).steps() + added.map(deal => Step.deal(deal))
   expect score(open_tab("/")) == expected_score
 }
 

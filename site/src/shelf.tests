@@ -1,9 +1,6 @@
 import test_tabs { BrowserTab, TabStorageArea, css, open_blank_tab, open_tab }
 import ./first_ledger { settle_first_deal }
-import ./playing {
-  advice, deals_that_are, fill, hints_taken, open_dossier, pick, save_key, score, slip, store_save,
-  try_to_prove,
-}
+import ./playing { advice, deals_that_are, fill, hints_taken, open_dossier, pick, save_key, score, slip, store_save, try_to_prove }
 
 with test_tabs
 

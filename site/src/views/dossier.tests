@@ -1,9 +1,6 @@
 import test_tabs { BrowserTab, css, open_tab, wait }
 import ../first_ledger { true_offers }
-import ../playing {
-  advice, crossed_in_menu, deals_that_are, fill, fill_from, hints_taken, open_dossier, pick, score,
-  slip, store_save, try_to_prove,
-}
+import ../playing { advice, crossed_in_menu, deals_that_are, fill, fill_from, hints_taken, open_dossier, pick, score, slip, store_save, try_to_prove }
 
 with test_tabs
 

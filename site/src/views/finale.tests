@@ -1,8 +1,6 @@
 import test_tabs { BrowserTab, css, open_tab, wait }
 import ../first_ledger { true_habit, true_offers }
-import ../playing {
-  deals_that_are, finished_save, is_within, restore_current_deal, slip, store_save, window_of,
-}
+import ../playing { deals_that_are, finished_save, is_within, restore_current_deal, slip, store_save, window_of }
 
 with test_tabs
 

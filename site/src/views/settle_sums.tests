@@ -1,8 +1,6 @@
 import test_tabs { BoundingBox, BrowserTab, css, open_tab, wait }
 import ../first_ledger { prove_true_habits, settle_first_deal, true_offers }
-import ../playing {
-  advice, deals_that_are, hints_taken, open_dossier, prove_all, score, slip, store_save, toasts,
-}
+import ../playing { advice, deals_that_are, hints_taken, open_dossier, prove_all, score, slip, store_save, toasts }
 
 with test_tabs
 
