@@ -1,6 +1,9 @@
 import test_tabs { BrowserTab, css, open_tab, wait }
 import ./first_ledger { settle_first_deal }
-import ./playing { advice, deals_that_are, finished_save, hints_taken, is_within, leads, restore_current_deal, score, slip, store_save, try_to_prove, window_of }
+import ./playing {
+  advice, deals_that_are, finished_save, hints_taken, is_wholly_within, is_within, leads,
+  restore_current_deal, score, slip, store_save, try_to_prove, window_of,
+}
 import ./rules/cast { Person }
 import ./rules/haggle { Story }
 import ./rules/setter { set_puzzle }
@@ -62,8 +65,7 @@ test "on a phone, tapping a slip brings its whole deal into view" {
   tab.resize(390, 800)
   tab.click("Ada and Mira, locked")
   wait(1s)
-  panel = tab.bounding_box(css("#deal"))
-  expect panel.y >= 0.0 and panel.y + panel.height <= 801.0
+  expect is_wholly_within(tab.bounding_box(css("#deal")), window_of(390, 800))
 }
 
 test "in a small window, every dialog and menu opens at its top, with the focus in sight" {

@@ -90,12 +90,18 @@ pub fn window_of(width: Int, height: Int) -> BoundingBox {
   BoundingBox { x: 0.0, y: 0.0, width: F64(width), height: F64(height) }
 }
 
+// How far the box sticks out of the frame, on its worst side.
+fn overhang(box: BoundingBox, frame: BoundingBox) -> F64 {
+  across = max(frame.x - box.x, (box.x + box.width) - (frame.x + frame.width))
+  down = max(frame.y - box.y, (box.y + box.height) - (frame.y + frame.height))
+  max(across, down)
+}
+
 // Scrolling goes by whole pixels, so an edge may be out by a fraction of one.
-pub fn is_within(box: BoundingBox, frame: BoundingBox) -> Bool {
-  box.x > frame.x - 1.0
-    and box.y > frame.y - 1.0
-    and box.x + box.width < frame.x + frame.width + 1.0
-    and box.y + box.height < frame.y + frame.height + 1.0
+pub fn is_within(box: BoundingBox, frame: BoundingBox) -> Bool { overhang(box, frame) < 1.0 }
+
+pub fn is_wholly_within(box: BoundingBox, frame: BoundingBox) -> Bool {
+  overhang(box, frame) <= 0.0
 }
 
 // Most tests play this one, whose answers are in first_ledger.tests.

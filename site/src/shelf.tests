@@ -1,6 +1,9 @@
 import test_tabs { BrowserTab, TabStorageArea, css, open_blank_tab, open_tab }
 import ./first_ledger { settle_first_deal }
-import ./playing { advice, deals_that_are, fill, hints_taken, open_dossier, pick, save_key, score, slip, store_save, try_to_prove }
+import ./playing {
+  advice, deals_that_are, fill, hints_taken, open_dossier, pick, save_key, score, slip, store_save,
+  try_to_prove,
+}
 
 with test_tabs
 
@@ -65,10 +68,10 @@ test "work survives a reload, and each ledger has its own" {
   pick(tab, "Ada", "Two coins")
 
   tab.click("Next ledger")
-  expect tab.texts(css(".score span")) == ["0/8 habits", "0/16 deals"]
+  expect score(tab) == "0/8 habits, 0/16 deals"
   tab.click("Previous ledger")
   tab.reload()
-  expect tab.texts(css(".score span")) == ["2/8 habits", "1/16 deals"]
+  expect score(tab) == "2/8 habits, 1/16 deals"
   expect slip(tab, 1) == "50 30 45 31 _ 33 _ _"
   expect tab.texts(css("#person-ada small")) == ["Two coins?"]
 }
@@ -171,7 +174,7 @@ test "starting over asks first, and then forgets everything" {
   expect deals_that_are(tab, "open") == [9] and slip(tab, 9) == "51 38 50 39 45 44 _"
   expect advice(tab).starts_with("Only one story fits") and tab.count(css(".unspoken")) == 0
   tab.reload()
-  expect tab.texts(css(".score span")) == ["0/8 habits", "0/16 deals"]
+  expect score(tab) == "0/8 habits, 0/16 deals"
 }
 
 test "two tabs on one ledger add to each other's work" {

@@ -1,6 +1,9 @@
 import test_tabs { BrowserTab, css, open_tab, wait }
 import ../first_ledger { true_offers }
-import ../playing { advice, crossed_in_menu, deals_that_are, fill, fill_from, hints_taken, open_dossier, pick, score, slip, store_save, try_to_prove }
+import ../playing {
+  advice, crossed_in_menu, deals_that_are, fill, fill_from, hints_taken, is_wholly_within,
+  open_dossier, pick, score, slip, store_save, try_to_prove, window_of,
+}
 
 with test_tabs
 
@@ -24,7 +27,7 @@ test "a nameplate opens a dossier, with four slips, the level's habits and how m
   expect tab.texts(css(".suspects b"))
     == ["Two coins", "Four coins", "Half the gap", "Mirror", "Warming up", "Round fives"]
   expect fit(tab) == "1 of the 6 habits fits all four slips."
-  expect tab.texts(css(".score span")) == ["0/8 habits", "0/16 deals"]
+  expect score(tab) == "0/8 habits, 0/16 deals"
 }
 
 test "each slip in a dossier leads to its deal" {
@@ -66,8 +69,7 @@ test "a dossier fits any width, and a phone brings all of it into view" {
   tab.resize(340, 700)
   open_dossier(tab, "mira")
   wait(1s)
-  panel = tab.bounding_box(css("#dossier"))
-  expect panel.y >= 0.0 and panel.y + panel.height <= 701.0
+  expect is_wholly_within(tab.bounding_box(css("#dossier")), window_of(340, 700))
   for width in [340, 390, 768, 1024, 1366] {
     tab.resize(width, 800)
     for part in ["html", "#dossier", ".exhibits li:first-child", ".suspects"] {

@@ -1,6 +1,9 @@
 import test_tabs { BrowserTab, css, open_tab, wait }
 import ../first_ledger { true_habit, true_offers }
-import ../playing { deals_that_are, finished_save, is_within, restore_current_deal, slip, store_save, window_of }
+import ../playing {
+  deals_that_are, finished_save, is_within, restore_current_deal, score, slip, store_save,
+  window_of,
+}
 
 with test_tabs
 
@@ -18,7 +21,7 @@ test "a whole ledger can be restored, and its accounts add up" {
   tab = open_tab("/")
   solve_all(tab)
   expect tab.is_visible("Restored")
-  expect tab.texts(css(".score span")) == ["8/8 habits", "16/16 deals"]
+  expect score(tab) == "8/8 habits, 16/16 deals"
   for deal, offers in true_offers {
     expect slip(tab, deal) == offers.map(price => "{price}").join(" ")
   }

@@ -1,6 +1,9 @@
 import test_tabs { BoundingBox, BrowserTab, css, open_tab, wait }
 import ../first_ledger { prove_true_habits, settle_first_deal, true_offers }
-import ../playing { advice, deals_that_are, hints_taken, open_dossier, prove_all, score, slip, store_save, toasts }
+import ../playing {
+  advice, deals_that_are, hints_taken, is_wholly_within, open_dossier, prove_all, score, slip,
+  store_save, toasts, window_of,
+}
 
 with test_tabs
 
@@ -204,9 +207,7 @@ test "at any width, the button is clear of the board, and its report is clear of
   wait(1s)
   expect are_apart(tab.bounding_box(css(".toast")), tab.bounding_box(css(".buttons")))
   for part in [".toast", "#onward"] {
-    box = tab.bounding_box(css(part))
-    expect box.x >= 0.0 and box.x + box.width <= F64(width)
-    expect box.y >= 0.0 and box.y + box.height <= F64(height)
+    expect is_wholly_within(tab.bounding_box(css(part)), window_of(width, height))
   }
 }
 
