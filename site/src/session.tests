@@ -149,6 +149,16 @@ test "a hint keeps a habit that was put right while this tab was frozen" {
   expect advice(tab) == "Otto’s second offer was 45."
 }
 
+test "two tabs on one ledger add to each other's work" {
+  (one, other) = (open_tab("/"), open_tab("/"))
+  other.click("Cleo and Mira, locked")
+  fill(one, [40])
+  fill(other, [36])
+  settle_first_deal(one)
+  expect slip(one, 8) == "39 34 36 37"
+  expect deals_that_are(other, "settled") == [9]
+}
+
 test "two tabs add to each other's proofs, crosses and handshakes" {
   (one, other) = (open_tab("/"), open_tab("/"))
   open_dossier(one, "mira")

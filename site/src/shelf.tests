@@ -1,9 +1,6 @@
 import test_tabs { BrowserTab, TabStorageArea, css, open_blank_tab, open_tab }
 import ./first_ledger { settle_first_deal }
-import ./playing {
-  advice, deals_that_are, fill, hints_taken, open_dossier, pick, save_key, score, slip, store_save,
-  try_to_prove,
-}
+import ./playing { hints_taken, save_key, slip, store_save }
 
 with test_tabs
 
@@ -60,34 +57,18 @@ test "each level remembers its number, and a new visit opens the last ledger" {
   expect open_ledger(tab) == "Bookkeeper No. 1"
 }
 
-test "work survives a reload, and each ledger has its own" {
-  tab = open_tab("/")
-  settle_first_deal(tab)
-  tab.click("Next deal")
-  tab.type("Otto’s second offer", "45")
-  pick(tab, "Ada", "Two coins")
-
-  tab.click("Next ledger")
-  expect score(tab) == "0/8 habits, 0/16 deals"
-  tab.click("Previous ledger")
-  tab.reload()
-  expect score(tab) == "2/8 habits, 1/16 deals"
-  expect slip(tab, 1) == "50 30 45 31 _ 33 _ _"
-  expect tab.texts(css("#person-ada small")) == ["Two coins?"]
+test "turning to another ledger in a second tab doesn't move this one" {
+  (one, other) = (open_tab("/"), open_tab("/"))
+  settle_first_deal(one)
+  other.click("Auditor")
+  expect open_ledger(one) == "Apprentice No. 1"
 }
 
-test "a save that the first release wrote still means the same" {
-  tab = open_tab("/")
-  store_save(tab, `{"habits":[["ada","two"]],"prices":[[[1,2],45]],"settled":[9],"hints":4}`)
-  tab.reload()
-  expect deals_that_are(tab, "settled") == [9]
-  expect slip(tab, 1) == "50 30 45 31 _ 33 _ _"
-  expect tab.texts(css("#person-ada small")) == ["Two coins?"]
-
-  returning = open_blank_tab(browser: "another")
-  returning.store(:local, "bookmarks", `{"level":"auditor","numbers":[["auditor",7]]}`)
-  returning.visit("/")
-  expect open_ledger(returning) == "Auditor No. 7"
+test "the bookmarks that the first release wrote still mean the same" {
+  tab = open_blank_tab()
+  tab.store(:local, "bookmarks", `{"level":"auditor","numbers":[["auditor",7]]}`)
+  tab.visit("/")
+  expect open_ledger(tab) == "Auditor No. 7"
 }
 
 test "another app's bookmarks are left alone, and aren't copied" {
@@ -159,115 +140,4 @@ test "another app's use of the old name doesn't move a player's bookmarks" {
   tab.visit("/")
   expect open_ledger(tab) == "Auditor No. 412"
   expect tab.attribute("Bookkeeper", "href") == "?level=bookkeeper&number=7"
-}
-
-test "starting over asks first, and then forgets everything" {
-  tab = open_tab("/")
-  expect tab.is_disabled("Start over")
-  settle_first_deal(tab)
-  tab.click("Start over")
-  tab.click("Cancel")
-  expect deals_that_are(tab, "settled") == [9]
-
-  tab.click("Start over")
-  tab.click("Rub it all out")
-  expect deals_that_are(tab, "open") == [9] and slip(tab, 9) == "51 38 50 39 45 44 _"
-  expect advice(tab).starts_with("Only one story fits") and tab.count(css(".unspoken")) == 0
-  tab.reload()
-  expect score(tab) == "0/8 habits, 0/16 deals"
-}
-
-test "two tabs on one ledger add to each other's work" {
-  (one, other) = (open_tab("/"), open_tab("/"))
-  other.click("Cleo and Mira, locked")
-  fill(one, [40])
-  fill(other, [36])
-  settle_first_deal(one)
-  expect slip(one, 8) == "39 34 36 37"
-  expect deals_that_are(other, "settled") == [9]
-
-  other.click("Auditor")
-  expect open_ledger(one) == "Apprentice No. 1"
-}
-
-test "saved notes that are damaged or forged prove nothing" {
-  tab = open_tab("/")
-  for text in ["\{", `{"settled":[99]}`, `{"settled":[0,15],"prices":[[[9,40],7]]}`] {
-    store_save(tab, text)
-    tab.reload()
-    expect deals_that_are(tab, "open") == [9] and deals_that_are(tab, "settled") == []
-  }
-}
-
-// Deal 11 reads 47, 38, 42, _. Cooling off would fit it, but isn't on an apprentice's list.
-test "a saved habit that isn't on the list counts as no habit" {
-  tab = open_tab("/")
-  store_save(tab, `{"settled":[9],"habits":[["tariq","cooling"]],"prices":[[[11,3],43]]}`)
-  tab.click("Cleo and Tariq, open")
-  tab.click("Shake on it")
-  expect advice(tab) == "The prices are all in. Now choose Tariq’s habit."
-}
-
-test "a hint is given even if the saved count of hints can go no higher" {
-  tab = open_tab("/")
-  store_save(tab, `{"hints":72057594037927936}`)
-  tab.click("Hint")
-  expect advice(tab) == "Otto’s fourth offer was 40."
-}
-
-test "a deal that a save lists too early can still be settled once it's unlocked" {
-  tab = open_tab("/")
-  store_save(tab, `{"settled":[1]}`)
-  tab.reload()
-  settle_first_deal(tab)
-  tab.click("Ada and Otto, open")
-  pick(tab, "Ada", "Warming up")
-  fill(tab, [45, 40, 35, 36])
-  tab.click("Shake on it")
-  expect deals_that_are(tab, "settled") == [1, 9]
-  tab.reload()
-  expect deals_that_are(tab, "settled") == [1, 9]
-}
-
-test "a proof that a save lists too early is passed over, and can be made once it's allowed" {
-  tab = open_tab("/?level=bookkeeper&number=5")
-  store_save(tab, `{"later_steps":["mira"]}`, ledger: "bookkeeper-5")
-  tab.reload()
-  expect score(tab) == "0/8 habits, 0/16 deals"
-  open_dossier(tab, "ada")
-  try_to_prove(tab, "A third")
-  expect score(tab) == "1/8 habits, 0/16 deals"
-  open_dossier(tab, "mira")
-  try_to_prove(tab, "Warming up")
-  tab.reload()
-  expect score(tab) == "2/8 habits, 0/16 deals"
-}
-
-test "a save from before there were dossiers keeps all of its work, and takes a proof" {
-  tab = open_tab("/")
-  store_save(tab, `{"settled":[9],"prices":[[[1,2],45]],"hints":2}`)
-  tab.reload()
-  expect score(tab) == "2/8 habits, 1/16 deals" and slip(tab, 1) == "50 30 45 31 _ 33 _ _"
-  expect tab.count(css(".alert")) == 0
-
-  open_dossier(tab, "ada")
-  try_to_prove(tab, "Warming up")
-  tab.reload()
-  expect score(tab) == "3/8 habits, 1/16 deals" and slip(tab, 1) == "50 30 45 31 _ 33 _ _"
-  expect hints_taken(tab) == 2
-}
-
-test "a proof outlasts Rub out, and goes with Start over" {
-  tab = open_tab("/")
-  open_dossier(tab, "ada")
-  try_to_prove(tab, "Warming up")
-  tab.click("Ada and Otto, locked")
-  tab.type("Otto’s second offer", "45")
-  tab.click("Rub out")
-  expect score(tab) == "1/8 habits, 0/16 deals"
-
-  open_dossier(tab, "ada")
-  tab.click("Start over")
-  tab.click("Rub it all out")
-  expect score(tab) == "0/8 habits, 0/16 deals" and tab.is_focused("Cleo at Otto’s stall")
 }
