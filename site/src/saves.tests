@@ -1,6 +1,6 @@
 // What a ledger's save keeps, and what becomes of one that's old, damaged or forged.
 import test_tabs { css, open_tab }
-import ./first_ledger { settle_first_deal }
+import ./first_ledger { prove_true_habits, settle_first_deal }
 import ./playing {
   advice, deals_that_are, fill, hints_taken, open_dossier, pick, score, slip, store_save,
   try_to_prove,
@@ -22,6 +22,19 @@ test "work survives a reload, and each ledger has its own" {
   expect score(tab) == "2/8 habits, 1/16 deals"
   expect slip(tab, 1) == "50 30 45 31 _ 33 _ _"
   expect tab.texts(css("#person-ada small")) == ["Two coins?"]
+}
+
+test "a save has just this text, under just this name" {
+  tab = open_tab("/")
+  settle_first_deal(tab)
+  prove_true_habits(tab, [:ada])
+  tab.click("Settle the sums")
+  tab.click("Ada and Mira, open")
+  tab.type("Ada’s second offer", "35")
+  open_dossier(tab, "dov")
+  tab.click("Cross off Mirror")
+  expect tab.stored(:local, "ledger-apprentice-1")
+    == `{"habits":[["otto","fives"],["cleo","mirror"],["ada","warming"]],"prices":[[[0,3],35]],"settled":[9],"later_steps":["ada",1],"hints":0,"crosses":[["dov","mirror"]]}`
 }
 
 test "a save that the first release wrote still means the same" {

@@ -60,6 +60,19 @@ test "shaking too soon leads to whatever is missing" {
   expect tab.is_focused("Otto’s habit") and deals_that_are(tab, "settled") == []
 }
 
+test "an answer doesn't come back when the edit that ended it is undone" {
+  tab = open_tab("/")
+  tab.click("Shake on it")
+  expect advice(tab) == "Otto’s fourth offer is still missing."
+  for text in ["4", ""] { tab.type("Otto’s fourth offer", text) }
+  expect advice(tab).starts_with("Only one story fits these prices.")
+
+  tab.click("Shake on it")
+  expect advice(tab) == "Otto’s fourth offer is still missing."
+  for habit in ["Mirror", "Not sure yet"] { pick(tab, "Cleo", habit) }
+  expect advice(tab).starts_with("Only one story fits these prices.")
+}
+
 test "a wrong price or a wrong habit settles nothing" {
   tab = open_tab("/")
   pick(tab, "Otto", "Round fives")

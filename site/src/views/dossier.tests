@@ -11,6 +11,11 @@ fn fit(tab: BrowserTab) -> Text { tab.texts(css("#fit")).join("") }
 
 fn crossed(tab: BrowserTab) -> List<Text> { tab.texts(css(".suspects .crossed b")) }
 
+fn crossed_for(tab: BrowserTab, name: Str) -> List<Text> {
+  open_dossier(tab, name)
+  crossed(tab)
+}
+
 fn penciled(tab: BrowserTab) -> List<Text> { tab.texts(css(".suspects [aria-pressed=true]")) }
 
 test "a nameplate opens a dossier, with four slips, the level's habits and how many fit" {
@@ -37,6 +42,14 @@ test "each slip in a dossier leads to its deal" {
     tab.click(css("#exhibit-{deal}"))
     expect tab.is_focused("{buyer} at Suki’s stall")
   }
+}
+
+test "a seller's dossier says which offers are theirs, and that a proof has to wait" {
+  tab = open_tab("/?level=bookkeeper&number=5")
+  open_dossier(tab, "mira")
+  expect tab.is_visible("Mira sells, and makes the upper offers.")
+  expect advice(tab)
+    == "You can cross habits off, but Mira’s can’t be proved until you know more about the others in these deals."
 }
 
 test "the count goes by proved habits, and not by penciled ones" {
@@ -114,6 +127,37 @@ test "a habit that doesn't fit is refused by name of its slip, crossed off and c
   expect advice(tab) == "That proves Dov’s habit, and unlocks 3 deals."
   expect deals_that_are(tab, "open").filter(deal => not open_before.has(deal)) == [13, 14, 15]
   expect deals_that_are(tab, "locked").has(12)
+}
+
+test "a dossier's answer doesn't come back when the edit that ended it is undone" {
+  tab = open_tab("/")
+  open_dossier(tab, "ada")
+  expect tab.is_visible("Ada buys, and makes the lower offers.")
+  tab.click("Prove it")
+  expect advice(tab) == "Pencil in a habit for Ada first."
+  tab.click("Cross off Mirror")
+  tab.click("Restore Mirror")
+  expect advice(tab)
+    == "Cross off the habits that a slip rules out, pencil in the one that’s left, and prove it."
+}
+
+test "a refused proof and a hint leave the player's other notes alone" {
+  tab = open_tab("/")
+  pick(tab, "Otto", "Round fives")
+  fill(tab, [41])
+  open_dossier(tab, "dov")
+  tab.click("Cross off Mirror")
+  open_dossier(tab, "ada")
+  try_to_prove(tab, "Two coins")
+  expect advice(tab).starts_with("Ada’s slip with Otto rules out “Two coins”.")
+  expect tab.texts(css("#person-otto small")) == ["Round fives?"]
+  expect slip(tab, 9) == "51 38 50 39 45 44 41" and crossed_for(tab, "dov") == ["Mirror"]
+
+  tab.click("Cleo and Otto, open")
+  tab.click("Hint")
+  expect advice(tab) == "Otto’s fourth offer was 40." and hints_taken(tab) == 2
+  expect tab.texts(css("#person-otto small")) == ["Round fives?"]
+  expect crossed_for(tab, "dov") == ["Mirror"] and crossed_for(tab, "ada") == ["Two coins"]
 }
 
 test "a lucky guess gets the same answer as a wrong one that fits, whatever else is noted" {

@@ -1,25 +1,32 @@
 import test_tabs { BrowserTab, css, open_tab, wait }
 import ../first_ledger { true_habit, true_offers }
 import ../playing {
-  deals_that_are, finished_save, is_within, restore_current_deal, score, slip, store_save,
+  deals_that_are, finished_save, is_within, restore_current_deal, score, slip, store_save, toasts,
   window_of,
 }
+import ../rules/cast { Deal, Person }
+import ../rules/habit { Price }
+import ../rules/setter { set_puzzle }
 
 with test_tabs
 
-fn solve_all(tab: BrowserTab) {
+fn solve_all(tab: BrowserTab, habit_of: fn(Person) -> Text, offers_in: fn(Deal) -> List<Price>) {
   for settled in 0..16 {
     expect not tab.is_visible("Restored")
     if settled > 0 { tab.click("Next deal") }
-    restore_current_deal(tab, person => true_habit(person), deal => true_offers[deal])
+    restore_current_deal(tab, habit_of, offers_in)
   }
+}
+
+fn solve_first_ledger(tab: BrowserTab) {
+  solve_all(tab, person => true_habit(person), deal => true_offers[deal])
 }
 
 test "a whole ledger can be restored, and its accounts add up" {
   set_time_limit(120s)
 
   tab = open_tab("/")
-  solve_all(tab)
+  solve_first_ledger(tab)
   expect tab.is_visible("Restored")
   expect score(tab) == "8/8 habits, 16/16 deals"
   for deal, offers in true_offers {
@@ -61,12 +68,27 @@ test "only the hints that gave something away are counted" {
 
   tab = open_tab("/")
   for _ in 0..5 { tab.click("Hint") }
-  solve_all(tab)
+  solve_first_ledger(tab)
   tab.reload()
   tab.click("Close the books")
   expect tab.has_text(css(".summary"), "No. 1 with 3 hints.")
   tab.click("Back to the ledger")
   expect tab.count(css("dialog")) == 0
+}
+
+test "the last ledger's finale counts its one hint, and offers no next ledger" {
+  set_time_limit(120s)
+
+  solution = set_puzzle(:apprentice, 999).solution
+  tab = open_tab("/?level=apprentice&number=999")
+  tab.click("Hint")
+  solve_all(tab, person => solution.habit_of(person).title, deal => solution.story(deal).offers())
+  tab.click("Close the books")
+  expect tab.texts(css(".summary"))
+    == ["You restored Apprentice No. 999 with 1 hint. In all, 573 coins changed hands."]
+  expect tab.texts(css("dialog footer > *")) == ["Back to the ledger", "Copy link"]
+  tab.click("Copy link")
+  expect toasts(tab) == ["The link is copied."]
 }
 
 test "on a phone, the finale opens at its top, and the keyboard reaches the next ledger" {

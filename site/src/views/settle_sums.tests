@@ -84,6 +84,19 @@ test "a wrong price that isn't marked yet is left too, and a right one is no obs
   expect slip(tab, 0) == expected_slip and score(tab) == "3/8 habits, {settled}/16 deals"
 }
 
+test "of several deals that are left, the first on the board is named, whichever was written first" {
+  tab = open_tab("/")
+  prove_true_habits(tab, [:ada, :bram, :dov, :mira])
+  tab.click("Dov and Mira, open")
+  tab.type("Mira’s second offer", "20")
+  tab.click("Ada and Mira, open")
+  tab.type("Ada’s second offer", "36")
+  tab.click(button)
+  expect toasts(tab)
+    == ["The clerk settled 1 deal, and left 2 for you to check, starting with Ada and Mira’s."]
+  expect slip(tab, 12) == "27 12 20 16 _ 20" and score(tab) == "4/8 habits, 1/16 deals"
+}
+
 test "with everyone proved, one press finishes the ledger, and the finale waits" {
   set_time_limit(120s)
 

@@ -1,5 +1,5 @@
 import test_tabs { css, open_tab }
-import ../playing { pick, slip }
+import ../playing { advice, pick, slip }
 
 with test_tabs
 
@@ -45,6 +45,16 @@ test "a buyer may not lower an offer" {
     == ["Cleo’s second offer has to be higher than the one before. A buyer only goes up."]
   tab.type("Cleo’s second offer", "37")
   expect tab.texts(css(".faulty .step")) == ["stands still"]
+}
+
+test "the last blank is marked as the end, and an offer that would end the deal sooner is explained" {
+  tab = open_tab("/?level=auditor&number=1")
+  tab.click(css("#slip-2"))
+  expect slip(tab, 2) == "25 _ 24 _ _ 20 _"
+  expect tab.texts(css(".rung:last-child .annotation")) == ["this one ends the deal"]
+  tab.type("Ada’s first offer", "25")
+  expect advice(tab)
+    == "Ada’s first offer would end the deal, but the ledger shows that they went on."
 }
 
 test "one digit isn't called a mistake until the field is left" {
