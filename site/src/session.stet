@@ -66,7 +66,7 @@ pub helper game(edition: Edition) {
 
   pub fn is_crossed(person: Person, habit: Habit) -> Bool { @notes.crosses.has((person, habit)) }
 
-  pub fn is_torn(deal: Deal, at: Size) -> Bool { @ledger.scraps[deal].prices[at] is none }
+  pub fn is_torn(deal: Deal, at: Size) -> Bool { @ledger.slips[deal].prices[at] is none }
 
   fn panel_id() -> Text {
     if @current is :deal(_) { "deal" } else { "dossier" }

@@ -2,17 +2,17 @@
 import ./cast { Deal, Person, deal_count, person_count, person_in }
 import ./habit { Habit, Price }
 import ./haggle { Story }
-import ./scrap { Scrap }
+import ./slip { Slip }
 
 // A ledger holds only what the player is shown, and not its own answer.
-pub type Ledger { pub readonly habits: List<Habit>, pub readonly scraps: [Scrap; deal_count] }
+pub type Ledger { pub readonly habits: List<Habit>, pub readonly slips: [Slip; deal_count] }
   // A habit that was listed twice would count each of its stories twice, and so lock its deals.
   claim @habits.all_distinct(habit => habit) and @habits.size <= Habit.all.size
 
-pub fn Ledger.new(take habits: List<Habit>, take scraps: [Scrap; deal_count]) -> Ledger {
+pub fn Ledger.new(take habits: List<Habit>, take slips: [Slip; deal_count]) -> Ledger {
   proved require habits.all_distinct(habit => habit) and habits.size <= Habit.all.size
 
-  Ledger { habits, scraps }
+  Ledger { habits, slips }
 }
 
 pub data Opening { ask: Price, bid: Price }
@@ -35,15 +35,15 @@ pub fn Solution.story(self, deal: Deal) -> Story {
   }
 }
 
-// Whether everyone's habit is on the list, and every deal agrees with its scrap.
+// Whether everyone's habit is on the list, and every deal agrees with its slip.
 pub fn Ledger.allows(self, solution: Solution) -> Bool {
   claim result
     == ((every person: Person { @habits.has(solution.habit_of(person)) })
-      and every deal in 0..deal_count { @scraps[deal].fits(solution.story(deal)) })
+      and every deal in 0..deal_count { @slips[deal].fits(solution.story(deal)) })
 
   if not solution.habits.all(habit => @habits.has(habit)) { return false }
   for deal in 0..deal_count {
-    if not @scraps[deal].fits(solution.story(deal)) { return false }
+    if not @slips[deal].fits(solution.story(deal)) { return false }
   }
 
   true

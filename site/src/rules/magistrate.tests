@@ -9,12 +9,12 @@ import ./level { LedgerNumber, Level }
 import ./setter { set_puzzle }
 import ./step { Step }
 
-// `slips` has each deal's stories at the start.
-type Model { slips: List<List<Story>>, known: Map<Person, Habit>, settled: Set<Deal> }
+// `first_stories` has each deal's stories at the start.
+type Model { first_stories: List<List<Story>>, known: Map<Person, Habit>, settled: Set<Deal> }
 
 fn Model.new(ledger: Ledger) -> Model {
-  slips = all_deals.map(deal => stories_behind(ledger.scraps[deal].prices, ledger.habits))
-  Model { slips, known: Map(), settled: Set() }
+  first_stories = all_deals.map(deal => stories_behind(ledger.slips[deal].prices, ledger.habits))
+  Model { first_stories, known: Map(), settled: Set() }
 }
 
 fn stories_behind(prices: [Price?], habits: [Habit]) -> List<Story> {
@@ -39,7 +39,7 @@ fn stories_behind(prices: [Price?], habits: [Habit]) -> List<Story> {
 
 fn Model.stories(self, deal: Deal) -> List<Story> {
   (seller, buyer) = (@known.get(person_in(deal, :seller)), @known.get(person_in(deal, :buyer)))
-  @slips[deal].filter(
+  @first_stories[deal].filter(
     it => (seller else it.seller) == it.seller and (buyer else it.buyer) == it.buyer
   )
 }
@@ -69,7 +69,7 @@ fn Model.only_sums(self, ledger: Ledger) -> List<Deal> {
     not @settled.has(deal)
       and @known.has(person_in(deal, :seller))
       and @known.has(person_in(deal, :buyer))
-      and ledger.scraps[deal].prices is [some(_), some(_), ..]
+      and ledger.slips[deal].prices is [some(_), some(_), ..]
   })
 }
 
@@ -90,7 +90,7 @@ test "every magistrate's ledger needs its dossiers, and they finish it" {
 
   for number in 1..=999 {
     start = Model(set_puzzle(:magistrate, number).ledger)
-    for stories in start.slips {
+    for stories in start.first_stories {
       expect stories.any(story => story.seller != stories[0].seller)
       expect stories.any(story => story.buyer != stories[0].buyer)
     }

@@ -8,7 +8,7 @@ import ./haggle { Story, side_at }
 import ./hint { Hint, hint_for }
 import ./ledger { Ledger, Solution }
 import ./progress { Progress }
-import ./scrap { Scrap }
+import ./slip { Slip }
 import ./step { Step }
 import ./verdict { Verdict, judge, keeps_to_evidence }
 
@@ -88,7 +88,7 @@ pub fn Notes.habit_of(self, progress: Progress, person: Person) -> Habit? {
 }
 
 pub fn Notes.draft(self, progress: Progress, deal: Deal) -> Draft {
-  spec slip = progress.ledger.scraps[deal].prices
+  spec slip = progress.ledger.slips[deal].prices
   spec is_settled = progress.settled_story(deal) is not none
   claim if progress.settled_story(deal) is some(story) { result == Draft.of(story) }
 
@@ -112,7 +112,7 @@ pub fn Notes.draft(self, progress: Progress, deal: Deal) -> Draft {
   claim if not is_settled { keeps_to_evidence(progress, deal, result) }
 
   if progress.settled_story(deal) is some(story) { return Draft.of(story) }
-  var prices = progress.ledger.scraps[deal].prices
+  var prices = progress.ledger.slips[deal].prices
   for at in 0..prices.size {
     if prices[at] is none { prices[at] = @prices.get((deal, at)) }
   }
@@ -309,7 +309,7 @@ fn Notes.miswritten_sums(self, progress: Progress) -> List<Deal> {
       found.has(other) == (sums[..done].has(other) and not @is_on_track(progress, other))
     }
 
-    written = Scrap { prices: @draft(progress, deal).prices }
+    written = Slip { prices: @draft(progress, deal).prices }
     if not progress.possible_stories(deal).any(story => written.fits(story)) { found.push(deal) }
   }
 

@@ -69,7 +69,7 @@ pub spec fn Progress.could_have(self, person: Person, habit: Habit) -> Bool {
 
 // Whether a player could still believe that this deal went this way.
 pub spec fn Progress.could_be(self, deal: Deal, story: Story) -> Bool {
-  @ledger.scraps[deal].fits(story)
+  @ledger.slips[deal].fits(story)
     and @could_have(person_in(deal, :seller), story.seller)
     and @could_have(person_in(deal, :buyer), story.buyer)
 }
@@ -81,7 +81,7 @@ pub spec fn Progress.has_one_story(self, deal: Deal) -> Bool {
   }
 }
 
-// The stories that fit this deal's scrap, given the habits that have been proved.
+// The stories that fit this deal's slip, given the habits that have been proved.
 pub fn Progress.possible_stories(self, deal: Deal) -> List<Story> {
   claim terminates
   claim never panics
@@ -97,14 +97,14 @@ pub fn Progress.possible_stories(self, deal: Deal) -> List<Story> {
 
   // A habit that was proved in any deal is the only one that's tried in this one.
   claim every story in result {
-    @ledger.scraps[deal].fits(story) and every side: Side {
+    @ledger.slips[deal].fits(story) and every side: Side {
       if @proved_habit(person_in(deal, side)) is some(habit) { story.habit(side) == habit }
     }
   }
 
   sellers = @possible_habits(person_in(deal, :seller))
   buyers = @possible_habits(person_in(deal, :buyer))
-  stories = @ledger.scraps[deal].stories(sellers, buyers)
+  stories = @ledger.slips[deal].stories(sellers, buyers)
   prove every story in stories { @could_be(deal, story) }
   prove if stories.size == 1 {
     @could_be(deal, stories[0])
@@ -129,8 +129,8 @@ pub fn Progress.is_only_sums(self, deal: Deal) -> Bool {
   claim result
     == (@settled_story(deal) is none
       and (every side: Side { @proved_habit(person_in(deal, side)) is not none })
-      and @ledger.scraps[deal].prices[0] is not none
-      and @ledger.scraps[deal].prices[1] is not none)
+      and @ledger.slips[deal].prices[0] is not none
+      and @ledger.slips[deal].prices[1] is not none)
 
   // The clerk never has to guess.
   claim every solution: Solution {
@@ -139,7 +139,7 @@ pub fn Progress.is_only_sums(self, deal: Deal) -> Bool {
 
   @settled_story(deal) is none
     and @unproved_in(deal).is_empty()
-    and not @ledger.scraps[deal].prices[..2].has(none)
+    and not @ledger.slips[deal].prices[..2].has(none)
 }
 
 // The deals that are only sums, in the board's order.

@@ -1,16 +1,16 @@
-import ./scrap { Scrap }
 import ./setter { set_puzzle }
+import ./slip { Slip }
 
 // Every seller gives two coins and every buyer gives four, so each deal goes 32, 20, 30, 24, 28,
 // 28. With only its opening left, a deal also fits a seller who gives four to a buyer who gives
 // two.
-fn plain_ledger(first: Scrap) -> Ledger {
-  var scraps = [Scrap { prices: [32, 20, none, none, none, none] }; deal_count]
-  scraps[0] = first
-  Ledger([:two, :four], scraps)
+fn plain_ledger(first: Slip) -> Ledger {
+  var slips = [Slip { prices: [32, 20, none, none, none, none] }; deal_count]
+  slips[0] = first
+  Ledger([:two, :four], slips)
 }
 
-const telling = Scrap { prices: [32, 20, 30, none, none, none] }
+const telling = Slip { prices: [32, 20, 30, none, none, none] }
 
 test "a habit that's proved at one stall unlocks the same person's other deals" {
   var progress = Progress(plain_ledger(telling))
@@ -27,11 +27,11 @@ test "a habit that's proved at one stall unlocks the same person's other deals" 
 
 test "a ledger is solvable only if there's somewhere to begin" {
   expect is_solvable(plain_ledger(telling))
-  expect not is_solvable(plain_ledger(Scrap { prices: [32, 20, none, none, none, none] }))
+  expect not is_solvable(plain_ledger(Slip { prices: [32, 20, none, none, none, none] }))
 }
 
-test "a scrap that no story fits can't be settled" {
-  var progress = Progress(plain_ledger(Scrap { prices: [32, 20, 31, none, none, none] }))
+test "a slip that no story fits can't be settled" {
+  var progress = Progress(plain_ledger(Slip { prices: [32, 20, 31, none, none, none] }))
   expect not progress.settle(0)
 }
 
@@ -55,12 +55,12 @@ test "a habit can't be proved while another fits, until a partner's proof rules 
 }
 
 test "someone whom no habit fits can't be proved" {
-  var progress = Progress(plain_ledger(Scrap { prices: [32, 20, 31, none, none, none] }))
+  var progress = Progress(plain_ledger(Slip { prices: [32, 20, 31, none, none, none] }))
   expect progress.fitting_habits(:mira).is_empty() and not progress.prove_habit(:mira)
 }
 
 // Swapping the two habits throughout fits just as well.
 test "the dossiers don't make a ledger with two solutions solvable" {
-  blank = Scrap { prices: [32, 20, none, none, none, none] }
+  blank = Slip { prices: [32, 20, none, none, none, none] }
   expect not is_solvable(plain_ledger(blank), uses_dossiers: true)
 }

@@ -8,7 +8,7 @@ import ./ledger { Ledger, Opening, Solution }
 import ./level { LedgerNumber, Level }
 import ./magistrate { has_two_latecomers, needs_more_than, starts_vague, suits_magistrate }
 import ./progress { Progress, is_solvable }
-import ./scrap { Scrap }
+import ./slip { Slip }
 import ./tearing { Role, TornDeal, tear_deal, tear_vaguely }
 
 pub data Puzzle { ledger: Ledger, solution: Solution }
@@ -83,13 +83,13 @@ fn propose(edit rng: Rng, level: Level) -> Puzzle? {
     tear_along_a_trail(edit rng, level, solution)
   }
 
-  var scraps = [Scrap { prices: [none, none] }; deal_count]
+  var slips = [Slip { prices: [none, none] }; deal_count]
   for deal, torn in try torn_deals {
     solution.openings[deal] = Opening { ask: torn.story.ask, bid: torn.story.bid }
-    scraps[deal] = torn.scrap
+    slips[deal] = torn.slip
   }
 
-  Puzzle { ledger: Ledger(level.habits(), scraps), solution }
+  Puzzle { ledger: Ledger(level.habits(), slips), solution }
 }
 
 fn tear_along_a_trail(edit rng: Rng, level: Level, solution: Solution) -> Map<Deal, TornDeal>? {
@@ -129,7 +129,7 @@ fn tear_with_decoys(edit rng: Rng, level: Level, solution: Solution) -> Map<Deal
 
     for person in latecomers {
       if person != seller and person != buyer { continue }
-      stories = torn.scrap.stories(level.habits(), level.habits())
+      stories = torn.slip.stories(level.habits(), level.habits())
       decoys[Int(person)].retain(decoy => stories.any(story => story.habit(person.side) == decoy))
     }
 

@@ -19,12 +19,12 @@ test "every ledger can be set, suits its level, fits its slips, and leaves somet
     for number in 1..=999 {
       puzzle = set_puzzle(level, number)
       expect puzzle.ledger.habits.size == [6, 8, 10, 8][Int(level)]
-      expect puzzle.ledger.scraps.any(scrap => scrap.prices[..2].has(none))
+      expect puzzle.ledger.slips.any(slip => slip.prices[..2].has(none))
         == (level is :bookkeeper | :auditor)
-      for deal, scrap in puzzle.ledger.scraps {
-        expect 4 <= scrap.prices.size <= most_offers
-        expect scrap.prices.has(none)
-        expect scrap.prices[0] is not none or scrap.prices[1] is not none
+      for deal, slip in puzzle.ledger.slips {
+        expect 4 <= slip.prices.size <= most_offers
+        expect slip.prices.has(none)
+        expect slip.prices[0] is not none or slip.prices[1] is not none
 
         // The cards don't mention the limits of 1 and 99, so no deal may depend on them.
         expect puzzle.solution.story(deal).offers().all(offer => 1 < offer < 99)
@@ -67,9 +67,9 @@ test "a ledger's number always gives the same ledger" {
   apprentice = set_puzzle(:apprentice, 1)
   expect apprentice.solution.habits
     == [:half, :fives, :mirror, :half, :warming, :warming, :mirror, :four]
-  expect apprentice.ledger.scraps[9].prices == [51, 38, 50, 39, 45, 44, none]
-  expect set_puzzle(:bookkeeper, 1).ledger.scraps[2].prices == [50, none, none, 43, none, 45, none]
-  expect set_puzzle(:auditor, 1).ledger.scraps[15].prices == [45, none, none, 29, none, 33, none]
+  expect apprentice.ledger.slips[9].prices == [51, 38, 50, 39, 45, 44, none]
+  expect set_puzzle(:bookkeeper, 1).ledger.slips[2].prices == [50, none, none, 43, none, 45, none]
+  expect set_puzzle(:auditor, 1).ledger.slips[15].prices == [45, none, none, 29, none, 33, none]
 }
 
 // A digest of all of a level's ledgers: the habits on the list, every slip, and the answer.
@@ -78,9 +78,9 @@ fn fingerprint(level: Level) -> Text {
   for number in 1..=999 {
     puzzle = set_puzzle(level, number)
     digest.add("{puzzle.ledger.habits.map(habit => habit.name).join(" ")}\n")
-    for deal, scrap in puzzle.ledger.scraps {
+    for deal, slip in puzzle.ledger.slips {
       story = puzzle.solution.story(deal)
-      digest.add("{scrap.prices.map(price => "{price else 0}").join(" ")}\n")
+      digest.add("{slip.prices.map(price => "{price else 0}").join(" ")}\n")
       digest.add("{story.seller.name} {story.buyer.name} {story.ask} {story.bid}\n")
     }
   }

@@ -1,9 +1,9 @@
-// Chooses one deal's opening offers, and tears its page to suit its part in the puzzle.
+// Chooses one deal's opening offers, and tears its slip to suit its part in the puzzle.
 import random { Rng }
 import ./habit { Habit, Price, Side }
 import ./haggle { Story, side_at }
 import ./level { Level }
-import ./scrap { Scrap }
+import ./slip { Slip }
 
 // A slip in the ledger has room for this many offers.
 pub const most_offers = 8
@@ -21,7 +21,7 @@ pub type Role =
   // It has lost an opening offer, which can be worked out once both habits are known.
   | backward
 
-pub data TornDeal { story: Story, scrap: Scrap }
+pub data TornDeal { story: Story, slip: Slip }
 
 // Returns none if these two habits can't play this role. For example, a buyer who mirrors a seller
 // who gives two coins looks just like a buyer who gives two coins.
@@ -35,7 +35,7 @@ pub fn tear_deal(
   var fallback: TornDeal? = none
   for _ in 0..tries_for_a_deal {
     story = draw_story(edit rng, seller, buyer)
-    torn = TornDeal { story, scrap: tear(edit rng, level, role, story.offers()) }
+    torn = TornDeal { story, slip: tear(edit rng, level, role, story.offers()) }
     if not torn.is_fair(level, role) { continue }
     if torn.starts_locked(level) == (role != :start) { return torn }
     fallback = torn
@@ -55,7 +55,7 @@ fn draw_story(edit rng: Rng, seller: Habit, buyer: Habit) -> Story {
   stories[rng.below(stories.size)]
 }
 
-fn tear(edit rng: Rng, level: Level, role: Role, offers: [Price]) -> Scrap {
+fn tear(edit rng: Rng, level: Level, role: Role, offers: [Price]) -> Slip {
   var counteroffers = List.filled_by(offers.size - 2, i => i + 2)
   rng.shuffle(edit counteroffers)
   counteroffers.sort_by(at => order_of_keeping(level, role, at))
@@ -66,8 +66,8 @@ fn tear(edit rng: Rng, level: Level, role: Role, offers: [Price]) -> Scrap {
   keeping(offers, openings + counteroffers)
 }
 
-fn keeping(offers: [Price], kept: [Int]) -> Scrap {
-  Scrap { prices: List.filled_by(offers.size, at => if kept.has(at) { offers[at] } else { none }) }
+fn keeping(offers: [Price], kept: [Int]) -> Slip {
+  Slip { prices: List.filled_by(offers.size, at => if kept.has(at) { offers[at] } else { none }) }
 }
 
 table counteroffers_kept(level: Level, role: Role) -> Size {
@@ -91,7 +91,7 @@ fn order_of_keeping(level: Level, role: Role, at: Int) -> Int {
 // Whether the deal can be solved when its role says that it can.
 fn TornDeal.is_fair(self, level: Level, role: Role) -> Bool {
   match role {
-    :start => @scrap.prices.size >= 6 and @story_count(level, []) == 1
+    :start => @slip.prices.size >= 6 and @story_count(level, []) == 1
     :link(newcomer) => @story_count(level, [newcomer.other()]) == 1
     :spare(_) => true
     // Seeking a habit and an opening at once is a chore, so this mustn't open any sooner.
@@ -107,7 +107,7 @@ fn TornDeal.starts_locked(self, level: Level) -> Bool { @story_count(level, []) 
 fn TornDeal.story_count(self, level: Level, known: [Side]) -> Size {
   sellers: List<Habit> = if known.has(:seller) { [@story.seller] } else { level.habits() }
   buyers: List<Habit> = if known.has(:buyer) { [@story.buyer] } else { level.habits() }
-  @scrap.stories(sellers, buyers).size
+  @slip.stories(sellers, buyers).size
 }
 
 // A deal that keeps both openings, and still has a story in which the seller has one of these wrong
@@ -125,10 +125,10 @@ pub fn tear_vaguely(
     offers = story.offers()
     rivals = keeping(offers, [0, 1]).stories(level.habits(), level.habits())
     for kept in ways_to_keep(edit rng, offers.size) {
-      scrap = keeping(offers, kept)
-      if rivals.any(rival => seller_decoys.has(rival.seller) and scrap.fits(rival))
-          and rivals.any(rival => buyer_decoys.has(rival.buyer) and scrap.fits(rival)) {
-        return TornDeal { story, scrap }
+      slip = keeping(offers, kept)
+      if rivals.any(rival => seller_decoys.has(rival.seller) and slip.fits(rival))
+          and rivals.any(rival => buyer_decoys.has(rival.buyer) and slip.fits(rival)) {
+        return TornDeal { story, slip }
       }
     }
   }

@@ -16,7 +16,7 @@ pub type Verdict =
 
 // Whether the draft has every price that survives, and only habits that are still possible.
 pub spec fn keeps_to_evidence(progress: Progress, deal: Deal, draft: Draft) -> Bool {
-  slip = progress.ledger.scraps[deal].prices
+  slip = progress.ledger.slips[deal].prices
   draft.prices.size == slip.size
     and (every at in 0..slip.size { slip[at] is none or draft.prices[at] == slip[at] })
     and (if draft.seller is some(habit) { progress.could_have(person_in(deal, :seller), habit) })

@@ -31,7 +31,7 @@ pub view Board(game: game) {
           for seller in sellers {
             deal = deal_between(seller, buyer)
             <td>
-              <Slip
+              <SlipButton
                 game={game}
                 deal={deal}
                 id="slip-{deal}"
@@ -74,7 +74,7 @@ view Nameplate(game: game, person: Person) {
 }
 
 // What's left of one deal, as a button that leads to it.
-pub view Slip(game: game, deal: Deal, ...button) {
+pub view SlipButton(game: game, deal: Deal, ...button) {
   standing = game.standing(deal)
 
   <button

@@ -106,7 +106,7 @@ view Tools(game: game, deal: Deal, on.use: Advice?) {
     type="button"
     aria-label="Rub out"
     data-tip="Rub out this deal’s prices"
-    disabled={draft.prices == game.ledger.scraps[deal].prices}
+    disabled={draft.prices == game.ledger.slips[deal].prices}
     on.click={
       game.rub_out(deal)
       on.use(none)

@@ -4,7 +4,7 @@ import ../rules/cast { Deal, Person, deals_of, person_in }
 import ../rules/habit { Habit }
 import ../session { game }
 import ../words/advice { advice_on_dossier, describe_finding, describe_fit }
-import ./board { Slip }
+import ./board { SlipButton }
 import ./deal_panel { Onward }
 import ./figure { Portrait }
 import ./habit_cards { HabitIcon }
@@ -133,7 +133,7 @@ view Exhibit(game: game, deal: Deal, partner: Person) {
       "With " <b>{partner.title}</b>
       if game.progress.proved_habit(partner) is some(habit) { " " <small>{habit.title}</small> }
     </p>
-    <Slip
+    <SlipButton
       game={game}
       deal={deal}
       id="exhibit-{deal}"

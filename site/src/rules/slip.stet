@@ -2,10 +2,10 @@
 import ./habit { Habit, Price, top_price }
 import ./haggle { Story }
 
-// There's a place for each offer that was made, so a scrap always shows how long the deal lasted.
-pub data Scrap { prices: List<Price?> } where prices.size >= 2
+// There's a place for each offer that was made, so a slip always shows how long the deal lasted.
+pub data Slip { prices: List<Price?> } where prices.size >= 2
 
-pub fn Scrap.fits(self, story: Story) -> Bool {
+pub fn Slip.fits(self, story: Story) -> Bool {
   claim result
     == (story.offers().size == @prices.size
       and every at in 0..@prices.size { @prices[at] is none or @prices[at] == story.offers()[at] })
@@ -19,8 +19,8 @@ pub fn Scrap.fits(self, story: Story) -> Bool {
   true
 }
 
-// Every story that fits this scrap, in which the two people have one of these habits each.
-pub fn Scrap.stories(self, sellers: [Habit], buyers: [Habit]) -> List<Story> {
+// Every story that fits this slip, in which the two people have one of these habits each.
+pub fn Slip.stories(self, sellers: [Habit], buyers: [Habit]) -> List<Story> {
   require sellers.size <= Habit.all.size and buyers.size <= Habit.all.size
   claim terminates
   claim never panics
