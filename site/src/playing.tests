@@ -11,8 +11,8 @@ pub fn slip(tab: BrowserTab, deal: Int) -> Text {
 }
 
 // The numbers of the deals that are "locked", "open" or "settled".
-pub fn deals_that_are(tab: BrowserTab, standing: Str) -> List<Int> {
-  List.filled_by(16, deal => deal).filter(deal => tab.count(css("#slip-{deal}.{standing}")) == 1)
+pub fn deals_that_are(tab: BrowserTab, state: Str) -> List<Int> {
+  List.filled_by(16, deal => deal).filter(deal => tab.count(css("#slip-{deal}.{state}")) == 1)
 }
 
 pub fn pick(tab: BrowserTab, person: Str, habit: Str) {

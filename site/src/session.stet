@@ -11,7 +11,7 @@ import ./rules/level { Edition }
 import ./rules/notes { Notes, SumsReport, progress_after }
 import ./rules/setter { set_puzzle }
 import ./rules/step { Step }
-import ./rules/survey { Standing, Survey }
+import ./rules/survey { DealState, Survey }
 import ./rules/verdict { Verdict }
 
 // The edition is read once, so the view that holds a game needs it as a key.
@@ -58,7 +58,7 @@ pub helper game(edition: Edition) {
     )
   }
 
-  pub fn standing(deal: Deal) -> Standing { @survey.standings[deal] }
+  pub fn state_of(deal: Deal) -> DealState { @survey.states[deal] }
 
   pub fn draft(deal: Deal) -> Draft { @notes.draft(@progress, deal) }
 

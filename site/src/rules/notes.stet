@@ -286,7 +286,7 @@ pub fn Notes.shake_on(edit self, ledger: Ledger, deal: Deal) -> Verdict {
   }
 
   // Whatever the notes hold, nobody is told that other stories fit an open deal.
-  claim if result == :unproved { not before.is_open(deal) }
+  claim if result == :not_alone { not before.is_open(deal) }
 
   progress = progress_after(ledger, @steps())
   verdict = judge(progress, deal, @draft(progress, deal))

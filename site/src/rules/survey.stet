@@ -6,25 +6,25 @@ import ./progress { Progress }
 import ./setter { set_puzzle }
 import ./step { Step }
 
-pub type Standing = locked | open | settled
+pub type DealState = locked | open | settled
 
 // The lists have an item for each deal, except for `open_deals`.
 pub data Survey {
   story_counts: List<Size>,
-  standings: List<Standing>,
+  states: List<DealState>,
   open_deals: List<Deal>,
   next_step: Step?,
 }
 
 pub fn Survey.of(progress: Progress) -> Survey {
-  claim result.story_counts.size == deal_count and result.standings.size == deal_count
+  claim result.story_counts.size == deal_count and result.states.size == deal_count
   claim every deal: Deal {
     result.story_counts[deal] == progress.possible_stories(deal).size
   }
 
   claim every deal: Deal {
-    (result.standings[deal] == :settled) == (progress.settled_story(deal) is not none)
-      and (result.standings[deal] == :open) == progress.is_open(deal)
+    (result.states[deal] == :settled) == (progress.settled_story(deal) is not none)
+      and (result.states[deal] == :open) == progress.is_open(deal)
       and result.open_deals.has(deal) == progress.is_open(deal)
   }
 
@@ -36,8 +36,8 @@ pub fn Survey.of(progress: Progress) -> Survey {
   }
 
   story_counts: List<Size> = all_deals.map(deal => progress.possible_stories(deal).size)
-  standings = all_deals.map(deal => standing(progress, deal, story_counts[deal]))
-  open_deals = all_deals.filter(deal => standings[deal] == :open)
+  states = all_deals.map(deal => state_of(progress, deal, story_counts[deal]))
+  open_deals = all_deals.filter(deal => states[deal] == :open)
 
   // A deal that would prove a habit comes before one that's only arithmetic.
   next_deal = open_deals.min_by(deal => progress.unproved_in(deal).is_empty())
@@ -46,7 +46,7 @@ pub fn Survey.of(progress: Progress) -> Survey {
     none => first_to_prove(progress).map(person => Step.dossier(person))
   }
 
-  Survey { story_counts, standings, open_deals, next_step }
+  Survey { story_counts, states, open_deals, next_step }
 }
 
 fn first_to_prove(progress: Progress) -> Person? {
@@ -59,7 +59,7 @@ fn first_to_prove(progress: Progress) -> Person? {
   Person.all.first_where(person => progress.is_provable(person))
 }
 
-fn standing(progress: Progress, deal: Deal, story_count: Size) -> Standing {
+fn state_of(progress: Progress, deal: Deal, story_count: Size) -> DealState {
   if progress.settled_story(deal) is not none { return :settled }
   if story_count == 1 { :open } else { :locked }
 }

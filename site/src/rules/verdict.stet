@@ -12,7 +12,7 @@ pub type Verdict =
   | blank(at: Size)
   | no_habit(Side)
   // The draft is one story that fits, but the evidence allows others too.
-  | unproved
+  | not_alone
 
 // Whether the draft has every price that survives, and only habits that are still possible.
 pub spec fn keeps_to_evidence(progress: Progress, deal: Deal, draft: Draft) -> Bool {
@@ -40,10 +40,11 @@ pub fn judge(progress: Progress, deal: Deal, draft: Draft) -> Verdict {
     :faulty(at, fault) => at < draft.prices.size and draft.fault_at(at) == fault
     :blank(at) => at < draft.prices.size and draft.prices[at] is none
     :no_habit(side) => draft.habit(side) is none
-    :unproved => draft.is_full() and every at in 0..draft.prices.size { draft.fault_at(at) is none }
+    :not_alone => draft.is_full()
+      and every at in 0..draft.prices.size { draft.fault_at(at) is none }
   }
 
-  claim if result == :unproved and keeps_to_evidence(progress, deal, draft) {
+  claim if result == :not_alone and keeps_to_evidence(progress, deal, draft) {
     stories.size > 1 and any story in stories { draft.is_part_of(story) }
   }
 
@@ -53,7 +54,7 @@ pub fn judge(progress: Progress, deal: Deal, draft: Draft) -> Verdict {
   if draft.seller is none { return :no_habit(:seller) }
   if draft.buyer is none { return :no_habit(:buyer) }
   proof faultless_draft_could_be(progress, deal, draft)
-  :unproved
+  :not_alone
 }
 
 proof fn faultless_draft_could_be(progress: Progress, deal: Deal, draft: Draft) {

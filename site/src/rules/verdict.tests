@@ -33,7 +33,7 @@ test "the true story of a locked deal is accepted only once it's unlocked" {
   notes.write_habit(:otto, :fives)
   notes.write_habit(:ada, :warming)
   for (at, price) in [(2, 45), (4, 40), (6, 35), (7, 36)] { notes.write_price(1, at, price) }
-  expect verdict_on(progress_with([]), notes, 1) == :unproved
+  expect verdict_on(progress_with([]), notes, 1) == :not_alone
   expect verdict_on(progress_with([9]), notes, 1) == :accepted
 }
 

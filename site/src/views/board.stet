@@ -3,7 +3,7 @@ import icons { Icon }
 import ../session { game }
 import ../rules/cast { Deal, Person, buyers, deal_between, sellers }
 import ../rules/haggle { side_at }
-import ../rules/survey { Standing }
+import ../rules/survey { DealState }
 import ./figure { Portrait }
 
 pub view Board(game: game) {
@@ -35,7 +35,7 @@ pub view Board(game: game) {
                 game={game}
                 deal={deal}
                 id="slip-{deal}"
-                aria-label="{buyer.title} and {seller.title}, {game.standing(deal).name}"
+                aria-label="{buyer.title} and {seller.title}, {game.state_of(deal).name}"
               />
             </td>
           }
@@ -75,10 +75,10 @@ view Nameplate(game: game, person: Person) {
 
 // What's left of one deal, as a button that leads to it.
 pub view SlipButton(game: game, deal: Deal, ...button) {
-  standing = game.standing(deal)
+  state = game.state_of(deal)
 
   <button
-    class="plain slip {standing.name}"
+    class="plain slip {state.name}"
     aria-current={if game.current == :deal(deal) { "true" }}
     on.click={game.choose(:deal(deal))}
     ...
@@ -95,11 +95,11 @@ pub view SlipButton(game: game, deal: Deal, ...button) {
         </span>
       }
     </span>
-    <span class="mark"><Icon name={mark_for(standing)}/></span>
+    <span class="mark"><Icon name={mark_for(state)}/></span>
   </button>
 }
 
-table mark_for(standing: Standing) -> icons.Drawing {
+table mark_for(state: DealState) -> icons.Drawing {
   :locked  => icons.lock
   :open    => icons.feather
   :settled => icons.handshake

@@ -45,7 +45,7 @@ pub view DealPanel(game: game, deal: Deal, on.finish) {
     match verdict {
       :faulty(at, _) | :blank(at) => if game.is_torn(deal, at) { Window.focus("offer-{at}") }
       :no_habit(side) => Window.focus("pick-{side.name}")
-      :unproved => {}
+      :not_alone => {}
       :accepted => if game.progress.settled_story(deal) is some(story) {
         unlocked = game.open_deals.count(other => not open_before.has(other))
         say(Advice { text: congratulation(story.price(), unproved, unlocked) })
@@ -82,14 +82,14 @@ pub view DealPanel(game: game, deal: Deal, on.finish) {
         on.edit={@reply = none}
       />
       <div class="buttons">
-        if game.standing(deal) == :settled {
+        if game.state_of(deal) == :settled {
           <button type="button" on.click={@show.play()}><Icon name={icons.play}/>"Replay"</button>
           <Onward game={game} on.finish={on.finish()}/>
         } else {
           <Tools
             game={game}
             deal={deal}
-            on.use={if game.standing(deal) != :settled { say(value) }}
+            on.use={if game.state_of(deal) != :settled { say(value) }}
           />
           <button class="primary" id="shake"><Icon name={icons.handshake}/>"Shake on it"</button>
         }

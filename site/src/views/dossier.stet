@@ -137,7 +137,7 @@ view Exhibit(game: game, deal: Deal, partner: Person) {
       game={game}
       deal={deal}
       id="exhibit-{deal}"
-      aria-label="With {partner.title}, {game.standing(deal).name}: {prices.join(", ")}"
+      aria-label="With {partner.title}, {game.state_of(deal).name}: {prices.join(", ")}"
     />
   </li>
 }

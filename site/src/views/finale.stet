@@ -34,7 +34,9 @@ pub view Finale(game: game, edition: Edition, on.close) {
     </p>
     <h3>"Who drove the hardest bargain?" <small>"Coins given up in four deals"</small></h3>
     <ol class="ranking">
-      for account in ranking { <Standing game={game} account={account} most={most}/> }
+      for account in ranking {
+        <RankingRow game={game} account={account} most={most}/>
+      }
     </ol>
     <footer>
       <button on.click={on.close()}>"Back to the ledger"</button>
@@ -48,7 +50,7 @@ pub view Finale(game: game, edition: Edition, on.close) {
   </dialog.Dialog>
 }
 
-view Standing(game: game, account: Account, most: Int) {
+view RankingRow(game: game, account: Account, most: Int) {
   <li class="tint-{account.person.name}">
     <Portrait person={account.person} mood={:glad}/>
     <span class="name">

@@ -42,7 +42,7 @@ pub view Worksheet(
         class.unspoken={reached is some(last) and at > last}
         style.grid-row="{at + 1} / span 2"
       >
-        if is_torn and game.standing(deal) != :settled {
+        if is_torn and game.state_of(deal) != :settled {
           <input
             class="price"
             id="offer-{at}"

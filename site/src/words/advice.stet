@@ -43,13 +43,13 @@ fn whose(people: [Person], conjunction: Str) -> Text {
 
 // Why a deal wasn't accepted.
 pub fn refusal(progress: Progress, deal: Deal, verdict: Verdict) -> Advice? {
-  leads: List<Person> = if verdict == :unproved { progress.in_doubt(deal) } else { [] }
+  leads: List<Person> = if verdict == :not_alone { progress.in_doubt(deal) } else { [] }
   text = match verdict {
     :accepted => return none
     :faulty(at, fault) => describe_fault(deal, at, fault)
     :blank(at) => "{offer_name(deal, at)} is still missing."
     :no_habit(side) => "The prices are all in. Now choose {person_in(deal, side).title}’s habit."
-    :unproved => "That story fits, but it isn’t the only one. Your notes will keep while you prove {whose(leads, "or")} habit."
+    :not_alone => "That story fits, but it isn’t the only one. Your notes will keep while you prove {whose(leads, "or")} habit."
   }
 
   Advice { text, leads }
