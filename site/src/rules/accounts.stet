@@ -1,5 +1,5 @@
 // The totals of a ledger's settled deals.
-import ./cast { Person, all_deals, deal_between }
+import ./cast { Person, all_deals, deals_of }
 import ./haggle { Story }
 import ./habit { Side }
 import ./progress { Progress }
@@ -26,8 +26,7 @@ pub fn accounts(progress: Progress) -> List<Account> {
 }
 
 fn account_of(progress: Progress, person: Person) -> Account {
-  partners = Person.all.filter(other => other.side != person.side)
-  stories = partners.filter_map(other => progress.settled_story(deal_between(person, other)))
+  stories = deals_of(person).filter_map(deal => progress.settled_story(deal))
   Account { person, given_up: stories.sum(story => coins_given_up(story, person.side)) }
 }
 
