@@ -7,6 +7,7 @@ import ./rules/draft { Draft }
 import ./rules/finding { Finding }
 import ./rules/habit { Habit, Price }
 import ./rules/hint { Hint }
+import ./rules/ledger { Ledger }
 import ./rules/level { Edition }
 import ./rules/notes { Notes, SumsReport, progress_after }
 import ./rules/setter { set_puzzle }
@@ -87,6 +88,13 @@ pub helper game(edition: Edition) {
     @saved.change(make_change)
   }
 
+  // A change is made again if another tab saves meanwhile, so it isn't allowed to read a live
+  // value. The ledger is read beforehand, and handed to it.
+  fn make_move<R: Owned>(move: pure fn(edit Notes, Ledger) -> R) -> R {
+    played = @ledger
+    change_notes(it => move(edit it, played))
+  }
+
   pub fn write_price(deal: Deal, at: Size, price: Price?) {
     change_notes(it => it.write_price(deal, at, price))
   }
@@ -103,29 +111,16 @@ pub helper game(edition: Edition) {
 
   pub fn summed_draft(deal: Deal) -> Draft { @notes.summed_draft(@progress, deal) }
 
-  pub fn do_sums(deal: Deal) {
-    played = @ledger
-    change_notes(it => it.do_sums(played, deal))
-  }
+  pub fn do_sums(deal: Deal) { make_move((it, played) => it.do_sums(played, deal)) }
 
-  pub fn take_hint(deal: Deal) -> Hint {
-    played = @ledger
-    change_notes(it => it.take_hint(played, deal))
-  }
+  pub fn take_hint(deal: Deal) -> Hint { make_move((it, played) => it.take_hint(played, deal)) }
 
-  pub fn shake_on(deal: Deal) -> Verdict {
-    played = @ledger
-    change_notes(it => it.shake_on(played, deal))
-  }
+  pub fn shake_on(deal: Deal) -> Verdict { make_move((it, played) => it.shake_on(played, deal)) }
 
-  pub fn settle_sums() -> SumsReport {
-    played = @ledger
-    change_notes(it => it.settle_sums(played))
-  }
+  pub fn settle_sums() -> SumsReport { make_move((it, played) => it.settle_sums(played)) }
 
   pub fn try_proof(person: Person) -> Finding {
-    played = @ledger
-    change_notes(it => it.try_proof(played, person))
+    make_move((it, played) => it.try_proof(played, person))
   }
 
   pub fn start_over() {
