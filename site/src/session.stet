@@ -9,9 +9,9 @@ import ./rules/habit { Habit, Price }
 import ./rules/hint { Hint }
 import ./rules/ledger { Ledger }
 import ./rules/level { Edition }
-import ./rules/notes { Notes, SumsReport, progress_after }
+import ./rules/notes { Notes, SumsReport }
 import ./rules/setter { set_puzzle }
-import ./rules/step { Step }
+import ./rules/step { Step, progress_after }
 import ./rules/survey { DealState, Survey }
 import ./rules/verdict { Verdict }
 

@@ -1,7 +1,8 @@
 import ./cast { all_deals, person_in }
 import ./level { LedgerNumber, Level }
-import ./notes { Notes, progress_after }
+import ./notes { Notes }
 import ./setter { set_puzzle }
+import ./step { progress_after }
 import ./survey { Survey }
 import ./verdict { judge }
 

@@ -2,9 +2,8 @@
 import ./cast { Deal, Person, all_deals, deal_count, person_in }
 import ./habit { Habit, Side }
 import ./ledger { Ledger, Solution }
-import ./notes { reached_by }
 import ./progress { Progress, stays_open }
-import ./step { Step }
+import ./step { Step, reached_by }
 
 part proofs/magistrate
 

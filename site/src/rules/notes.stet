@@ -9,7 +9,7 @@ import ./hint { Hint, hint_for }
 import ./ledger { Ledger, Solution }
 import ./progress { Progress }
 import ./slip { Slip }
-import ./step { Step }
+import ./step { Step, progress_after, reached_by }
 import ./verdict { Verdict, judge, keeps_to_evidence }
 
 part proofs/notes
@@ -40,37 +40,6 @@ fn Notes.add_step(edit self, step: Step) {
   } else {
     @later_steps.push(step)
   }
-}
-
-// Each step is proved afresh, so no saved text can make a wrong habit count as proved.
-pub fn progress_after(ledger: Ledger, steps: [Step]) -> Progress {
-  claim identical(result.ledger, ledger)
-  claim identical(result, reached_by(ledger, steps))
-
-  var progress = Progress(ledger)
-  for done, step in steps {
-    // The loop follows `reached_by`, one step at a time.
-    invariant identical(progress, reached_by(ledger, steps[..done]))
-
-    match step {
-      :deal(deal) => progress.settle(deal)
-      :dossier(person) => progress.prove_habit(person)
-    }
-  }
-
-  progress
-}
-
-// Where a player stood just after the last of these steps.
-pub spec fn reached_by(ledger: Ledger, steps: [Step]) -> Progress {
-  last = steps.last() else return Progress(ledger)
-  var progress = reached_by(ledger, steps[..steps.size - 1])
-  match last {
-    :deal(deal) => progress.settle(deal)
-    :dossier(person) => progress.prove_habit(person)
-  }
-
-  progress
 }
 
 // What's proved or survives always shows in place of what's penciled.

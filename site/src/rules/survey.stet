@@ -1,10 +1,9 @@
 // Which deals are locked, open or settled, and what to try next.
 import ./cast { Deal, Person, all_deals, deal_count }
 import ./level { LedgerNumber, Level }
-import ./notes { progress_after }
 import ./progress { Progress }
 import ./setter { set_puzzle }
-import ./step { Step }
+import ./step { Step, progress_after }
 
 pub type DealState = locked | open | settled
 

@@ -1,6 +1,6 @@
-import ./notes { Notes, progress_after }
+import ./notes { Notes }
 import ./setter { set_puzzle }
-import ./step { Step }
+import ./step { Step, progress_after }
 
 // In this ledger only deal 9 starts open. It's between Otto and Cleo, and reads 51, 38, 50, 39, 45,
 // 44 and a blank. Deal 1 is between Otto and Ada, and reads 50, 30, _, 31, _, 33, _, _.
