@@ -19,7 +19,7 @@ import ./rules/verdict { Verdict }
 pub helper game(edition: Edition) {
   live saved = storage.slot(
     "ledger-{edition.level.name}-{edition.number}",
-    Notes {},
+    Notes(),
     on.outside_change: focus.keep(),
   )
 
@@ -42,7 +42,7 @@ pub helper game(edition: Edition) {
   pub live has_sums = not @progress.only_sums().is_empty()
 
   pub live hints = @notes.hints
-  pub live is_untouched = @notes == Notes {}
+  pub live is_untouched = @notes == Notes()
 
   // The deal or dossier that's showing.
   pub live current: Step = @chosen else (@next_step else :deal(0))
@@ -124,7 +124,7 @@ pub helper game(edition: Edition) {
   }
 
   pub fn start_over() {
-    @saved.set(Notes {})
+    @saved.set(Notes())
     @chosen = none
     @resets += 1
     Window.focus(panel_id())

@@ -1,8 +1,8 @@
 import ./cast { all_deals, person_in }
 import ./level { LedgerNumber, Level }
-import ./notes { Notes }
+import ./notes { notes_after }
 import ./setter { set_puzzle }
-import ./step { progress_after }
+import ./step { Step, progress_after }
 import ./survey { Survey }
 import ./verdict { judge }
 
@@ -15,11 +15,12 @@ test "hints lead from any mess to a deal that's accepted" (
 ) {
   // A magistrate has no open deal until someone is proved.
   ledger = set_puzzle(level, number).ledger
-  var notes = Notes {}
-  while Survey.of(progress_after(ledger, notes.steps())).next_step is some(:dossier(person)) {
-    notes.later_steps.push(:dossier(person))
+  var proofs = List<Step>()
+  while Survey.of(progress_after(ledger, proofs)).next_step is some(:dossier(person)) {
+    proofs.push(:dossier(person))
   }
 
+  var notes = notes_after(proofs)
   progress = progress_after(ledger, notes.steps())
   deal = all_deals.first_where(it => progress.possible_stories(it).size == 1)
     else panic("no deal is open")

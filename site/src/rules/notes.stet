@@ -14,32 +14,40 @@ import ./verdict { Verdict, judge, keeps_to_evidence }
 
 part notes/pencil, notes/moves, notes/settle_sums, proofs/settle_sums
 
-pub data Notes {
-  habits: Map<Person, Habit> = Map(),
+pub type Notes {
+  pub readonly habits: Map<Person, Habit> = Map(),
   // These are keyed by the deal and the offer's position in it.
-  prices: Map<(Deal, Size), Price> = Map(),
-  // The handshakes before the first proof, in order. Saves had only these before there were proofs.
+  pub readonly prices: Map<(Deal, Size), Price> = Map(),
+  // The steps are saved in two lists, because older saves have only the first: the handshakes
+  // before any proof, and then all the rest. Go through `steps` and `add_step`, which hide that.
   settled: List<Deal> = [],
-  // The first proof, and every proof and handshake since, in order.
   later_steps: List<Step> = [],
-  hints: Size = 0,
+  pub readonly hints: Size = 0,
   // No judging reads these.
-  crosses: Set<(Person, Habit)> = Set(),
+  pub readonly crosses: Set<(Person, Habit)> = Set(),
 }
 
 pub Notes is Json
 
+pub fn Notes.new() -> Notes { Notes {} }
+
+// The handshakes and proofs, in the order that they were made.
 pub fn Notes.steps(self) -> List<Step> { @settled.map(deal => Step.deal(deal)) + @later_steps }
 
 fn Notes.add_step(edit self, step: Step) {
   claim @steps() == old @steps() + [step]
-  claim identical(self, Notes { ..old self, settled: @settled, later_steps: @later_steps })
+  claim @differs_only_in_steps(old self)
+  claim step is :deal(_) or identical(@settled, old @settled)
 
   if step is :deal(deal) and @later_steps.is_empty() {
     @settled.push(deal)
   } else {
     @later_steps.push(step)
   }
+}
+
+spec fn Notes.differs_only_in_steps(self, earlier: Notes) -> Bool {
+  identical(self, Notes { ..earlier, settled: @settled, later_steps: @later_steps })
 }
 
 // What's proved or survives always shows in place of what's penciled.

@@ -1,5 +1,12 @@
 import ./setter { set_puzzle }
 
+// Notes that have these steps, and nothing else.
+pub fn notes_after(steps: [Step]) -> Notes {
+  var notes = Notes()
+  for step in steps { notes.add_step(step) }
+  notes
+}
+
 fn attempt(edit notes: Notes, ledger: Ledger, person: Person, habit: Habit) -> Finding {
   notes.write_habit(person, habit)
   notes.try_proof(ledger, person)
@@ -22,8 +29,7 @@ test "a save keeps the order of its proofs and handshakes" {
     ([Step.dossier(:ada), :deal(0)], 1, `"settled":[],"later_steps":["ada",0]`),
     ([Step.deal(0), :dossier(:ada)], 0, `"settled":[0],"later_steps":["ada"]`),
   )
-  var notes = Notes {}
-  for step in steps { notes.add_step(step) }
+  notes = notes_after(steps)
   expect json.encode(notes).contains(saved)
 
   read_back = json.decode<Notes>(json.encode(notes))

@@ -14,7 +14,7 @@ fn verdict_on(progress: Progress, notes: Notes, deal: Deal) -> Verdict {
 
 test "a verdict names the first thing that's wrong or missing" {
   progress = progress_with([])
-  var notes = Notes {}
+  var notes = Notes()
   expect verdict_on(progress, notes, 9) == :blank(6)
   notes.write_price(9, 6, 45)
   expect verdict_on(progress, notes, 9) == :faulty(6, :wrong_way)
@@ -29,7 +29,7 @@ test "a verdict names the first thing that's wrong or missing" {
 }
 
 test "the true story of a locked deal is accepted only once it's unlocked" {
-  var notes = Notes {}
+  var notes = Notes()
   notes.write_habit(:otto, :fives)
   notes.write_habit(:ada, :warming)
   for (at, price) in [(2, 45), (4, 40), (6, 35), (7, 36)] { notes.write_price(1, at, price) }
@@ -38,7 +38,7 @@ test "the true story of a locked deal is accepted only once it's unlocked" {
 }
 
 test "notes can't overwrite a surviving price or a proved habit" {
-  var notes = Notes {}
+  var notes = Notes()
   notes.write_price(1, 0, 77)
   notes.write_habit(:otto, :two)
   draft = notes.draft(progress_with([9]), 1)

@@ -120,7 +120,8 @@ pub fn Notes.try_proof(edit self, ledger: Ledger, person: Person) -> Finding {
 
   // Only a habit that's ruled out is crossed off or costs a hint.
   claim match result {
-    :proved(_) => identical(self, Notes { ..old self, later_steps: @later_steps })
+    :proved(_) =>
+      @steps() == old @steps() + [Step.dossier(person)] and @differs_only_in_steps(old self)
     :ruled_out(habit, _) => @crosses.has((person, habit))
       and not @habits.has(person)
       and @prices == old @prices

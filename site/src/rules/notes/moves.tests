@@ -6,17 +6,13 @@ import ../survey { Survey }
 test "hints, handshakes and proofs finish a ledger, whatever its save held" (
   level: Level,
   number: LedgerNumber,
-  habits: Map<Person, Habit>,
-  prices: Map<(Deal, Size), Price>,
-  settled: List<Deal>,
-  later_steps: List<Step>,
-  crosses: Set<(Person, Habit)>,
+  saved: Notes,
 ) {
   set_time_limit(3m)
 
   puzzle = set_puzzle(level, number)
   ledger = puzzle.ledger
-  var notes = Notes { habits, prices, settled, later_steps, crosses }
+  var notes = copy saved
   var progress = progress_after(ledger, notes.steps())
   while Survey.of(progress).next_step is some(step) {
     before = progress.settled_count()
@@ -43,7 +39,7 @@ test "hints, handshakes and proofs finish a ledger, whatever its save held" (
 
 test "a habit that doesn't fit is refused by its first slip, crossed off and counted" {
   ledger = set_puzzle(:apprentice, 4).ledger
-  var notes = Notes {}
+  var notes = Notes()
   expect notes.try_proof(ledger, :dov) == :nothing_penciled
   expect attempt(edit notes, ledger, :dov, :two) == :ruled_out(:two, 12)
   expect attempt(edit notes, ledger, :dov, :mirror) == :ruled_out(:mirror, 13)

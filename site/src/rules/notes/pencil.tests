@@ -1,5 +1,5 @@
 test "crossing off the penciled habit clears the pencil, and penciling it in restores it" {
-  var notes = Notes {}
+  var notes = Notes()
   notes.write_habit(:otto, :fives)
   notes.cross_off(:otto, :half)
   notes.cross_off(:ada, :fives)

@@ -61,7 +61,7 @@ fn is_accepted_after_clerk(edit notes: Notes, ledger: Ledger, deal: Deal) -> Boo
 
 test "the clerk leaves a deal that has a wrong price, and keeps the other deals' notes" {
   ledger = set_puzzle(:apprentice, 1).ledger
-  var notes = Notes { settled: [9], later_steps: [:dossier(:ada)] }
+  var notes = notes_after([:deal(9), :dossier(:ada)])
   notes.write_price(1, 2, 44)
   notes.write_price(0, 3, 35)
   notes.write_habit(:mira, :half)
@@ -79,7 +79,7 @@ test "the clerk leaves a deal that has a wrong price, and keeps the other deals'
 // Deal 1 has eight offers, and its opening ask of 50 survives.
 test "a saved price that has no blank to show in doesn't hold a deal up" {
   ledger = set_puzzle(:apprentice, 1).ledger
-  var notes = Notes { settled: [9], later_steps: [:dossier(:ada)] }
+  var notes = notes_after([:deal(9), :dossier(:ada)])
   notes.write_price(1, each(0, 8), 7)
   expect notes.settle_sums(ledger) == SumsReport { settled: [1], left: [] }
 }
