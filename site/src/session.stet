@@ -109,9 +109,9 @@ pub helper game(edition: Edition) {
 
   pub fn rub_out(deal: Deal) { change_notes(it => it.rub_out(deal)) }
 
-  pub fn summed_draft(deal: Deal) -> Draft { @notes.summed_draft(@progress, deal) }
+  pub fn clerks_draft(deal: Deal) -> Draft { @notes.clerks_draft(@progress, deal) }
 
-  pub fn do_sums(deal: Deal) { make_move((it, played) => it.do_sums(played, deal)) }
+  pub fn ask_clerk(deal: Deal) { make_move((it, played) => it.ask_clerk(played, deal)) }
 
   pub fn take_hint(deal: Deal) -> Hint { make_move((it, played) => it.take_hint(played, deal)) }
 

@@ -160,7 +160,7 @@ spec fn Draft.is_set_up(self) -> Bool {
 
 // Fills in each blank of these sides that follows from the offers before it, as a clerk would.
 // The clerk stops at a fault, rather than build on it.
-pub fn Draft.with_sums_done(self, sides: [Side]) -> Draft {
+pub fn Draft.with_blanks_filled(self, sides: [Side]) -> Draft {
   // The habits and all that's written stay as they are, and so do the other side's blanks.
   claim result.seller == @seller and result.buyer == @buyer and result.prices.size == @prices.size
   claim every at in 0..@prices.size {

@@ -33,13 +33,13 @@ test "a full draft with one price changed has a fault, unless it's another true 
 
 test "the sums are done only for the sides asked for, and only as far as they follow" {
   blank = draft([41, 20, none, none, none, none, none, none])
-  expect blank.with_sums_done([:seller]).prices == [41, 20, 30, none, none, none, none, none]
-  expect blank.with_sums_done([:buyer]).prices == [41, 20, none, 22, none, 24, none, 26]
-  expect blank.with_sums_done([:seller, :buyer]).prices == [41, 20, 30, 22, 26, 24, 25, 26]
+  expect blank.with_blanks_filled([:seller]).prices == [41, 20, 30, none, none, none, none, none]
+  expect blank.with_blanks_filled([:buyer]).prices == [41, 20, none, 22, none, 24, none, 26]
+  expect blank.with_blanks_filled([:seller, :buyer]).prices == [41, 20, 30, 22, 26, 24, 25, 26]
 }
 
 test "the sums leave what the player wrote, and go no further than a mistake" {
-  expect draft([41, 20, none, 23, none, none]).with_sums_done([:seller, :buyer]).prices
+  expect draft([41, 20, none, 23, none, none]).with_blanks_filled([:seller, :buyer]).prices
     == [41, 20, 30, 23, none, none]
 }
 
@@ -50,5 +50,5 @@ test "no habit is applied to a gap that has already closed" {
 test "the sums restore any deal from its opening" (story: Story) {
   full = Draft.of(story)
   prices = List.filled_by(full.prices.size, at => if at < 2 { full.prices[at] } else { none })
-  expect Draft { ..full, prices }.with_sums_done([:seller, :buyer]) == full
+  expect Draft { ..full, prices }.with_blanks_filled([:seller, :buyer]) == full
 }

@@ -124,9 +124,9 @@ view Tools(game: game, deal: Deal, on.use: Advice?) {
   <button
     type="button"
     data-tip="Have the clerk fill in whatever follows from proved habits"
-    disabled={game.summed_draft(deal) == draft}
+    disabled={game.clerks_draft(deal) == draft}
     on.click={
-      game.do_sums(deal)
+      game.ask_clerk(deal)
       on.use(none)
       Window.focus("shake")
     }

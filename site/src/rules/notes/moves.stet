@@ -5,12 +5,13 @@
 part of notes
 
 // The deal with every blank filled in that follows from a proved habit.
-pub fn Notes.summed_draft(self, progress: Progress, deal: Deal) -> Draft {
+pub fn Notes.clerks_draft(self, progress: Progress, deal: Deal) -> Draft {
   proved = Side.all.filter(side => progress.proved_habit(person_in(deal, side)) is not none)
-  @draft(progress, deal).with_sums_done(proved)
+  @draft(progress, deal).with_blanks_filled(proved)
 }
 
-pub fn Notes.do_sums(edit self, ledger: Ledger, deal: Deal) {
+// A deal's own Clerk writes those prices in, and settles nothing.
+pub fn Notes.ask_clerk(edit self, ledger: Ledger, deal: Deal) {
   spec before = progress_after(ledger, old @steps())
   claim @keeps_prices_of(reached_by(ledger, @steps()), old self, before)
 
@@ -26,7 +27,7 @@ pub fn Notes.do_sums(edit self, ledger: Ledger, deal: Deal) {
 
   progress = progress_after(ledger, @steps())
   written = @draft(progress, deal).prices
-  for at, price in @summed_draft(progress, deal).prices {
+  for at, price in @clerks_draft(progress, deal).prices {
     if written[at] is none { @write_price(deal, at, price) }
   }
 }

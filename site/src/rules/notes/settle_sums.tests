@@ -55,7 +55,7 @@ test "settling the sums saves just what Clerk and Shake on it would, deal by dea
 }
 
 fn is_accepted_after_clerk(edit notes: Notes, ledger: Ledger, deal: Deal) -> Bool {
-  notes.do_sums(ledger, deal)
+  notes.ask_clerk(ledger, deal)
   notes.shake_on(ledger, deal) == :accepted
 }
 
