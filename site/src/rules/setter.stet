@@ -1,15 +1,15 @@
-// Sets a puzzle. Chance proposes a ledger, and `is_solvable` decides whether it will do.
+// Sets a puzzle. Chance proposes a ledger, and it's drawn again until it passes its level's checks.
 import random { Rng }
-import ./cast {
-  Deal, Person, all_deals, buyers, deal_between, deal_count, person_count, person_in, sellers,
-}
-import ./habit { Habit, Side }
+import ./cast { Deal, Person, deal_count, person_count }
+import ./decoys { tear_with_decoys }
+import ./habit { Habit }
 import ./ledger { Ledger, Opening, Solution }
 import ./level { LedgerNumber, Level }
 import ./magistrate { has_two_latecomers, needs_more_than, starts_vague, suits_magistrate }
 import ./progress { Progress, is_solvable }
 import ./slip { Slip }
-import ./tearing { Role, TornDeal, tear_deal, tear_vaguely }
+import ./tearing { TornDeal }
+import ./trail { tear_along_a_trail }
 
 pub data Puzzle { ledger: Ledger, solution: Solution }
 
@@ -59,11 +59,7 @@ pub fn set_puzzle(level: Level, number: LedgerNumber) -> Puzzle {
   var rng = random.stream(number, Int(level))
   loop {
     puzzle = propose(edit rng, level) else continue
-    if level == :magistrate and not suits_magistrate(puzzle.ledger) { continue }
-    if puzzle.ledger.allows(puzzle.solution)
-        and is_solvable(puzzle.ledger, uses_dossiers: level == :magistrate) {
-      return puzzle
-    }
+    if puzzle.ledger.allows(puzzle.solution) { return puzzle }
   }
 }
 
@@ -72,71 +68,43 @@ fn propose(edit rng: Rng, level: Level) -> Puzzle? {
     puzzle.ledger.habits == level.habits() and at_most_two_share(puzzle.solution.habits)
   }
 
-  var solution = Solution {
-    habits: draw_habits(edit rng, level),
-    openings: [Opening { ask: 1, bid: 1 }; deal_count],
-  }
-
-  torn_deals = if level == :magistrate {
-    tear_with_decoys(edit rng, level, solution)
+  habits = draw_habits(edit rng, level)
+  if level == :magistrate {
+    try_for_dossiers(edit rng, level, habits)
   } else {
-    tear_along_a_trail(edit rng, level, solution)
+    try_for_handshakes(edit rng, level, habits)
   }
+}
 
+// One try at a ledger that handshakes alone can finish.
+fn try_for_handshakes(edit rng: Rng, level: Level, habits: [Habit; person_count]) -> Puzzle? {
+  puzzle = assemble(level, habits, try tear_along_a_trail(edit rng, level, habits))
+  if is_solvable(puzzle.ledger) { puzzle } else { none }
+}
+
+// One try at a ledger that can be finished with the dossiers, and not without them.
+fn try_for_dossiers(edit rng: Rng, level: Level, habits: [Habit; person_count]) -> Puzzle? {
+  puzzle = assemble(level, habits, try tear_with_decoys(edit rng, level, habits))
+  if not suits_magistrate(puzzle.ledger) { return none }
+  if is_solvable(puzzle.ledger, uses_dossiers: true) { puzzle } else { none }
+}
+
+fn assemble(
+  level: Level,
+  habits: [Habit; person_count],
+  torn_deals: Map<Deal, TornDeal>,
+) -> Puzzle {
+  claim result.ledger.habits == level.habits() and result.solution.habits == habits
+
+  // An array has to start with something, and each deal then replaces its own.
+  var openings = [Opening { ask: 1, bid: 1 }; deal_count]
   var slips = [Slip { prices: [none, none] }; deal_count]
-  for deal, torn in try torn_deals {
-    solution.openings[deal] = Opening { ask: torn.story.ask, bid: torn.story.bid }
+  for deal, torn in torn_deals {
+    openings[deal] = Opening { ask: torn.story.ask, bid: torn.story.bid }
     slips[deal] = torn.slip
   }
 
-  Puzzle { ledger: Ledger(level.habits(), slips), solution }
-}
-
-fn tear_along_a_trail(edit rng: Rng, level: Level, solution: Solution) -> Map<Deal, TornDeal>? {
-  var torn_deals = Map<Deal, TornDeal>()
-  for deal, role in plan_roles(edit rng, level) {
-    seller = solution.habit_of(person_in(deal, :seller))
-    buyer = solution.habit_of(person_in(deal, :buyer))
-    var torn = tear_deal(edit rng, level, role, seller, buyer)
-    if torn is none and role == :backward {
-      torn = tear_deal(edit rng, level, :spare(draw_side(edit rng)), seller, buyer)
-    }
-
-    torn_deals[deal] = try torn
-  }
-
-  torn_deals
-}
-
-// Every slip allows each of its people a decoy, which is a wrong habit. Two latecomers keep one
-// decoy through all four of their slips, so that they can't be proved at the start. Leaving that to
-// chance would take several times as long.
-fn tear_with_decoys(edit rng: Rng, level: Level, solution: Solution) -> Map<Deal, TornDeal>? {
-  latecomers = rng.sample(Person.all, 2)
-  var decoys =
-    Person.all.map(person => level.habits().filter(it => it != solution.habit_of(person)))
-  var torn_deals = Map<Deal, TornDeal>()
-  for deal in all_deals {
-    (seller, buyer) = (person_in(deal, :seller), person_in(deal, :buyer))
-    torn = try tear_vaguely(
-      edit rng,
-      level,
-      solution.habit_of(seller),
-      solution.habit_of(buyer),
-      decoys[Int(seller)],
-      decoys[Int(buyer)],
-    )
-
-    for person in latecomers {
-      if person != seller and person != buyer { continue }
-      stories = torn.slip.stories(level.habits(), level.habits())
-      decoys[Int(person)].retain(decoy => stories.any(story => story.habit(person.side) == decoy))
-    }
-
-    torn_deals[deal] = torn
-  }
-
-  torn_deals
+  Puzzle { ledger: Ledger(level.habits(), slips), solution: Solution { habits, openings } }
 }
 
 // No more than two people share a habit, which keeps the market varied.
@@ -158,31 +126,4 @@ fn draw_habits(edit rng: Rng, level: Level) -> [Habit; person_count] {
   for i, card in drawn { habits[i] = deck[card] }
 
   habits
-}
-
-fn draw_side(edit rng: Rng) -> Side {
-  if rng.below(2) == 0 { :seller } else { :buyer }
-}
-
-// Lays a trail of links from one starting deal to all eight people, and fills in round it.
-fn plan_roles(edit rng: Rng, level: Level) -> Map<Deal, Role> {
-  var known: List<Person> = [sellers[rng.below(4)], buyers[rng.below(4)]]
-  var roles = Map<Deal, Role>()
-  roles[deal_between(known[0], known[1])] = :start
-
-  var newcomers = Person.all.filter(person => not known.has(person))
-  rng.shuffle(edit newcomers)
-  for newcomer in newcomers {
-    partners = known.filter(person => person.side != newcomer.side)
-    roles[deal_between(newcomer, partners[rng.below(partners.size)])] = :link(newcomer.side)
-    known.push(newcomer)
-  }
-
-  var others = all_deals.filter(deal => not roles.has(deal))
-  rng.shuffle(edit others)
-  for i, deal in others {
-    roles[deal] = if i < level.backward_deals { :backward } else { :spare(draw_side(edit rng)) }
-  }
-
-  roles
 }
