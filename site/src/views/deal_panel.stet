@@ -8,47 +8,35 @@ import ../words/advice { Advice, advice_on, congratulation, describe_hint, refus
 import ./counter { Counter }
 import ./habit_picker { HabitPicker }
 import ./playback { playback }
+import ./reply { reply }
 import ./scene { Scene }
 import ./worksheet { Worksheet }
 
-// The answer to something that the player asked for, and how things stood when it was given.
-data Reply { advice: Advice, draft: Draft, open_deals: List<Deal>, story_count: Size, next: Step? }
+// All that an answer about a deal depends on.
+data Situation { draft: Draft, open_deals: List<Deal>, story_count: Size, next: Step? }
 
 pub view DealPanel(game: game, deal: Deal, on.finish) {
-  // This lasts until the player changes something, or another tab puts it out of date.
-  var reply: Reply? = none
-  live answer: Advice? = if @reply is some(reply) and reply == reply_of(reply.advice) {
-    reply.advice
-  } else {
-    none
-  }
+  live answer = reply<Advice, Situation>(() => Situation {
+    draft: game.draft(deal),
+    open_deals: game.open_deals,
+    story_count: game.story_counts[deal],
+    next: game.next_step,
+  })
 
   live advice = advice_on(game.progress, deal, game.story_counts[deal])
   live show = playback(game, deal)
 
-  fn reply_of(words: Advice) -> Reply {
-    Reply {
-      advice: words,
-      draft: game.draft(deal),
-      open_deals: game.open_deals,
-      story_count: game.story_counts[deal],
-      next: game.next_step,
-    }
-  }
-
-  fn say(words: Advice?) { @reply = words.map(it => reply_of(it)) }
-
   fn shake() {
     (unproved, open_before) = (game.progress.unproved_in(deal), game.open_deals)
     verdict = game.shake_on(deal)
-    say(refusal(game.progress, deal, verdict))
+    @answer.say(refusal(game.progress, deal, verdict))
     match verdict {
       :faulty(at, _) | :blank(at) => if game.is_torn(deal, at) { Window.focus("offer-{at}") }
       :no_habit(side) => Window.focus("pick-{side.name}")
       :not_alone => {}
       :accepted => if game.progress.settled_story(deal) is some(story) {
         unlocked = game.open_deals.count(other => not open_before.has(other))
-        say(Advice { text: congratulation(story.price(), unproved, unlocked) })
+        @answer.say(Advice { text: congratulation(story.price(), unproved, unlocked) })
 
         // Moving the focus scrolls too, so that's done before the bubbles are brought into sight.
         Window.focus("onward")
@@ -70,16 +58,16 @@ pub view DealPanel(game: game, deal: Deal, on.finish) {
     <Counter prices={game.draft(deal).prices} reached={@show.reached}/>
     <form on.submit={shake()}>
       <div class="pickers">
-        <HabitPicker game={game} person={buyer} on.edit={@reply = none}/>
-        <HabitPicker game={game} person={seller} on.edit={@reply = none}/>
+        <HabitPicker game={game} person={buyer} on.edit={@answer.forget()}/>
+        <HabitPicker game={game} person={seller} on.edit={@answer.forget()}/>
       </div>
       <Worksheet
         game={game}
         deal={deal}
         reached={@show.reached}
-        reply={@answer}
+        reply={@answer.current}
         advice={@advice}
-        on.edit={@reply = none}
+        on.edit={@answer.forget()}
       />
       <div class="buttons">
         if game.state_of(deal) == :settled {
@@ -89,7 +77,7 @@ pub view DealPanel(game: game, deal: Deal, on.finish) {
           <Tools
             game={game}
             deal={deal}
-            on.use={if game.state_of(deal) != :settled { say(value) }}
+            on.use={if game.state_of(deal) != :settled { @answer.say(value) }}
           />
           <button class="primary" id="shake"><Icon name={icons.handshake}/>"Shake on it"</button>
         }

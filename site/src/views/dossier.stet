@@ -8,28 +8,23 @@ import ./board { SlipButton }
 import ./deal_panel { Onward }
 import ./figure { Portrait }
 import ./habit_cards { HabitIcon }
+import ./reply { reply }
 
-// The answer to Prove it, and how things stood when it was given.
-data Reply { text: Text, habit: Habit?, proved: Habit?, crossed: List<Habit>, fitting_count: Size }
+// All that the answer to Prove it depends on.
+data Situation { habit: Habit?, proved: Habit?, crossed: List<Habit>, fitting_count: Size }
 
 pub view Dossier(game: game, person: Person, on.finish) {
-  // This lasts until the player changes something, or another tab puts it out of date.
-  var reply: Reply? = none
   live proved = game.progress.proved_habit(person)
   live fitting_count = game.progress.fitting_habits(person).size
-
-  fn reply_of(text: Str) -> Reply {
-    Reply {
-      text,
-      habit: game.habit_of(person),
-      proved: @proved,
-      crossed: game.ledger.habits.filter(habit => game.is_crossed(person, habit)),
-      fitting_count: @fitting_count,
-    }
-  }
+  live answer = reply<Text, Situation>(() => Situation {
+    habit: game.habit_of(person),
+    proved: @proved,
+    crossed: game.ledger.habits.filter(habit => game.is_crossed(person, habit)),
+    fitting_count: @fitting_count,
+  })
 
   fn try_proof() {
-    @reply = describe_finding(person, game.try_proof(person)).map(text => reply_of(text))
+    @answer.say(describe_finding(person, game.try_proof(person)))
     if @proved is not none { Window.focus("onward") }
   }
 
@@ -62,7 +57,7 @@ pub view Dossier(game: game, person: Person, on.finish) {
     <ul class="suspects">
       for habit in game.ledger.habits {
         if @proved is none {
-          <Suspect game={game} person={person} habit={habit} on.edit={@reply = none}/>
+          <Suspect game={game} person={person} habit={habit} on.edit={@answer.forget()}/>
         } else {
           <li class={if @proved == habit { "proved" } else { "cleared" }}>
             <span class="habit">
@@ -74,8 +69,8 @@ pub view Dossier(game: game, person: Person, on.finish) {
       }
     </ul>
     <p class="advice" role="status">
-      if @reply is some(reply) and reply == reply_of(reply.text) {
-        <span class="reply">{reply.text}</span>
+      if @answer.current is some(text) {
+        <span class="reply">{text}</span>
       } else {
         <span>{advice_on_dossier(person, @proved, @fitting_count)}</span>
       }
