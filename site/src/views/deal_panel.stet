@@ -7,6 +7,7 @@ import ../session { game }
 import ../words/advice { Advice, advice_on, congratulation, describe_hint, refusal }
 import ./counter { Counter }
 import ./habit_picker { HabitPicker }
+import ./onward { Onward }
 import ./playback { playback }
 import ./reply { reply }
 import ./scene { Scene }
@@ -121,16 +122,4 @@ view Tools(game: game, deal: Deal, on.use: Advice?) {
   >
     <Icon name={icons.calculator}/>"Clerk"
   </button>
-}
-
-pub view Onward(game: game, on.finish) {
-  if game.next_step is some(next) {
-    <button type="button" class="primary" id="onward" on.click={game.choose(next)}>
-      "Next deal"<Icon name={icons.arrow_right}/>
-    </button>
-  } else {
-    <button type="button" class="primary" id="onward" on.click={on.finish()}>
-      <Icon name={icons.book_check}/>"Close the books"
-    </button>
-  }
 }

@@ -5,9 +5,9 @@ import ../rules/habit { Habit }
 import ../session { game }
 import ../words/advice { advice_on_dossier, describe_finding, describe_fit }
 import ./board { SlipButton }
-import ./deal_panel { Onward }
 import ./figure { Portrait }
 import ./habit_cards { HabitIcon }
+import ./onward { Onward }
 import ./reply { reply }
 
 // All that the answer to Prove it depends on.

@@ -3,13 +3,12 @@ import icons { Icon }
 import widgets/toasts
 import ../session { game }
 import ../words/advice { describe_sums }
+import ./onward { go_onward }
 
 pub view SettleSums(game: game) {
   fn settle() {
     toasts.show(describe_sums(game.settle_sums()), kind: :success)
-
-    // In a finished ledger, whichever deal or dossier is showing ends with Close the books.
-    if game.next_step is some(next) { game.choose(next) } else { Window.focus("onward") }
+    go_onward(game)
   }
 
   <div class="sums">
