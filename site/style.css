@@ -105,19 +105,6 @@ body {
 .intro .sellers { color: var(--seller-ink); }
 .intro .buyers { color: var(--buyer-ink); }
 
-/* Settle the sums is under the board, unless there's room for it beside the intro. */
-.sums { display: flex; justify-content: end; align-items: center; padding: 0.2rem 0.3rem; }
-.sums button { border-color: #8a673966; background: var(--slip); color: var(--ink); }
-
-@media (width > 76rem) {
-  .ledger { display: grid; grid-auto-flow: dense; grid-template-columns: minmax(0, 1fr) auto; }
-  .ledger > :not(.intro, .sums) { grid-column: 1 / -1; }
-  .sums { padding-block: 0; }
-}
-
-/* The clerk's report keeps clear of the buttons at the foot of the deal or dossier. */
-.toasts:has([data-kind="success"]) { --toasts-inset: auto auto 1rem 1rem; }
-
 .habits header {
   display: flex;
   flex-wrap: wrap;
@@ -156,8 +143,4 @@ dialog.parchment { width: min(34rem, 100vw - 1.5rem); }
   .desk { max-width: 46rem; padding: 0 0.4rem 0.6rem; }
   .spread { grid-template: "ledger" "stall" "habits" / minmax(0, 1fr); gap: 0.6rem; }
   .ledger { padding-inline: 0.3rem; }
-  .toasts:has([data-kind="success"]) { --toasts-inset: 0 1rem auto auto; }
-
-  /* There it would cover the bubbles, so it goes just above the buttons while a bargain plays. */
-  .desk:has(.haggling) .toasts:has([data-kind="success"]) { --toasts-inset: auto auto 4rem 1rem; }
 }

@@ -5,9 +5,13 @@ import ../session { game }
 import ../words/advice { describe_sums }
 import ./onward { go_onward }
 
+// A toast can't be given a class or an id, so settle_sums.css knows the clerk's report by its kind.
+// No other toast may have this one.
+const report_kind = toasts.Kind.success
+
 pub view SettleSums(game: game) {
   fn settle() {
-    toasts.show(describe_sums(game.settle_sums()), kind: :success)
+    toasts.show(describe_sums(game.settle_sums()), kind: report_kind)
     go_onward(game)
   }
 
