@@ -16,6 +16,7 @@
   --faded: #6b5337;
   --pen: #1f4fa3;
   --wax: #a3301f;
+  --wax-ink: #fff6e6;
   --gold: #f2bb45;
   --seller-ink: #7d2a18;
   --buyer-ink: #1c5147;
@@ -79,6 +80,14 @@ body {
 }
 
 .reply { color: var(--pen); }
+
+/* A proved habit, beside its owner's name. */
+.wax-badge {
+  padding: 0.08rem 0.4rem;
+  border-radius: 1rem;
+  background: var(--wax);
+  color: var(--wax-ink);
+}
 
 .buttons {
   display: flex;

@@ -89,20 +89,12 @@
 .nameplate small {
   display: inline-block;
   font-size: 0.76rem;
-  font-style: italic;
   font-weight: 400;
   white-space: nowrap;
-  color: var(--faded);
 }
 
-.nameplate.proved small {
-  padding: 0.08rem 0.4rem;
-  border-radius: 1rem;
-  background: var(--wax);
-  color: #fff6e6;
-  font-style: normal;
-  animation: stamp 0.45s ease-out;
-}
+.nameplate small:not(.wax-badge) { font-style: italic; color: var(--faded); }
+.nameplate .wax-badge { animation: stamp 0.45s ease-out; }
 
 .slip {
   --ragged: polygon(0 3%, 9% 0, 22% 3%, 37% 0, 51% 2%, 68% 0, 84% 3%, 100% 0, 99% 30%, 100% 62%,
@@ -199,7 +191,7 @@ tr:nth-child(odd) td:nth-child(even) .slip::before { scale: -1 -1; }
 .mark :global(svg) { width: 62%; height: 62%; }
 .locked .mark { top: 0.1rem; right: 0; }
 .open .mark { background: var(--gold); color: var(--ink); }
-.settled .mark { background: var(--wax); color: #fff6e6; }
+.settled .mark { background: var(--wax); color: var(--wax-ink); }
 .open .mark,
 .settled .mark { animation: stamp 0.45s ease-out; }
 
@@ -219,7 +211,7 @@ tr:nth-child(odd) td:nth-child(even) .slip::before { scale: -1 -1; }
   .board tr > :first-child { border-right: 0; }
   .nameplate { --portrait-size: 2rem; }
   .nameplate small { font-size: 0.6rem; }
-  .nameplate.proved small { padding-inline: 0.15rem; border-radius: 3px; }
+  .nameplate .wax-badge { padding-inline: 0.15rem; border-radius: 3px; }
   .slip { padding: 1rem 0.15rem 0.8rem; }
   .offers { grid-template-rows: 1.05rem 1.05rem; }
   .offer { font-size: min(0.85rem, 3.3cqw); }

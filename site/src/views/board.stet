@@ -54,7 +54,6 @@ view Nameplate(game: game, person: Person) {
 
   <button
     class="plain nameplate"
-    class.proved={is_proved}
     id="person-{person.name}"
     aria-label="{person.title}’s dossier, {habit_in_words}"
     aria-current={if game.current == :dossier(person) { "true" }}
@@ -63,7 +62,7 @@ view Nameplate(game: game, person: Person) {
     <Portrait person={person} mood={if is_proved { :glad } else { :calm }}/>
     <span>
       <b>{person.title}</b>
-      <small>
+      <small class.wax-badge={is_proved}>
         match game.habit_of(person) {
           some(habit) => if is_proved { {habit.title} } else { "{habit.title}?" }
           none => "unknown"

@@ -14,7 +14,7 @@ test "settling a deal proves two habits, and unlocks those people's other deals"
   expect deals_that_are(tab, "open") == [1, 5, 10, 11, 13]
   expect advice(tab)
     == "Sold for 44 coins. That proves Cleo’s and Otto’s habits, and unlocks 5 deals."
-  expect tab.texts(css(".nameplate.proved small")) == ["Round fives", "Mirror"]
+  expect tab.texts(css(".nameplate .wax-badge")) == ["Round fives", "Mirror"]
   expect tab.attribute(css("#habit-fives .owner"), "aria-label") == "Otto, proved"
   expect tab.count(css("input")) == 0 and tab.is_focused("Next deal")
 }

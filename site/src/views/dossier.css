@@ -27,14 +27,7 @@ li { margin: 0; }
 
 .exhibits { gap: 0.4rem 0.7rem; }
 .exhibits p { margin: 0 0 0.15rem; font-size: 0.92rem; white-space: nowrap; }
-
-.exhibits small {
-  padding: 0.08rem 0.4rem;
-  border-radius: 1rem;
-  background: var(--wax);
-  color: #fff6e6;
-  font-size: 0.72rem;
-}
+.exhibits small { font-size: 0.72rem; }
 
 .suspects { gap: 0.3rem 0.7rem; }
 
@@ -83,7 +76,7 @@ li { margin: 0; }
 :is(.crossed, .cleared) b { font-weight: 400; }
 .crossed b { text-decoration: line-through var(--wax) 2px; }
 .crossed .cross { color: inherit; }
-.suspects .proved { background: var(--wax); color: #fff6e6; }
+.suspects .proved { background: var(--wax); color: var(--wax-ink); }
 
 /* The look exempts a pressed button from high contrast, so this one has to ask for its colors. */
 @media (forced-colors: active) {

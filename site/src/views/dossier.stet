@@ -126,7 +126,9 @@ view Exhibit(game: game, deal: Deal, partner: Person) {
   <li>
     <p>
       "With " <b>{partner.title}</b>
-      if game.progress.proved_habit(partner) is some(habit) { " " <small>{habit.title}</small> }
+      if game.progress.proved_habit(partner) is some(habit) {
+        " " <small class="wax-badge">{habit.title}</small>
+      }
     </p>
     <SlipButton
       game={game}

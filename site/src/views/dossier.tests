@@ -187,7 +187,7 @@ test "a lucky guess gets the same answer as a wrong one that fits, whatever else
   tab.click("Prove it")
   expect advice(tab).starts_with("Mira’s slip with Ada rules out “One better”.")
   try_to_prove(tab, "Warming up")
-  expect tab.texts(css(".nameplate.proved small")) == ["Warming up", "A third"]
+  expect tab.texts(css(".nameplate .wax-badge")) == ["Warming up", "A third"]
 }
 
 test "crosses aren't judged, outlast a reload and Rub out, and go with Start over" {

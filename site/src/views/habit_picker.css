@@ -26,7 +26,7 @@
   padding: 0 0.6rem;
   border-radius: var(--radius);
   background: var(--wax);
-  color: #fff6e6;
+  color: var(--wax-ink);
   font-weight: 700;
   white-space: nowrap;
 }

@@ -44,5 +44,5 @@ li { display: flex; gap: 0.6rem; margin: 0; line-height: 1.3; }
 }
 
 .mark.open { background: var(--gold); }
-.mark.settled { background: var(--wax); color: #fff6e6; }
+.mark.settled { background: var(--wax); color: var(--wax-ink); }
 footer { display: flex; justify-content: end; margin-top: 0.6rem; }
