@@ -1,253 +1,276 @@
 # The Hagglers’ Ledger
 
-A deduction puzzle in a web page. Four buyers each haggled with four sellers, and the mice have
-been at the ledger. Everyone has one fixed habit, such as giving up two coins or halving the gap.
-Work out the eight habits, and put back the missing prices.
+This is a deduction puzzle in a web page. Four buyers each haggled with four sellers, and the mice
+have been at the ledger. Everyone has one fixed habit, such as giving up two coins or halving the
+gap. You work out the eight habits and put back the missing prices, and you never have to guess.
 
-1. Pick a glowing slip. Only one story fits what's left of that deal.
-2. Choose the two habits, fill in the prices, and **shake on it**. The bargain plays out in speech
-   bubbles.
-3. Both habits are now proved, which can unlock those people's other deals. Restore all sixteen.
-4. Or pick a nameplate, to read that person's four slips together in their **dossier**. Cross off
-   the habits that can't be theirs, pencil in the one that's left, and **prove it**.
-5. Once both of a deal's habits are proved, the rest is often arithmetic. **Settle the sums** has
-   the clerk settle all such deals in one press.
+## Try the first deal
+
+You need Stet, and Node 22.15 or later. Run this at the top of the project:
+
+    stet run --watch
+
+Then open <http://127.0.0.1:8080/?level=apprentice&number=1>. Each *slip* in the ledger is what's
+left of one deal. The page starts at the one that glows, where Otto and Cleo made these offers in
+turn:
+
+    Otto sells   51    50    45    __
+    Cleo buys       38    39    44
+
+1. Otto came down to 50 and then to 45, so choose **Round fives** as his habit.
+2. Cleo gave up 1 coin and then 5, just as he had, so choose **Mirror** as hers.
+3. Otto's next multiple of five is 40, so type **40** in the blank.
+4. Press **Shake on it**.
+
+The bargain plays out in speech bubbles. Otto's 40 crosses Cleo's 44, so he takes the 44, and the
+page says:
+
+> Sold for 44 coins. That proves Cleo’s and Otto’s habits, and unlocks 5 deals.
+
+## Play on
+
+Press **Next deal**, or pick any glowing slip, until all sixteen deals are settled. You can also
+pick a name, to read that person's four slips together in their *dossier*. There you cross off the
+habits that can't be theirs, pencil in the one that's left, and press **Prove it**.
+
+There are three kinds of help. **Hint** gives something away, and is counted. **Clerk** fills in
+the prices that follow from a proved habit, and **Settle the sums** settles every deal that's only
+arithmetic by now. Those two are free.
 
 Apprentice, Bookkeeper and Auditor have 6, 8 and 10 habits on the list, and the last two also lose
 some opening offers. Magistrate has 8, and can't be finished without the dossiers. Each level has
-999 numbered ledgers, and the address names the one you're on, so you can send it to a friend. The
-clerk does the sums for a proved habit for free, and hints are counted. Your work is saved in your
-browser. If that fails, the page says so, and asks before you leave.
+999 numbered ledgers. The address names the one you're on, so you can send it to a friend.
 
-    stet run --watch    # serves it at http://127.0.0.1:8080
-    stet test           # runs the tests, which need Node 22.15 or later, and Chromium
-    stet test --scripts # also checks high contrast and printing, which needs Python 3
-    stet prove          # proves the claims
-    stet release        # writes the site to site/dist
+## The rules
 
-It's written in Stet, and Stet's pages are experimental. It has been tried only in Chromium.
+A *story* is two habits and two opening offers, from which the rest of a deal follows. Your *notes*
+are all that you've done in a ledger. The *setter* is the code that makes the ledgers.
 
-## Rules and limits of play
-
-- **When offers cross, the standing offer is paid.** The price is the offer before the last one, so
-  a seller who was bid 44, and whose habit gives 40, sells for 44. The 40 stays in the ledger, and
-  is restored like any other offer. In the bubbles, whoever crosses says how far they would have
-  gone, and takes the standing offer.
-- **The coins that a person gave up** run from their opening offer to the price paid.
-- **A proved habit unlocks only the deals that are left with one story,** so nobody has to guess.
-- **A habit fits a person** if each of their four slips has a story with it, given the habits proved
-  so far. Pencil marks, crosses and the limit of two people to a habit play no part. A dossier says
-  how many habits fit, and not which. It takes the deal's place on the page, and can't be edited
-  once its person is proved.
-- **Prove it judges the penciled habit,** and nothing is proved until the player asks. If that habit
-  alone fits, it's proved, and no deal is settled. If others fit too, it stays penciled, and a lucky
-  guess gets the same answer as a wrong one. If it doesn't fit, the first slip that rules it out is
-  named, the habit is crossed off, and that counts as a hint.
-- **Crosses are only notes.** They're never judged, and unlock nothing. Penciling in a crossed habit
-  restores it, and crossing off the penciled one clears the pencil. A hint that rules a habit out
-  crosses it off. Start over clears proofs and crosses, and Rub out doesn't.
-- **A locked deal names only the people whose habit differs among its stories,** and leads to their
-  dossiers. When no deal is open, opening the ledger, Next deal and a locked deal's hint lead to the
-  first person who can be proved, taking the sellers before the buyers.
-- **A Magistrate's ledger starts with every deal locked,** and loses no opening offer. No single
-  slip gives away a habit, at least two people can't be proved until someone else has been, and
-  handshakes with just one proof never finish it.
-- **A deal is only sums** when it's unsettled, both of its habits are proved, and its slip has both
-  opening offers. A penciled habit or opening doesn't count. Settle the sums is disabled while
-  there's no such deal.
-- **Settle the sums doesn't ask.** One press settles those deals, just as handshakes in the board's
-  order would. It never proves a habit or costs a hint. No bubbles play for them, but each has its
-  Replay. A deal that was already playing goes on, if it's still showing.
-- **The clerk never changes a price that you wrote,** by either button. Settle the sums leaves a
-  deal with a wrong penciled price exactly as it was, whether or not the mistake is marked yet.
-  Right prices are no obstacle.
-- **The clerk says how many deals were settled,** in a toast. It also says how many were left for
-  you to check, and names the first in the board's order, but no price. A tab that has missed a save
-  goes by that save, and says so if there are no sums left.
-- **A save lists proofs and handshakes in the order that they were made.** One that the slips didn't
-  allow at that point is passed over.
-- **Every offer on a slip shows, as a price or a blank.** In high contrast and on paper, a blank is
-  an empty box.
-- **A bargain plays in sight.** Shake on it and Replay scroll to its bubbles, once. If the window has
-  no room for the deal's buttons too, the bubbles come first.
-- **Menus and dialogs open at their top.** A habit menu opens at the penciled habit if there is one,
-  and otherwise at its first. The finale opens with the focus on its heading.
-- **Rub out doesn't ask.** One press clears all of a deal's penciled prices, with no undo.
-- **The keyboard keeps its place.** After Rub out, the focus is in the deal's first blank price.
-  After a proof, as after a handshake, it's on Next deal. After Settle the sums, the page and the
-  focus go where Next deal would. If that finished the ledger, the same deal or dossier stays, with
-  the focus on Close the books. After Start over, or the finale's link to the next ledger, it's on
-  the deal or dossier that's showing. It stays on a level or an arrow that's used, or goes to the
-  other arrow at No. 1 and No. 999. Loading the page doesn't move it, and nor does a save in another
-  tab. If such a save, or Back or Forward, takes away the control that has the focus, it goes to the
-  deal or dossier.
-- **A save that can't be read is announced,** and that ledger starts blank. The notice goes when
-  it's dismissed, when you write in that ledger, or when you turn to another. The old text is kept.
-- **Saves are in the browser's local storage.** A browser that's killed can lose its last minute of
-  them.
-- **The page never changes what another app has stored.** Its names begin with `ledger-`, apart from
-  one that Stet keeps, which begins with `stet:` and has the page's own address in it. Until
-  `ledger-bookmarks` has been saved, the page goes by any bookmarks that an earlier release left
-  under `bookmarks`, which it only reads.
-- **A friend's link moves your bookmark.** Your work is kept, but you have to remember its number.
-- **A double click counts twice.** On a refused Prove it, it hides the slip that ruled the habit
-  out. On Hint, it takes two hints.
-- **The worksheet doesn't tell a screen reader whose a surviving price is.**
-- **On a phone, the notice of a failed save covers the deal's buttons.** Once it's dismissed, the
-  next failure shows none.
-- **A tab whose save failed stops saving if another tab then saves that ledger.** It does say so.
-
-## Where the brief was silent
-
-- **Who goes first?** The seller asks, the buyer bids, and then they take turns.
-- **May two people share a habit?** Yes, though no more than two do. "From all the others" is read
-  as every other habit on the list.
-- **Can a whole offer vanish?** No. A lost price leaves a blank, so the number of offers is a clue.
-- **When is a habit proved?** When the player restores a deal that only one story fits, given the
-  habits proved so far, or proves in a dossier the one habit that fits. A right guess at a locked
-  deal is kept, but has to wait.
-
-## The rules, and what's proved of them
-
-A *story* is two habits and two opening offers, from which the rest of a deal follows. The *notes*
-are all that the player has done in a ledger. The *setter* is the code that makes the ledgers.
-
-These rules are proved for the code in site/src/rules. The page that calls it is only tested, and so
-are all of its words, including those on the cards.
+Each subject has a list of what's proved for every input, and then says what's only tested. The
+proofs cover the code in site/src/rules. The page that calls it is only tested, and so are all of
+its words, including those on the cards.
 
 ### Haggling
 
-- **Offers are whole coins,** from 1 to 99. Each counteroffer moves by just what its maker's habit
-  gives, unless it stops at 1 or 99. What each of the ten habits gives is proved, rounding included,
-  and so is that it goes by the right gap, round and last concession.
-- **Buyers never lower an offer.** Each counteroffer of a buyer is higher than their last, and each
-  of a seller is lower.
-- **A deal ends as soon as the offers meet or cross,** and no sooner. Every deal ends.
-- **The standing offer is paid.** The price is the offer before the last, which the other side had
-  already made. It lies between the two opening offers, and is no worse for either person than any
-  offer that they had turned down.
-- **The coins given up add up to the opening gap,** in every deal. Each person's share runs from
-  their opening offer to the price. Adding them up for the finale is only tested.
+These rules are proved:
+
+- The seller asks, the buyer bids, and then they take turns. Offers are whole coins, from 1 to 99.
+- Each counteroffer moves by just what its maker's habit gives, unless it stops at 1 or 99. That
+  covers all ten habits, their rounding, and the gap, round and last concession that they go by.
+- A buyer's offers always rise, and a seller's always fall. Every deal ends, as soon as the offers
+  meet or cross and no sooner.
+- The standing offer is paid, which is the one before the last. It lies between the opening offers,
+  and is no worse for either person than any offer that they had turned down.
+- The coins that a person gave up run from their opening offer to the price paid, so the two shares
+  add up to the opening gap.
+
+The rest is only tested. An offer that crosses stays in the ledger, and is restored like any other.
+In the bubbles, its maker says how far they would have gone, and takes the standing offer. The
+finale adds up each person's coins.
 
 ### The ledgers
 
 The setter works by trial. The first three rules here are checked on every call, by checks that are
-proved sound, and a ledger that fails is drawn again. That the setter finishes is only tested, for
-all 3,996 ledgers.
+proved sound, and a ledger that fails is drawn again. The fourth is proved outright.
 
-- **Enough is revealed.** Every ledger has a solution, and no other habit for anyone, or other price
-  anywhere, fits what's shown.
-- **A player can't get stuck.** After any handshakes and proofs, in whatever order, an unfinished
-  ledger has an open deal, or at Magistrate an open deal or a person who can be proved. One of those
-  is offered as the next step, and it's a person only if no deal is open.
-- **A Magistrate's ledger needs its dossiers.** At the start, every slip allows each of its people
-  at least two habits, and at least two people can't be proved. No order of handshakes with just one
-  proof finishes it.
-- **No more than two people share a habit,** and every habit is on the level's list.
+- Every ledger has a solution, and no other habit for anyone, or other price anywhere, fits what's
+  shown.
+- You can't get stuck. After any handshakes and proofs, in whatever order, an unfinished ledger has
+  an open deal, or at Magistrate an open deal or a person who can be proved.
+- At the start of a Magistrate's ledger, every slip allows each of its people at least two habits,
+  so every deal is locked. At least two people can't be proved until someone else has been, and no
+  order of handshakes with just one proof finishes it.
+- No more than two people share a habit, and every habit is on the level's list.
 
-### Deducing
+It's only tested, for all 3,996 ledgers, that the setter finishes and that no ledger has changed
+since it was published. Each fits its slips, starts with most deals locked, has something to restore
+in every deal, and loses opening offers only at Bookkeeper and Auditor. A lost price leaves a blank,
+so the number of offers is a clue.
 
-- **Whatever counts as proved or settled is true** of the ledger's solution.
-- **A proved habit carries over to other deals.** Settling a deal proves both of its habits and
-  nobody else's, and from then on no other habit is tried for those two.
-- **The number of stories is true.** It counts every story that fits the slip, the list of habits
-  and the habits proved so far, once each, and no other. An unsettled deal is open exactly when that
-  number is 1.
-- **The number of habits that fit is true.** It counts each habit that all four slips allow, once,
-  and no other. A person's real habit always fits.
-- **Prove it accepts the penciled habit exactly when it alone fits.** A habit that fits along with
-  others gets the same answer whether it's right or wrong, and changes nothing. One that doesn't fit
-  is refused by the first slip that rules it out, crossed off and counted as a hint. How many deals
-  a proof unlocks is only tested.
-- **The people in doubt at a deal** are just those whose habit differs among its stories. That a
-  locked deal always has one is only tested.
+SPEC.md asks that each person's habit can be told "from all the others". That's read as every other
+habit on the list, so two people may share one.
 
-### Shake on it, Hint and Clerk
+### Handshakes and proofs
 
-Each of these works out an answer from one deal, and it's that answer which is proved. That each is
-handed the right deal, as the player has written it, and that its answer is passed on and written in
-the right place, is only tested.
+A habit is proved when you settle one of its owner's deals, or prove it in their dossier. It *fits*
+a person if each of their four slips has a story with it, given the habits proved so far. Pencil
+marks, crosses and the limit of two people to a habit play no part in that.
 
-- **The judging is fair.** A deal is accepted exactly when one story fits and the player has written
-  it. The reason for a refusal is true, and an open deal is never refused for having other stories.
-- **Mistakes are marked truly.** Nothing is marked while all that's written in the deal agrees with
-  some story. Once a deal is filled in, a mistake is found unless its prices are just what its two
-  habits and opening offers give.
-- **Hints are true.** A hint never gives a wrong price or habit, rules out the right habit, or
-  repeats what the player has written. It's refused only at a locked deal, and says that all is
-  correct only when it is. One that gives nothing away isn't counted.
-- **The clerk is honest.** It leaves alone all that's written, and the blanks of anyone whose habit
-  isn't proved. If the deal is true so far, every price that it works out is true, and given both
-  habits and both openings it finishes the deal. It goes no further than a mistake that's already
-  marked.
+These rules are proved:
 
-### The notes
+- Whatever counts as proved or settled is true of the ledger's solution.
+- The number of stories is true. It counts each story that fits the slip, the list of habits and the
+  habits proved so far, once, and no other. An unsettled deal is open when that number is 1, and is
+  otherwise locked.
+- Shake on it accepts a deal exactly when one story fits and you've written it, so a right guess at
+  a locked deal has to wait. A refusal gives a true reason and changes nothing, and an open deal is
+  never refused for having other stories.
+- An accepted handshake counts when the notes are next read, and every other deal stays as it was.
+  It proves its two habits and nobody else's, and no other habit is tried for those two again.
+- Nothing is marked as a mistake while all that's written in a deal agrees with some story. Once a
+  deal is filled in, a mistake is found unless its prices are just what its habits and openings
+  give.
+- The number of habits that fit a person is true, and their real habit always fits.
+- Prove it accepts the penciled habit exactly when it alone fits. That counts when the notes are
+  next read, and changes no deal and nobody else's habit.
+- If other habits fit too, Prove it changes nothing, and a lucky guess gets the same answer as a
+  wrong one. If the habit doesn't fit, it's refused by the first slip that rules it out, crossed off
+  and counted as a hint.
+- The people in doubt at a deal are just those whose habit differs among its stories.
+- The next step is an open deal if there is one, and otherwise a person who can be proved.
 
-- **Handshakes and proofs are kept.** An accepted handshake counts when the notes are next read, and
-  every other deal stays settled or unsettled as it was. A refused handshake changes nothing. An
-  accepted proof counts too, and changes no deal and nobody else's habit. That the notes reach the
-  browser's storage, and come back, is only tested.
-- **Writing changes only that entry,** except that a pencil and a cross on the same habit clear each
-  other. Rub out clears only that deal's prices. Notes can't overwrite a surviving price or a proved
-  habit. It isn't proved that a hint or a refused proof leaves the player's other notes alone.
-- **The clerk never changes a price.** After a deal's Clerk, or Settle the sums, every price that
-  showed in any deal still shows the same.
-- **Settle the sums settles the deals that are only sums and show no wrong price, and no others.**
-  Each of them was open, and has its true story when the notes are next read, as it would by hand.
-  No habit is proved, no hint is counted, and all that's written outside those deals stays. It
-  reports just the deals that it settled, and those that it left for a wrong price. That it names
-  the first of those, and that the bubbles and accounts then match, is only tested.
+The rest is only tested:
 
-## What's only tested
+- Nothing is proved until you ask, and a proof says how many deals it unlocked.
+- A locked deal always has someone in doubt. It names just those, and leads to their dossiers.
+- When no deal is open, opening the ledger, Next deal and a locked deal's hint lead to the first
+  person who can be proved, taking the sellers before the buyers.
+- A dossier takes the deal's place on the page, and says how many habits fit but not which. It can't
+  be edited once its person is proved.
 
-- A separate, plain model plays from the words on the cards, and matches the haggling for every pair
-  of habits. Rewording a card fails that test until the model has the new words.
-- Another plain model makes handshakes and proofs in a random order, and matches the habits that fit,
-  the people in doubt, the deals unlocked and those that are only sums, in a sample of ledgers. It
-  also checks all 999 of the Magistrate's.
-- Settle the sums saves just what Clerk and Shake on it would, in a sample of ledgers.
-- No ledger has changed since it was published, and a save from the first release still reads.
-- Every ledger fits its slips, has something to restore in each deal, and loses opening offers only
-  at Bookkeeper and Auditor. In each, most deals start locked.
-- Hints, handshakes and proofs finish a ledger, whatever its save held, and the final accounts add
-  up. These are tried on a sample of ledgers.
-- Every counteroffer's line in the speech bubbles is pinned. In a sample of ledgers, each bubble has
-  the right speaker and price, and any coins that it names are the ones that were given. In a sample
-  of deals, nobody is offered a better price than the one that's paid.
-- All of the page: the slips, the worksheet and its working, the dossiers, the crosses, the cards
-  and their examples, the ruler, the playback, Settle the sums, links, saving, damaged saves and
-  their notice, full storage, two tabs, a tab that has missed a save, other apps' data, the
-  keyboard's focus, small screens, what's in sight in them, and random clicking. The notice has the
-  role of an alert, the clerk's toast is in a live region, and a crossed habit's name says that it's
-  crossed off, but no screen reader has been tried.
-- Every offer shows in light and dark high contrast, and on paper. In high contrast, the names and
-  habits in the ledger, a deal and a dossier can be read too. test/contrast.py checks the pixels,
-  with those displays emulated in Chromium.
+### Pencil marks and crosses
+
+It's proved that writing changes only that entry, with two exceptions: penciling in a crossed habit
+restores it, and crossing off the penciled one clears the pencil. It's also proved that Rub out
+clears only one deal's prices, and that notes can't overwrite a surviving price or a proved habit.
+
+The rest is only tested. Crosses are never judged, and unlock nothing. A hint that rules a habit out
+crosses it off, and a hint or a refused proof leaves your other notes alone. Start over clears
+proofs and crosses, and Rub out doesn't.
+
+### Hints and the clerk
+
+A deal is *only sums* when it's unsettled, both of its habits are proved, and its slip has both
+opening offers. A penciled habit or opening doesn't count.
+
+These rules are proved:
+
+- A hint never gives a wrong price or habit, rules out the right habit, or repeats what you've
+  written. It's refused only at a locked deal, and says that all is correct only when it is. One
+  that gives nothing away isn't counted.
+- The clerk never changes a price that shows in any deal, by either button.
+- Clerk fills in only the blanks of someone whose habit is proved, and goes no further than a
+  mistake that's already marked. If the deal is true so far, so is every price that it works out,
+  and given both habits and both openings it fills them all.
+- Settle the sums settles the deals that are only sums and show no wrong price, marked or not, and
+  no others. Each was open, and has its true story when the notes are next read.
+- Settle the sums leaves every other deal as it was, proves no habit and costs no hint. It reports
+  just the deals that it settled, and those that it left for a wrong price.
+
+For Shake on it, Hint and Clerk, what's proved is the answer that each works out from one deal. It's
+only tested that each is handed the right deal, as you've written it, and that its answer is passed
+on and written in the right place. These rules are only tested too:
+
+- Settle the sums is disabled while no deal is only sums. It doesn't ask, and saves just what Clerk
+  and Shake on it would, in the board's order.
+- No bubbles play for those deals, but each has the same Replay and accounts as it would by hand. A
+  deal that was already playing goes on, if it's still showing.
+- A toast says how many deals were settled, and how many were left for you to check. It names the
+  first of those in the board's order, but no price. A tab that has missed a save goes by that save,
+  and says so if there are no sums left.
+
+### Saving
+
+All of this is only tested, apart from one proved rule: the notes list handshakes and proofs in the
+order that they were made, and one that the slips didn't allow at that point is passed over.
+
+- Your work is saved in the browser's local storage, and a save from the first release still reads.
+  If saving fails, the page says so, and asks before you leave.
+- A save that can't be read is announced, and that ledger starts blank. The old text is kept. The
+  notice goes when you dismiss it, write in that ledger, or turn to another.
+- The page never changes what another app has stored. Its names begin with `ledger-`, apart from one
+  that Stet keeps, which begins with `stet:` and has the page's own address in it.
+- Until `ledger-bookmarks` has been saved, the page goes by any bookmarks that an earlier release
+  left under `bookmarks`, which it only reads.
+
+### The screen and the keyboard
+
+All of this is only tested.
+
+- Every offer on a slip shows, as a price or a blank. In high contrast and on paper, a blank is an
+  empty box. In high contrast, the names and habits can be read too.
+- Shake on it and Replay scroll to the bubbles, once. If the window has no room for the deal's
+  buttons too, the bubbles come first.
+- Menus and dialogs open at their top, except that a habit menu opens at the penciled habit if there
+  is one.
+- Loading the page doesn't move the focus, and nor does a save in another tab. If such a save, or
+  Back or Forward, takes away the control that has the focus, it goes to the deal or dossier.
+
+| After | The focus is on |
+|-|-|
+| Rub out | The deal's first blank price |
+| A handshake or a proof | Next deal |
+| Settle the sums | The deal or dossier that Next deal would turn to. If the ledger is finished, the same one stays, with the focus on Close the books |
+| Close the books | The finale's heading |
+| Start over, or the finale's link to the next ledger | The deal or dossier that's showing |
+| A level or an arrow | That same control, or the other arrow at No. 1 and No. 999 |
+
+## Known limits
+
+- Stet's pages are experimental. This one was tried only in Chromium, with no screen reader.
+- The worksheet doesn't tell a screen reader whose a surviving price is.
+- Rub out doesn't ask. One press clears all of a deal's penciled prices, with no undo.
+- A double click on a refused Prove it hides the slip that ruled the habit out. One on Hint takes
+  two hints.
+- A friend's link moves your bookmark. Your work is kept, but you have to remember its number.
+- A browser that's killed can lose its last minute of saves.
+- On a phone, the notice of a failed save covers the deal's buttons. Once it's dismissed, the next
+  failure shows none.
+- A tab whose save failed stops saving if another tab then saves that ledger. It does say so.
+
+## Working on it
+
+    stet test           # runs the tests, which need Chromium too
+    stet test --scripts # also checks high contrast and printing, which needs Python 3
+    stet prove          # proves the claims
+    stet release        # writes the site to site/dist
+
+The code is in site/src:
+
+- rules/ has the habits, the search, the setter, the judging and the notes, with no vars or views.
+  Its proofs/ has the longer arguments.
+- words/ has what the page says: the working, the advice and the hagglers' lines.
+- views/ draws it, in HTML and SVG. session.stet holds the game that's being played, shelf.stet says
+  which ledger that is, and focus.stet keeps the keyboard's place.
+
+Saves and links name a ledger by its level and number alone. So a change to what the setter draws
+changes everyone's ledgers, and a test pins them all by a digest for each level. That test runs
+natively, and the page runs as JavaScript, so run slow/ledgers_as_javascript.sh too after a change
+to the setter or an upgrade of Stet.
+
+### How it's tested
+
+The spec functions, the plain models and the answers that were worked out by hand look like copies
+of the code on purpose. Don't merge them with what they check.
+
+- One plain model plays from the words on the cards, and matches the haggling for every pair of
+  habits. Rewording a card fails that test until the model has the new words.
+- Another makes handshakes and proofs in a random order, in a sample of ledgers. It matches the
+  habits that fit, the people in doubt, the deals unlocked and those that are only sums. It also
+  checks all 999 of the Magistrate's ledgers.
+- In a sample of ledgers, hints, handshakes and proofs finish the game whatever its save held, the
+  accounts add up, and Settle the sums matches Clerk and Shake on it.
+- Every counteroffer's line in the bubbles is pinned. In a sample, each bubble has the right
+  speaker, price and coins, and nobody is offered a better price than the one that's paid.
+- The page tests read back each part of the page, and try damaged saves, full storage, two tabs,
+  small screens and random clicking. They check that the notice of an unreadable save is an alert,
+  that the clerk's toast is in a live region, and that a crossed habit's name says so. They share
+  their steps in playing.tests, and Apprentice No. 1's answers in first_ledger.tests.
+- test/contrast.py checks the pixels, with light and dark high contrast and paper emulated.
 
 Speed was only measured by hand. In Chromium, half of the Magistrate's ledgers opened within 40 ms,
 and the slowest of the 999 took 150 ms.
 
-## The code
+### Stet's parts
 
-- site/src/rules has the habits, the search, the setter and the judging, with no vars or views.
-  Its proofs/ has the arguments that the order of play doesn't matter, that one proof is never
-  enough for a magistrate, and that settling the sums proves no habit and changes no price.
-- site/src/words has what the page says: the working, the advice and the hagglers' lines.
-- site/src/views draws it, in HTML and SVG. session.stet holds the game that's being played,
-  shelf.stet says which ledger that is, and focus.stet keeps the keyboard's place.
+The page uses Stet's look, icons, dialog, toasts, menus and tooltips. It leaves these:
 
-Saves and links name a ledger by its level and number alone. So a change to the setter that alters
-what it draws also changes everyone's ledgers, and a test pins all of them by a digest for each
-level. That test runs natively, and the page runs as JavaScript. So after a change to the setter or
-an upgrade of Stet, run slow/ledgers_as_javascript.sh too.
-
-It uses Stet's look, icons, dialog, toasts, menus and tooltips. These parts were left:
-
-- extra/data_table: the ledger is a fixed board of four by four, with nothing to sort or filter, and
-  it has to keep that shape on a phone.
-- toasts, for the notice of an unreadable save: a toast that stays covers Shake on it on a laptop.
-  The notice is the look's alert, at the top of the ledger.
-- dialog, for a dossier: a Magistrate's ledger opens at one, and a dialog would take the focus as
+- The ledger isn't an extra/data_table. It's a fixed board of four by four, with nothing to sort or
+  filter, and it has to keep that shape on a phone.
+- The notice of an unreadable save isn't a toast, since one that stays covers Shake on it on a
+  laptop. It's the look's alert, at the top of the ledger.
+- A dossier isn't a dialog. A Magistrate's ledger opens at one, and a dialog would take the focus as
   the page loads, and cover the board and the cards.
-- tabs: the levels are links, each with an address of its own.
-- shortcuts and extra/undo: there are few commands, and an entry is undone by typing over it.
+- The levels aren't tabs, since each is a link with an address of its own.
+- There are no shortcuts and no extra/undo. There are few commands, and you undo an entry by typing
+  over it.
